@@ -1,0 +1,46 @@
+# Notes
+
+## Open questions
+- **What is the bonus worth?** The brief says that the most stops win, and also that confirming earns a small bonus. So each confirmation is one bonus point, and bonus points only settle a tie on stops. They never lift a smaller network over a larger one.
+- **Does a struck link stay taken?** We free it. The next team to ride between those two stops can log it.
+- **When is the contest won?** The brief gives no end, so a coordinator sets the last day. Until they do, it runs on.
+- **May a coordinator compete?** We say no, since they can strike a rival's links. A rider who is made a coordinator stays on their team's list, and their earlier rides still count.
+
+## Rules that must always hold
+Who may see and do what:
+- A visitor sees only how the contest works, and can sign in or create an account.
+- Everyone who is signed in sees the standings, the maps, the stops, the links and the riders' names.
+- A rider can start or join one team, log links for it, confirm other teams' links, and send the coordinators a tip.
+- Only a coordinator changes the stop list, strikes or restores a link, or sets the last day. An admin is a coordinator who also gives out roles.
+- Only a team's own riders see its join code, and nobody joins without it.
+- Only coordinators see tips and email addresses.
+
+Links:
+- A link joins two different stops from the list.
+- A link belongs to the first team to log it, in either direction. No two links that stand join the same two stops.
+- A link never changes its stops or its team.
+- No team confirms its own link, and no rider confirms a link that they logged.
+- A link is confirmed once, and that's never undone or given to someone else. A struck link can't be confirmed.
+- Nobody logs or confirms in another rider's name, or for another team.
+- A rider who has logged or confirmed a link stays on their team.
+- Only its rider can take a link back, and only while it's waiting.
+- Nothing is logged, confirmed or taken back after the last day, or by a coordinator.
+
+Scores:
+- Only confirmed links connect stops, and only for the team that they belong to. A struck link connects nothing, and earns no bonus.
+- A team's score is the number of stops in its largest cluster. Each stop counts once, however many links reach it.
+- A team with more stops always ranks above one with fewer.
+
+Stops:
+- No two stops have the same name, and nor do two teams. Case and spacing don't make a name different.
+- A stop that any link uses, even a struck one, is never deleted.
+
+## Other rules
+- Teams that are level on stops and on bonus share a place, and can share the win. Nobody wins with no stops.
+- The last day runs to midnight in Accra, which keeps UTC all year. It can't be set to a day that has passed. A coordinator can move it or clear it, even after the end, which reopens the contest.
+- A coordinator can still strike and restore links after the end, so the result can change.
+- A strike needs a reason, which everyone can read. A struck link can be restored unless its two stops have been logged again.
+- A retired stop takes no new links. The links that it has still count, and can still be confirmed.
+- A stop has to be in or near Greater Accra: latitude 5.2 to 6.3, and longitude -0.8 to 0.8.
+- A team is removed when its last rider leaves. Its riders, or a coordinator, can rename it.
+- A tip reports a link or asks for a missing stop. A rider can have ten waiting. A link's tips go when it's struck or taken back.

@@ -1,0 +1,12 @@
+// Places in and around Accra.
+
+// Five places are good to about a meter.
+pub type Degrees = Decimal(5)
+
+// The limits take in all of Greater Accra. They catch swapped numbers, and most misplaced digits.
+pub type Latitude = Degrees where 5.2 <= it <= 6.3, "Enter a latitude near Accra, from 5.2 to 6.3."
+
+pub type Longitude = Degrees
+  where -0.8 <= it <= 0.8, "Enter a longitude near Accra, from -0.8 to 0.8."
+
+pub data Position { latitude: Latitude, longitude: Longitude }

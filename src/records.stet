@@ -1,0 +1,21 @@
+// The rows that the server saves. A form shows the message that follows each `where`.
+import unicode
+import server/store
+import ../share/position { Position }
+
+pub type UserName = Text
+  where not it.is_blank() and it.char_count() <= 100, "Enter a name of up to 100 characters."
+
+pub type Name = Text
+  where not it.is_blank() and it.char_count() <= 40, "Enter a name of up to 40 characters."
+
+// ## Stops
+
+// A retired stop takes no new links.
+pub data Stop { name: Name, position: Position, is_retired: Bool = false }
+
+pub data StopIndexes { name: store.Index<Text> }
+
+pub StopIndexes is store.Indexes<Int, Stop> {
+  fn add_keys(edit self, _id: Int, stop: Stop) { @name.add_unique(unicode.name_key(stop.name)) }
+}

@@ -9,6 +9,12 @@ pub type UserName = Text
 pub type Name = Text
   where not it.is_blank() and it.char_count() <= 40, "Enter a name of up to 40 characters."
 
+// Drops the spaces that a phone's keyboard leaves around a name.
+pub fn tidy(name: Name) -> Name { Name.of(Text(name.trim())) else copy name }
+
+// Names that differ only in case or spacing, as "Korle Bu" and "korlebu" do, have the same key.
+pub fn name_key(name: Str) -> Text { unicode.name_key(name).words().list().join("") }
+
 // ## Stops
 
 // A retired stop takes no new links.
@@ -17,5 +23,5 @@ pub data Stop { name: Name, position: Position, is_retired: Bool = false }
 pub data StopIndexes { name: store.Index<Text> }
 
 pub StopIndexes is store.Indexes<Int, Stop> {
-  fn add_keys(edit self, _id: Int, stop: Stop) { @name.add_unique(unicode.name_key(stop.name)) }
+  fn add_keys(edit self, _id: Int, stop: Stop) { @name.add_unique(name_key(stop.name)) }
 }

@@ -10,6 +10,7 @@ pub type State {
   // By user id. Show these to others, and not email addresses.
   pub names: store.Table<Text, UserName> = store.Table(),
   pub stops: store.Table<Int, Stop, store.InMemory, StopIndexes> = store.Table(),
+  pub last_stop_id: Int = 0,  // An id isn't used again, since an old screen may still have it.
 }
 
 pub State is store.Tables
@@ -33,7 +34,7 @@ pub State is saved_state.Stored {
   // This runs after every change, and nothing is saved if a rule is broken. Each `proved require`
   // says that no mutation can break that rule in the first place.
   fn rules(before: State, after: State, edit tx: saved_state.Tx) {
-    State { names, stops } = after
+    State { names, stops, last_stop_id: _ } = after
     is_coordinator = tx.role >= Role.coordinator.rank()
 
     only_own_name = names.all_changes(before.names, (user_id, _, _) => user_id == tx.user_id)

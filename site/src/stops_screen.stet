@@ -1,13 +1,110 @@
-// The stop list.
-import ../../src/stops
+// The stop list. Coordinators also get the buttons that change it.
+import calls
+import icons { Icon }
+import extra/data_table { DataTable }
+import widgets/dialog
+import ../../src/account
+import ../../src/stops { Stop }
 import ./layout { Shell }
+import ./stop_forms { NewStopDialog, StopEditor }
 
 view StopsScreen() at "/" in Shell {
   live all_stops = await Server.stops.list()
+  live is_coordinator = await Server.account.is_staff()
+  var is_adding = false
+  var editing_id: Int? = none
 
-  <h1>"Stops"</h1>
-  if @all_stops.is_empty() { <p class="empty">"There are no stops yet."</p> }
-  <ul class="list">
-    for stop in @all_stops { <li>{stop.name}</li> }
-  </ul>
+  <title>"Stops"</title>
+  <header>
+    <hgroup>
+      <h1>"Stops"</h1>
+      <p>"{@all_stops.count(stop => not stop.is_retired).with_noun("stop", "stops")} in play"</p>
+    </hgroup>
+    if @is_coordinator {
+      <button class="primary" on.click={@is_adding = true}>
+        <Icon name={icons.plus}/>
+        "Add a stop"
+      </button>
+    }
+  </header>
+  if @all_stops.is_empty() {
+    <NoStops is_coordinator={@is_coordinator}/>
+  } else {
+    <StopTable rows={@all_stops} is_coordinator={@is_coordinator} on.edit={@editing_id = value}/>
+  }
+  if @is_adding { <NewStopDialog on.close={@is_adding = false}/> }
+  if @all_stops.first_where(stop => @editing_id == stop.id) is some(stop) {
+    <StopEditor stop={stop} on.close={@editing_id = none}/>
+  }
+}
+
+view NoStops(is_coordinator: Bool) {
+  <div class="empty">
+    <Icon name={icons.map_pin}/>
+    <p>"There are no stops yet."</p>
+    if is_coordinator {
+      <button on.click={await Server.stops.add_well_known()}>"Load Accra's main stops"</button>
+    } else {
+      <p>"A coordinator will add them soon."</p>
+    }
+  </div>
+}
+
+view StopTable(rows: List<Stop>, is_coordinator: Bool, on.edit: Int) {
+  live columns = stop_columns(is_coordinator)
+  live table = data_table.table(rows, stop => "{stop.id}", @columns)
+
+  <DataTable table={@table} label="Stops">
+    view cell(stop, field) {
+      match field {
+        "name" => {
+          <strong>{stop.name}</strong>
+          if stop.is_retired { " " <span class="badge">"Retired"</span> }
+        }
+        "actions" => <StopButtons stop={stop} on.edit={on.edit(stop.id)}/>
+        else => "{@table.cell_text(stop, field)}"
+      }
+    }
+  </DataTable>
+}
+
+fn stop_columns(is_coordinator: Bool) -> List<data_table.Column> {
+  var columns: List<data_table.Column> = [
+    data_table.column("name", "Stop"),
+    data_table.column("position.latitude", "Latitude", cell_class: "wide-only"),
+    data_table.column("position.longitude", "Longitude", cell_class: "wide-only"),
+  ]
+
+  if is_coordinator {
+    columns.push(data_table.actions_column("Changes", width: 240))
+  }
+
+  columns
+}
+
+view StopButtons(stop: Stop, on.edit) {
+  live decision = calls.deciding_on(stop)
+  live verb = if stop.is_retired { "Reopen" } else { "Retire" }
+
+  <div class="row-buttons">
+    <button class="ghost small" aria-label="Edit {stop.name}" on.click={on.edit()}>"Edit"</button>
+    <button
+      class="ghost small"
+      aria-label="{@verb} {stop.name}"
+      on.click={await Server.stops.set_retired(stop.id, not stop.is_retired)}
+    >
+      {@verb}
+    </button>
+    <button
+      class="ghost small"
+      aria-label="Delete {stop.name}"
+      on.click={
+        if await dialog.confirm("Delete {stop.name}?", accept: "Delete", is_destructive: true) {
+          await Server.stops.delete(@decision.seen)
+        }
+      }
+    >
+      "Delete"
+    </button>
+  </div>
 }

@@ -1,0 +1,53 @@
+// The dialogs in which a coordinator adds a stop, or corrects one.
+import editing { Draft }
+import widgets/dialog
+import ../../src/stops { Details, Stop }
+import ./layout { Field }
+
+pub view NewStopDialog(on.close) {
+  var draft = Draft<Details>.blank()
+
+  <dialog.Dialog aria-label="New stop" on.close={on.close()}>
+    <h2>"New stop"</h2>
+    <form
+      edits={edit @draft}
+      key={1}
+      on.submit={
+        await Server.stops.add(form)
+        on.close()
+      }
+    >
+      <StopFields stop={edit @draft} on.cancel={on.close()}/>
+    </form>
+  </dialog.Dialog>
+}
+
+pub view StopEditor(stop: Stop, on.close) {
+  var draft = Draft.of(Details { name: stop.name, position: stop.position })
+
+  <dialog.Dialog aria-label="Edit stop" on.close={on.close()}>
+    <h2>"Edit stop"</h2>
+    <form
+      edits={edit @draft}
+      key={stop.id}
+      on.submit={
+        await Server.stops.update(stop.id, form)
+        on.close()
+      }
+    >
+      <StopFields stop={edit @draft} on.cancel={on.close()}/>
+    </form>
+  </dialog.Dialog>
+}
+
+view StopFields(edit stop: Draft<Details>, on.cancel) {
+  <Field label="Name" value={edit @stop.name} required autofocus autocomplete="off"/>
+  <div class="pair">
+    <Field label="Latitude" value={edit @stop.position.latitude} required placeholder="5.57"/>
+    <Field label="Longitude" value={edit @stop.position.longitude} required placeholder="-0.215"/>
+  </div>
+  <footer>
+    <button type="button" on.click={on.cancel()}>"Cancel"</button>
+    <button class="primary">"Save"</button>
+  </footer>
+}

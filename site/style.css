@@ -13,3 +13,21 @@ fieldset[name=code] { display: contents }
 
 .pair { display: grid; grid-template-columns: 1fr 1fr; gap: 1rem; align-items: start }
 .row-buttons { display: flex; gap: 0.25rem; justify-content: end }
+
+/* Maps, and the colors that tell teams or clusters apart. */
+:root { --land: light-dark(#faf5e8, #20211c); --sea: light-dark(#cde6ee, #16303a) }
+.map { border: 1px solid var(--border); border-radius: var(--radius); overflow: hidden }
+.color-0 { --color: light-dark(#0b7a4b, #3ecf8e) }
+.color-1 { --color: light-dark(#cf2a2a, #ff7b72) }
+.color-2 { --color: light-dark(#1f5fd0, #79b0ff) }
+.color-3 { --color: light-dark(#a86a00, #f5c242) }
+.color-4 { --color: light-dark(#8439c7, #c79bff) }
+.color-5 { --color: light-dark(#00798c, #4fd4e6) }
+.color-6 { --color: light-dark(#c2267d, #ff8ac5) }
+.color-7 { --color: light-dark(#6b4a2b, #c9a581) }
+.faint { --color: light-dark(#9a9684, #7b7a6f) }
+
+/* A map, with what explains it alongside. */
+.beside { display: grid; gap: 2rem; align-items: start; grid-template-columns: minmax(0, 1fr) }
+@media (min-width: 60rem) { .beside { grid-template-columns: minmax(0, 1fr) 23rem } }
+@media screen { .stop-table { max-height: 27rem } }

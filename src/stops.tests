@@ -76,7 +76,7 @@ test "loading the main stops keeps those that are there, and adds none twice" {
     admin = signed_in("admin")
     admin.send(Server.stops.add(details("circle")))
     for _ in 0..2 { admin.send(Server.stops.add_well_known()) }
-    expect admin.send(Server.stops.list()).size == 37
+    expect admin.send(Server.stops.list()).size == 36
     expect stop_named(admin, "circle").position.latitude == 5.6
   })
 }
@@ -99,6 +99,7 @@ test "a rider reads the stop list, but can't change it" with test_tabs {
     for name in ["Tudu", "circle", "Osu"] { admin.send(Server.stops.add(details(name))) }
     tab = ama.open_tab("/")
     expect tab.texts(css("td strong")) == ["circle", "Osu", "Tudu"]
+    expect tab.count(css(".map circle")) == 3
     expect not tab.is_visible("Add a stop") and not tab.is_visible("Edit Osu")
 
     osu = stop_named(ama, "Osu")
@@ -112,5 +113,17 @@ test "a rider reads the stop list, but can't change it" with test_tabs {
     ] {
       expect ama.send(call) fails e and e.kind is :forbidden
     }
+  })
+}
+
+test "pressing the map fills in a stop's position" with test_tabs {
+  play(() => {
+    tab = signed_in("admin").open_tab("/")
+    tab.click("Add a stop")
+    tab.click(css("dialog svg[role=img]"))
+
+    // That's the middle of the map, which is of central Accra while there are no stops.
+    expect ((tab.value("Latitude").to_float() else 0.0) - 5.615).abs() < 0.002
+    expect ((tab.value("Longitude").to_float() else 0.0) + 0.19).abs() < 0.002
   })
 }

@@ -20,7 +20,6 @@ pub const well_known_stops: List<Stop> = [
   stop("Dzorwulu", 5.614, -0.196),
   stop("Haatso", 5.667, -0.2),
   stop("Kaneshie", 5.566, -0.236),
-  stop("Kasoa", 5.535, -0.424),
   stop("Korle Bu", 5.537, -0.227),
   stop("Kwabenya", 5.685, -0.225),
   stop("La", 5.563, -0.157),

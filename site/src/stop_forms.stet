@@ -2,9 +2,10 @@
 import editing { Draft }
 import widgets/dialog
 import ../../src/stops { Details, Stop }
+import ./city_map { CityMap, Dot }
 import ./layout { Field }
 
-pub view NewStopDialog(on.close) {
+pub view NewStopDialog(others: List<Stop>, on.close) {
   var draft = Draft<Details>.blank()
 
   <dialog.Dialog aria-label="New stop" on.close={on.close()}>
@@ -17,12 +18,12 @@ pub view NewStopDialog(on.close) {
         on.close()
       }
     >
-      <StopFields stop={edit @draft} on.cancel={on.close()}/>
+      <StopFields stop={edit @draft} others={others} on.cancel={on.close()}/>
     </form>
   </dialog.Dialog>
 }
 
-pub view StopEditor(stop: Stop, on.close) {
+pub view StopEditor(stop: Stop, others: List<Stop>, on.close) {
   var draft = Draft.of(Details { name: stop.name, position: stop.position })
 
   <dialog.Dialog aria-label="Edit stop" on.close={on.close()}>
@@ -35,17 +36,32 @@ pub view StopEditor(stop: Stop, on.close) {
         on.close()
       }
     >
-      <StopFields stop={edit @draft} on.cancel={on.close()}/>
+      <StopFields stop={edit @draft} others={others} on.cancel={on.close()}/>
     </form>
   </dialog.Dialog>
 }
 
-view StopFields(edit stop: Draft<Details>, on.cancel) {
+view StopFields(edit stop: Draft<Details>, others: List<Stop>, on.cancel) {
+  live dots = others.map(other => Dot { id: other.id, name: other.name, position: other.position })
+  live pin: List<Dot> = if @stop.position.value() is some(position) {
+    [Dot { id: 0, name: @stop.name.text(), position, color: 1 }]
+  } else {
+    []
+  }
+
   <Field label="Name" value={edit @stop.name} required autofocus autocomplete="off"/>
   <div class="pair">
     <Field label="Latitude" value={edit @stop.position.latitude} required placeholder="5.57"/>
     <Field label="Longitude" value={edit @stop.position.longitude} required placeholder="-0.215"/>
   </div>
+  <CityMap
+    label="Where the stop is"
+    dots={@dots + @pin}
+    focus={@dots.map(dot => dot.position)}
+    is_small={true}
+    on.pick={@stop.position.set(value)}
+  />
+  <small class="muted">"Type the position, or press the map where the stop is."</small>
   <footer>
     <button type="button" on.click={on.cancel()}>"Cancel"</button>
     <button class="primary">"Save"</button>

@@ -1,10 +1,11 @@
 // The stop list. Coordinators also get the buttons that change it.
 import calls
 import icons { Icon }
-import extra/data_table { DataTable }
+import extra/data_table
 import widgets/dialog
 import ../../src/account
 import ../../src/stops { Stop }
+import ./city_map { CityMap, Dot }
 import ./layout { Shell }
 import ./stop_forms { NewStopDialog, StopEditor }
 
@@ -30,11 +31,33 @@ view StopsScreen() at "/" in Shell {
   if @all_stops.is_empty() {
     <NoStops is_coordinator={@is_coordinator}/>
   } else {
-    <StopTable rows={@all_stops} is_coordinator={@is_coordinator} on.edit={@editing_id = value}/>
+    <div class="beside">
+      <CityMap
+        label="Map of the stops"
+        dots={@all_stops.map(dot_for)}
+        focus={@all_stops.map(stop => stop.position)}
+      />
+      <StopTable rows={@all_stops} is_coordinator={@is_coordinator} on.edit={@editing_id = value}/>
+    </div>
   }
-  if @is_adding { <NewStopDialog on.close={@is_adding = false}/> }
+  if @is_adding {
+    <NewStopDialog others={@all_stops} on.close={@is_adding = false}/>
+  }
   if @all_stops.first_where(stop => @editing_id == stop.id) is some(stop) {
-    <StopEditor stop={stop} on.close={@editing_id = none}/>
+    <StopEditor
+      stop={stop}
+      others={@all_stops.filter(other => other.id != stop.id)}
+      on.close={@editing_id = none}
+    />
+  }
+}
+
+fn dot_for(stop: Stop) -> Dot {
+  Dot {
+    id: stop.id,
+    name: stop.name,
+    position: stop.position,
+    color: if stop.is_retired { none } else { 0 },
   }
 }
 
@@ -52,31 +75,29 @@ view NoStops(is_coordinator: Bool) {
 
 view StopTable(rows: List<Stop>, is_coordinator: Bool, on.edit: Int) {
   live columns = stop_columns(is_coordinator)
-  live table = data_table.table(rows, stop => "{stop.id}", @columns)
+  live table = data_table.table(rows, stop => "{stop.id}", @columns, is_paged: false)
 
-  <DataTable table={@table} label="Stops">
-    view cell(stop, field) {
-      match field {
-        "name" => {
-          <strong>{stop.name}</strong>
-          if stop.is_retired { " " <span class="badge">"Retired"</span> }
+  <div class="stack">
+    <data_table.Search table={@table}/>
+    <data_table.Table table={@table} label="Stops" cards={false} class="stop-table">
+      view cell(stop, field) {
+        match field {
+          "name" => {
+            <strong>{stop.name}</strong>
+            if stop.is_retired { " " <span class="badge">"Retired"</span> }
+          }
+          "actions" => <StopButtons stop={stop} on.edit={on.edit(stop.id)}/>
+          else => "{@table.cell_text(stop, field)}"
         }
-        "actions" => <StopButtons stop={stop} on.edit={on.edit(stop.id)}/>
-        else => "{@table.cell_text(stop, field)}"
       }
-    }
-  </DataTable>
+    </data_table.Table>
+  </div>
 }
 
 fn stop_columns(is_coordinator: Bool) -> List<data_table.Column> {
-  var columns: List<data_table.Column> = [
-    data_table.column("name", "Stop"),
-    data_table.column("position.latitude", "Latitude", cell_class: "wide-only"),
-    data_table.column("position.longitude", "Longitude", cell_class: "wide-only"),
-  ]
-
+  var columns: List<data_table.Column> = [data_table.column("name", "Stop", cell_class: "wrap")]
   if is_coordinator {
-    columns.push(data_table.actions_column("Changes", width: 240))
+    columns.push(data_table.actions_column("Changes", width: 200))
   }
 
   columns

@@ -31,3 +31,8 @@ fieldset[name=code] { display: contents }
 .beside { display: grid; gap: 2rem; align-items: start; grid-template-columns: minmax(0, 1fr) }
 @media (min-width: 60rem) { .beside { grid-template-columns: minmax(0, 1fr) 23rem } }
 @media screen { .stop-table { max-height: 27rem } }
+
+.team { display: inline-flex; align-items: baseline; gap: 0.4em; color: inherit; text-decoration: none }
+.team:hover { text-decoration: underline }
+.swatch { flex: none; display: inline-block; width: 0.7em; height: 0.7em; border-radius: 50%; background: var(--color) }
+.join-code { font: 700 1.5rem/1.2 ui-monospace, monospace; letter-spacing: 0.08em }

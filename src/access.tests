@@ -4,6 +4,7 @@ import server/two_worlds
 import ./account { joined, signed_in }
 import ./main { play }
 import ./people { invited }
+import ./teams
 
 // This fails if a user can see or change what's another's, or use what's only for staff. It finds
 // each export by itself. What the whole contest is meant to see is listed as shared.
@@ -13,6 +14,9 @@ test "each route keeps users apart" with scenarios {
     :shared("/_calls/account/join"),
     :shared("/_calls/reset/*"),
     :shared("/_calls/stops/list"),
+    :shared("/_calls/teams/list"),
+    :shared("/_calls/teams/roster"),
+    :shared("/_calls/teams/join"),  // A code works for whoever has it.
   ])
 }
 
@@ -44,6 +48,7 @@ fn set_up_users(name: Str) -> Customer {
   expect signed_out.post("/_calls/sign_out", "").status() == 204
   ((clerk, _), (leaver, leaver_id)) =
     (invited("clerk-{name}", :coordinator), invited("left-{name}", :coordinator))
+  _ = user.send(Server.teams.start("Team {name}"))
   Customer {
     people: [user],
     staff: [copy admin, copy clerk],  // They may see every user's data.

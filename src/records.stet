@@ -25,3 +25,23 @@ pub data StopIndexes { name: store.Index<Text> }
 pub StopIndexes is store.Indexes<Int, Stop> {
   fn add_keys(edit self, _id: Int, stop: Stop) { @name.add_unique(name_key(stop.name)) }
 }
+
+// ## Teams
+
+// `color` is a number that the page turns into one.
+pub data Team { name: Name, color: Int }
+
+pub data TeamIndexes { name: store.Index<Text> }
+
+pub TeamIndexes is store.Indexes<Text, Team> {
+  fn add_keys(edit self, _id: Text, team: Team) { @name.add_unique(name_key(team.name)) }
+}
+
+// Someone who is on a team.
+pub data Rider { team_id: Text }
+
+pub data RiderIndexes { team: store.Index<Text> }
+
+pub RiderIndexes is store.Indexes<Text, Rider> {
+  fn add_keys(edit self, _user_id: Text, rider: Rider) { @team.add(rider.team_id) }
+}

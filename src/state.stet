@@ -1,9 +1,10 @@
 // What the server saves, and the rules that every change has to follow. Rows are held in memory,
 // and each change is synced to a log on disk before the reply is sent.
 import server/members
+import server/private_rows { Private }
 import server/saved_state
 import server/store
-import ./records { Stop, StopIndexes, UserName }
+import ./records { Rider, RiderIndexes, Stop, StopIndexes, Team, TeamIndexes, UserName }
 import ./roles { Role }
 
 pub type State {
@@ -11,6 +12,10 @@ pub type State {
   pub names: store.Table<Text, UserName> = store.Table(),
   pub stops: store.Table<Int, Stop, store.InMemory, StopIndexes> = store.Table(),
   pub last_stop_id: Int = 0,  // An id isn't used again, since an old screen may still have it.
+  pub teams: store.Table<Text, Team, store.InMemory, TeamIndexes> = store.Table(),
+  pub riders: store.Table<Text, Rider, store.InMemory, RiderIndexes> = store.Table(),  // by user id
+  // by their team, which owns them
+  pub join_codes: store.Table<Text, Private<Text>> = store.Table(),
 }
 
 pub State is store.Tables
@@ -34,7 +39,7 @@ pub State is saved_state.Stored {
   // This runs after every change, and nothing is saved if a rule is broken. Each `proved require`
   // says that no mutation can break that rule in the first place.
   fn rules(before: State, after: State, edit tx: saved_state.Tx) {
-    State { names, stops, last_stop_id: _ } = after
+    State { names, stops, last_stop_id: _, teams, riders, join_codes } = after
     is_coordinator = tx.role >= Role.coordinator.rank()
 
     only_own_name = names.all_changes(before.names, (user_id, _, _) => user_id == tx.user_id)
@@ -43,5 +48,29 @@ pub State is saved_state.Stored {
     same_stops = stops.all_changes(before.stops, (_, _, _) => false)
     kept_stops = tx.keeps_rule("only a coordinator changes the stops", same_stops or is_coordinator)
     proved require kept_stops
+
+    only_own_place = riders.all_changes(before.riders, (user_id, _, rider) => {
+      user_id == tx.user_id and (rider is none or not is_coordinator)
+    })
+
+    kept_places =
+      tx.keeps_rule("a rider chooses their own team, and a coordinator joins none", only_own_place)
+    proved require kept_places
+
+    (old_team, new_team) = (before.team_of(tx.user_id), after.team_of(tx.user_id))
+    only_own_team = teams.all_changes(before.teams, (id, _, _) => old_team == id or new_team == id)
+      and join_codes.all_changes(before.join_codes, (id, _, _) => old_team == id or new_team == id)
+    kept_teams = tx.keeps_rule(
+      "only its riders or a coordinator change a team",
+      only_own_team or is_coordinator,
+    )
+    proved require kept_teams
   }
+}
+
+pub fn State.team_of(self, user_id: Str) -> Text? {
+  // The rules and the mutations both call this, so only this claim would notice a mistake in it.
+  claim result == @riders.row(user_id)?.team_id
+
+  @riders.get(user_id)?.team_id
 }

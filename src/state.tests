@@ -6,9 +6,17 @@ fn stop_named(name: records.Name) -> Stop {
   Stop { name, position: Position { latitude: 5.6, longitude: -0.2 } }
 }
 
+fn team_named(name: Str) -> Team { Team { name: Text(name), color: 0 } }
+
+// Ama and Abena are on the red team, and Kofi is on the blue.
 fn sample_state() -> State {
   var sample = State {}
   sample.stops.insert(1, stop_named("Circle"))
+  for (user_id, team_id) in [("ama", "red"), ("abena", "red"), ("kofi", "blue")] {
+    sample.teams.put(team_id, team_named(team_id))
+    sample.riders.insert(user_id, Rider { team_id })
+  }
+
   sample
 }
 
@@ -32,4 +40,19 @@ test "only a coordinator changes the stops" {
   rule = "only a coordinator changes the stops"
   expect broken_by("efua", db => db.stops.put(each(1, 9), stop_named("Tudu"))) is none
   expect broken_by("ama", db => db.stops.put(each(1, 9), stop_named("Tudu"))) == rule
+}
+
+test "a rider chooses their own team, and a coordinator joins none" {
+  rule = "a rider chooses their own team, and a coordinator joins none"
+  expect broken_by("yaw", db => db.riders.put("yaw", Rider { team_id: "red" })) is none
+  expect broken_by("ama", db => db.riders.put("yaw", Rider { team_id: "red" })) == rule
+  expect broken_by("ama", db => db.riders.remove("abena")) == rule
+  expect broken_by("efua", db => db.riders.put("efua", Rider { team_id: "red" })) == rule
+}
+
+test "only its riders or a coordinator change a team" {
+  rule = "only its riders or a coordinator change a team"
+  expect broken_by(each("ama", "efua"), db => db.teams.put("red", team_named("Reds"))) is none
+  expect broken_by("kofi", db => db.teams.put("red", team_named("Losers"))) == rule
+  expect broken_by("kofi", db => db.join_codes.put("red", Private("red", "1234"))) == rule
 }

@@ -16,7 +16,7 @@ fn details(name: Name) -> Details {
 
 test "a new contest has no stops, and a visitor can't ask for them" with test_tabs {
   play(() => {
-    tab = open_tab("/")
+    tab = open_tab("/stops")
     join_by_form(tab, "ama")
     expect tab.is_visible("There are no stops yet.")
     expect anonymous().send(Server.stops.list()) fails e and e.kind is :signed_out
@@ -34,7 +34,7 @@ test "signing out clears every tab" with test_tabs {
 
 test "a coordinator adds, corrects, retires and deletes a stop" with test_tabs {
   play(() => {
-    tab = signed_in("admin").open_tab("/")
+    tab = signed_in("admin").open_tab("/stops")
     tab.click("Add a stop")
     tab.type("Name", "Cirle ")
     tab.type("Latitude", "-0.215")
@@ -97,7 +97,7 @@ test "a rider reads the stop list, but can't change it" with test_tabs {
   play(() => {
     (admin, ama) = (signed_in("admin"), joined("ama"))
     for name in ["Tudu", "circle", "Osu"] { admin.send(Server.stops.add(details(name))) }
-    tab = ama.open_tab("/")
+    tab = ama.open_tab("/stops")
     expect tab.texts(css("td strong")) == ["circle", "Osu", "Tudu"]
     expect tab.count(css(".map circle")) == 3
     expect not tab.is_visible("Add a stop") and not tab.is_visible("Edit Osu")
@@ -118,7 +118,7 @@ test "a rider reads the stop list, but can't change it" with test_tabs {
 
 test "pressing the map fills in a stop's position" with test_tabs {
   play(() => {
-    tab = signed_in("admin").open_tab("/")
+    tab = signed_in("admin").open_tab("/stops")
     tab.click("Add a stop")
     tab.click(css("dialog svg[role=img]"))
 

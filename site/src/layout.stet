@@ -1,9 +1,11 @@
 // What the screens share.
 import avatar { Avatar }
 import icons { Icon }
+import router
 import widgets/dialog
 import widgets/toasts
 import ../../src/account
+import ../../src/teams
 import ./sign_in { SignInAgain }
 
 // Goes around every screen, including those that a visitor can see.
@@ -26,6 +28,8 @@ pub view Narrow(children: view()) in Layout { <main class="flow narrow">children
 // Goes around the screens that need an account.
 pub view Shell(children: view()) in Layout {
   live name = await Server.account.my_name()
+  live is_coordinator = await Server.account.is_coordinator()
+  live team = await Server.teams.mine()
 
   // Shows what everyone else has done meanwhile.
   task live { await Server.follow_changes() }
@@ -33,6 +37,14 @@ pub view Shell(children: view()) in Layout {
   <div class="shell">
     <header>
       <a class="brand" href="/"><Icon name={icons.bus_front}/>"Connect the City"</a>
+      <nav>
+        <NavLink to="/" icon={icons.trophy} label="Standings"/>
+        if not @is_coordinator {
+          <NavLink to={team_address(@team?.id)} icon={icons.waypoints} label="My team"/>
+        }
+        <NavLink to="/stops" icon={icons.map_pin} label="Stops"/>
+        if @is_coordinator { <NavLink to="/people" icon={icons.users} label="People"/> }
+      </nav>
       <div class="row">
         <a href="/account" aria-label="Your account"><Avatar name={@name}/></a>
         <button class="ghost small" on.click={Server.sign_out("/")}>"Sign out"</button>
@@ -40,6 +52,18 @@ pub view Shell(children: view()) in Layout {
     </header>
     <main class="flow">children()</main>
   </div>
+}
+
+fn team_address(team_id: Text?) -> Href {
+  if team_id is some(id) { "/teams/{id}" } else { "/join" }
+}
+
+view NavLink(to: Href, icon: icons.Drawing, label: Str) {
+  live is_current = "/{router.segments().join("/")}" == "{to}"
+
+  <a href={to} aria-current={if @is_current { "page" }}>
+    <Icon name={icon}/>{label}
+  </a>
 }
 
 // An input and its label. If what's typed is refused, Stet puts the reason after the label, inside

@@ -9,9 +9,9 @@ import ./city_map { CityMap, Dot }
 import ./layout { Shell }
 import ./stop_forms { NewStopDialog, StopEditor }
 
-view StopsScreen() at "/" in Shell {
+view StopsScreen() at "/stops" in Shell {
   live all_stops = await Server.stops.list()
-  live is_coordinator = await Server.account.is_staff()
+  live is_coordinator = await Server.account.is_coordinator()
   var is_adding = false
   var editing_id: Int? = none
 

@@ -1,0 +1,97 @@
+// Starting, joining and leaving a team.
+import calls { Edit }
+import server/backend { After, Tx, User }
+import server/private_rows { Private }
+import ./access
+import ./account
+import ./join_codes
+import ./records { Rider, Team }
+import ./state { State }
+
+pub type TeamName = records.Name
+
+// What a page needs to name a team, color it and link to it.
+pub data TeamTag { key id: Text, name: TeamName, color: Int }
+
+pub fn tag(db: State, id: Str) -> TeamTag {
+  team = access.team(db, id)
+  TeamTag { id, name: team.name, color: team.color }
+}
+
+export query list(_user: User, db: State) -> List<TeamTag> {
+  db.teams.all().keys().map(id => tag(db, id))
+}
+
+export query mine(user: User, db: State) -> TeamTag? { tag(db, try db.team_of(user.id)) }
+
+pub data Teammate { name: Text }
+pub data Roster { team: TeamTag, riders: List<Teammate>, may_rename: Bool }
+
+export query roster(user: User, db: State, id: Text) -> Roster {
+  rider_ids = db.riders.all_with_key(it => it.team, id).keys()
+  Roster {
+    team: tag(db, id),
+    riders: rider_ids.map(rider_id => Teammate { name: account.name_of(db, rider_id) }),
+    may_rename: access.may_rename(db, user, id),
+  }
+}
+
+// What only a team's own riders are shown.
+pub data Membership { join_code: Text }
+
+export query membership(user: User, db: State, id: Text) -> Membership? {
+  Membership { join_code: try access.join_code(db, user, id) }
+}
+
+// Returns the new team's id. A transaction can't draw a random code, so that's done first.
+export mutation start(_user: User, name: TeamName) -> After<NewTeam, Text> {
+  After(NewTeam { name, code: join_codes.random_code() })
+}
+
+data NewTeam { name: TeamName, code: Text }
+
+NewTeam is backend.Change {
+  fn save(self, user: User, edit db: State, edit tx: Tx) -> Text {
+    access.check_may_join(db, user)
+    check_name_is_free(db, @name)
+    id = tx.new_id()
+    color = (db.teams.all().values().map(team => team.color).max() else -1) + 1
+    db.teams.insert(id, Team { name: records.tidy(@name), color })
+    db.join_codes.insert(id, Private(id, @code))
+    db.riders.insert(user.id, Rider { team_id: id })
+    id
+  }
+}
+
+// Returns the team's id.
+export mutation join(user: User, edit db: State, code: Text) -> Text {
+  access.check_may_join(db, user)
+  team_id = access.team_with_code(db, join_codes.respelled(code))
+    else fail calls.invalid("No team has that code. Check it with a teammate.", field: "code")
+  db.riders.insert(user.id, Rider { team_id })
+  team_id
+}
+
+// The team is named, so that an old screen can't take someone off one that they've joined since.
+export mutation leave(user: User, edit db: State, id: Text) {
+  access.check_may_leave(db, user, id)
+  db.riders.remove(user.id)
+  if db.riders.count_by(it => it.team, id) == 0 {
+    db.teams.remove(id)
+    db.join_codes.remove(id)
+  }
+}
+
+export mutation rename(user: User, edit db: State, id: Text, change: Edit<TeamName>) -> TeamName {
+  saved = access.team_to_rename(db, user, id)
+  name = records.tidy(change.over(saved.name))
+  check_name_is_free(db, name, own_id: Text(id))
+  db.teams.put(id, Team { ..saved, name })
+  name
+}
+
+fn check_name_is_free(db: State, name: Str, own_id: Text? = none) {
+  if db.teams.find(it => it.name, records.name_key(name)) is some((id, _)) and own_id != id {
+    fail calls.invalid("Another team has that name.", field: "name")
+  }
+}

@@ -3,14 +3,14 @@
 import calls
 import server/backend { User }
 import server/private_rows
-import ./records { Stop, Team }
+import ./records { Link, Ride, Stop, Team }
 import ./roles { Role }
 import ./state { State }
 
 pub fn is_coordinator(user: User) -> Bool { user.role >= Role.coordinator.rank() }
 
-pub fn stop(db: State, id: Int, field: Str? = none) -> Stop {
-  db.stops.get(id) else fail calls.invalid("That stop is no longer on the list.", field: field)
+pub fn stop(db: State, id: Int) -> Stop {
+  db.stops.get(id) else fail calls.invalid("That stop is no longer on the list.")
 }
 
 // ## Teams
@@ -35,6 +35,9 @@ pub fn check_may_join(db: State, user: User) {
 
 pub fn check_may_leave(db: State, user: User, team_id: Str) {
   if db.team_of(user.id) != team_id { fail calls.forbidden("You aren't on that team.") }
+  if db.has_ridden(user.id) {
+    fail calls.forbidden("You've ridden for this team, so you stay on it.")
+  }
 }
 
 // It's none unless the user is on that team.
@@ -54,4 +57,59 @@ pub fn team_with_code(db: State, code: Str) -> Text? {
   }
 
   none
+}
+
+// ## Links
+// Each `refusal` says why the user may not do something, or is none if they may. The queries ask
+// them too, so the page offers only what the server would allow.
+
+pub fn link(db: State, id: Str) -> Link {
+  db.links.get(id) else fail calls.invalid("That link has been taken back.")
+}
+
+pub fn ride_refusal(db: State, user: User) -> Str? {
+  claim (result is none)
+    == (user.role < Role.coordinator.rank() and db.riders.row(user.id) is not none)
+
+  if is_coordinator(user) { return "Coordinators don't compete." }
+  if not db.riders.has(user.id) { return "Join a team first." }
+  none
+}
+
+// The trip that the user says they've just made.
+pub fn ride(db: State, user: User, now: Moment) -> Ride {
+  if ride_refusal(db, user) is some(reason) { fail calls.forbidden(reason) }
+  team_id = db.team_of(user.id) else panic("ride_refusal has just found their team")
+  Ride { rider_id: user.id, team_id, at: now }
+}
+
+pub fn confirm_refusal(db: State, user: User, saved: Link) -> Str? {
+  // The rules would all hold if nobody could confirm anything, so this says exactly who can.
+  claim (result is none)
+    == (ride_refusal(db, user) is none
+      and db.riders.row(user.id)?.team_id != saved.logged.team_id
+      and user.id != saved.logged.rider_id
+      and saved.confirmed is none)
+
+  if ride_refusal(db, user) is some(reason) { return reason }
+  if db.team_of(user.id) == saved.logged.team_id or user.id == saved.logged.rider_id {
+    return "That's your own team's link. A rider from another team has to confirm it."
+  }
+
+  match saved.status() {
+    :waiting => none
+    :confirmed => "That link has already been confirmed."
+  }
+}
+
+pub fn take_back_refusal(db: State, user: User, saved: Link) -> Str? {
+  if ride_refusal(db, user) is some(reason) { return reason }
+  if saved.logged.rider_id != user.id {
+    return "Only the rider who logged a link can take it back."
+  }
+
+  match saved.status() {
+    :waiting => none
+    :confirmed => "That link has been confirmed, so only a coordinator can strike it."
+  }
 }

@@ -4,7 +4,9 @@ import server/two_worlds
 import ./account { joined, signed_in }
 import ./main { play }
 import ./people { invited }
+import ./rides { log_ride }
 import ./teams
+import ./stops
 
 // This fails if a user can see or change what's another's, or use what's only for staff. It finds
 // each export by itself. What the whole contest is meant to see is listed as shared.
@@ -13,6 +15,9 @@ test "each route keeps users apart" with scenarios {
   access_test.run(play, set_up_users, [
     :shared("/_calls/account/join"),
     :shared("/_calls/reset/*"),
+    :shared("/_calls/links/waiting"),
+    :shared("/_calls/rides/log"),
+    :shared("/_calls/rides/confirm"),
     :shared("/_calls/stops/list"),
     :shared("/_calls/teams/list"),
     :shared("/_calls/teams/roster"),
@@ -49,6 +54,8 @@ fn set_up_users(name: Str) -> Customer {
   ((clerk, _), (leaver, leaver_id)) =
     (invited("clerk-{name}", :coordinator), invited("left-{name}", :coordinator))
   _ = user.send(Server.teams.start("Team {name}"))
+  admin.send(Server.stops.add_well_known())
+  _ = log_ride(user, "Circle", if name == access_test.names[0] { "Osu" } else { "Nima" })
   Customer {
     people: [user],
     staff: [copy admin, copy clerk],  // They may see every user's data.

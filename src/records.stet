@@ -45,3 +45,46 @@ pub data RiderIndexes { team: store.Index<Text> }
 pub RiderIndexes is store.Indexes<Text, Rider> {
   fn add_keys(edit self, _user_id: Text, rider: Rider) { @team.add(rider.team_id) }
 }
+
+// ## Links
+
+pub type Note = Text where it.char_count() <= 200, "Keep the note to 200 characters."
+
+// One rider's trip along a link, and the team that they made it for.
+pub data Ride { rider_id: Text, team_id: Text, at: Moment }
+
+// `from` and `to` are stops, in the direction that the link was first ridden.
+pub data Link { from: Int, to: Int, note: Note = "", logged: Ride, confirmed: Ride? = none }
+  where from != to
+    and confirmed?.team_id != logged.team_id
+    and confirmed?.rider_id != logged.rider_id
+
+pub type Status = waiting | confirmed
+
+pub fn Link.status(self) -> Status {
+  if @confirmed is none { :waiting } else { :confirmed }
+}
+
+// The same for both directions.
+pub fn pair_key(a: Int, b: Int) -> (Int, Int) {
+  claim result == (a, b) or result == (b, a)
+  claim result.0 <= result.1
+
+  (min(a, b), max(a, b))
+}
+
+pub data LinkIndexes {
+  pair: store.Index<(Int, Int)>,
+  stop: store.Index<Int>,
+  rider: store.Index<Text>,  // whoever logged it, and whoever confirmed it
+}
+
+pub LinkIndexes is store.Indexes<Text, Link> {
+  fn add_keys(edit self, _id: Text, link: Link) {
+    @pair.add_unique(pair_key(link.from, link.to))
+    @stop.add(link.from)
+    @stop.add(link.to)
+    @rider.add(link.logged.rider_id)
+    if link.confirmed is some(ride) { @rider.add(ride.rider_id) }
+  }
+}

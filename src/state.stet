@@ -4,7 +4,9 @@ import server/members
 import server/private_rows { Private }
 import server/saved_state
 import server/store
-import ./records { Rider, RiderIndexes, Stop, StopIndexes, Team, TeamIndexes, UserName }
+import ./records {
+  Link, LinkIndexes, Ride, Rider, RiderIndexes, Stop, StopIndexes, Team, TeamIndexes, UserName,
+}
 import ./roles { Role }
 
 pub type State {
@@ -16,6 +18,7 @@ pub type State {
   pub riders: store.Table<Text, Rider, store.InMemory, RiderIndexes> = store.Table(),  // by user id
   // by their team, which owns them
   pub join_codes: store.Table<Text, Private<Text>> = store.Table(),
+  pub links: store.Table<Text, Link, store.InMemory, LinkIndexes> = store.Table(),  // oldest first
 }
 
 pub State is store.Tables
@@ -39,7 +42,7 @@ pub State is saved_state.Stored {
   // This runs after every change, and nothing is saved if a rule is broken. Each `proved require`
   // says that no mutation can break that rule in the first place.
   fn rules(before: State, after: State, edit tx: saved_state.Tx) {
-    State { names, stops, last_stop_id: _, teams, riders, join_codes } = after
+    State { names, stops, last_stop_id: _, teams, riders, join_codes, links } = after
     is_coordinator = tx.role >= Role.coordinator.rank()
 
     only_own_name = names.all_changes(before.names, (user_id, _, _) => user_id == tx.user_id)
@@ -65,7 +68,83 @@ pub State is saved_state.Stored {
       only_own_team or is_coordinator,
     )
     proved require kept_teams
+
+    stay_put = riders.all_changes(before.riders, (user_id, old_rider, _) => {
+      old_rider is none or not before.has_ridden(user_id)
+    })
+
+    kept_riders = tx.keeps_rule("a rider who has ridden stays on their team", stay_put)
+    proved require kept_riders
+
+    own_rides = links.all_changes(before.links, (_, old_link, new_link) => {
+      link = new_link else return true
+      (old_link is not none or is_own_ride(before, tx, link.logged))
+        and (link.confirmed == old_link?.confirmed
+          or (link.confirmed is some(ride) and is_own_ride(before, tx, ride)))
+    })
+
+    kept_own_rides =
+      tx.keeps_rule("a rider logs and confirms only as themselves, for their team", own_rides)
+    proved require kept_own_rides
+
+    stays_as_logged = links.all_changes(before.links, (_, old_link, new_link) => {
+      (some(was), some(link)) = (old_link, new_link) else return true
+      (link.from, link.to, link.logged) == (was.from, was.to, was.logged)
+        and (was.confirmed is none or link.confirmed == was.confirmed)
+    })
+
+    kept_links =
+      tx.keeps_rule("a link keeps its stops, its team and its confirmation", stays_as_logged)
+    proved require kept_links
+
+    only_own_waiting = links.all_changes(before.links, (_, old_link, new_link) => {
+      (some(was), none) = (old_link, new_link) else return true
+      was.logged.rider_id == tx.user_id and was.status() is :waiting
+    })
+
+    kept_removals =
+      tx.keeps_rule("only its rider takes a link back, while it's waiting", only_own_waiting)
+    proved require kept_removals
   }
+
+  // These are true of all the rows, and a release tests them on the rows that it starts with.
+  fn invariants(before: State, after: State, edit checks: saved_state.Checks) {
+    State { stops, links, .. } = after
+
+    one_link_per_pair = links.all_new_values(
+      before.links,
+      link => records.pair_key(link.from, link.to),
+      pair => links.count_by(it => it.pair, pair) <= 1,
+    )
+    kept_pairs =
+      checks.keeps_rule("two stops have one link, in either direction", one_link_per_pair)
+    proved require kept_pairs
+
+    stops_are_listed = links.all_new_values(
+      before.links,
+      link => (link.from, link.to),
+      ((from, to)) => stops.has(from) and stops.has(to),
+    )
+      and stops.all_changes(
+        before.stops,
+        (id, _, _) => stops.has(id) or links.count_by(it => it.stop, id) == 0,
+      )
+    kept_stops = checks.keeps_rule("a link's stops are on the list", stops_are_listed)
+    proved require kept_stops
+  }
+}
+
+fn is_own_ride(before: State, tx: saved_state.Tx, ride: Ride) -> Bool {
+  ride.rider_id == tx.user_id
+    and before.team_of(tx.user_id) == ride.team_id
+    and tx.role < Role.coordinator.rank()
+}
+
+pub fn State.has_ridden(self, user_id: Str) -> Bool { @links.count_by(it => it.rider, user_id) > 0 }
+
+// Returns the link between two stops, whichever way it was ridden, and its id.
+pub fn State.link_between(self, a: Int, b: Int) -> (Text, Link)? {
+  @links.find(it => it.pair, records.pair_key(a, b))
 }
 
 pub fn State.team_of(self, user_id: Str) -> Text? {

@@ -8,11 +8,24 @@ fn stop_named(name: records.Name) -> Stop {
 
 fn team_named(name: Str) -> Team { Team { name: Text(name), color: 0 } }
 
-// Ama and Abena are on the red team, and Kofi is on the blue.
+fn ride_by(rider_id: Str, team_id: Str) -> Ride { Ride { rider_id, team_id, at: Moment.epoch() } }
+
+fn link_by(rider_id: Str, team_id: Str, from: Int, to: Int) -> Link {
+  Link { from, to, logged: ride_by(rider_id, team_id) }
+}
+
+fn confirmed_by(rider_id: Str, team_id: Str, link: Link) -> Link {
+  Link { ..link, confirmed: ride_by(rider_id, team_id) }
+}
+
+// Ama and Abena are on the red team, Kofi is on the blue, and Esi is on the gold. Ama has logged
+// two links, and Kofi has confirmed one of them.
 fn sample_state() -> State {
   var sample = State {}
-  sample.stops.insert(1, stop_named("Circle"))
-  for (user_id, team_id) in [("ama", "red"), ("abena", "red"), ("kofi", "blue")] {
+  for id in 1..=4 { sample.stops.insert(id, stop_named("Stop {id}")) }
+  sample.links.insert("waiting", link_by("ama", "red", 1, 2))
+  sample.links.insert("confirmed", confirmed_by("kofi", "blue", link_by("ama", "red", 2, 3)))
+  for (user_id, team_id) in [("ama", "red"), ("abena", "red"), ("kofi", "blue"), ("esi", "gold")] {
     sample.teams.put(team_id, team_named(team_id))
     sample.riders.insert(user_id, Rider { team_id })
   }
@@ -55,4 +68,54 @@ test "only its riders or a coordinator change a team" {
   expect broken_by(each("ama", "efua"), db => db.teams.put("red", team_named("Reds"))) is none
   expect broken_by("kofi", db => db.teams.put("red", team_named("Losers"))) == rule
   expect broken_by("kofi", db => db.join_codes.put("red", Private("red", "1234"))) == rule
+}
+
+test "a rider who has ridden stays on their team" {
+  rule = "a rider who has ridden stays on their team"
+  expect broken_by("abena", db => db.riders.remove("abena")) is none
+  rider = each("ama", "kofi")
+  expect broken_by(rider, db => db.riders.remove(rider)) == rule
+  expect broken_by(rider, db => db.riders.put(rider, Rider { team_id: "gold" })) == rule
+}
+
+test "a rider logs and confirms only as themselves, for their team" {
+  rule = "a rider logs and confirms only as themselves, for their team"
+  expect broken_by("ama", db => db.links.put("new", link_by("ama", "red", 3, 4))) is none
+  expect broken_by("abena", db => db.links.put("new", link_by("ama", "red", 3, 4))) == rule
+  expect broken_by("ama", db => db.links.put("new", link_by("ama", "blue", 3, 4))) == rule
+
+  waiting = link_by("ama", "red", 1, 2)
+  by_kofi = confirmed_by("kofi", "blue", waiting)
+  expect broken_by("kofi", db => db.links.put("waiting", by_kofi)) is none
+  expect broken_by("ama", db => db.links.put("waiting", by_kofi)) == rule
+  expect broken_by("abena", db => db.links.put("waiting", confirmed_by("abena", "blue", waiting)))
+    == rule
+}
+
+test "a link keeps its stops, its team and its confirmation" {
+  rule = "a link keeps its stops, its team and its confirmation"
+  expect broken_by("kofi", db => db.links.put("waiting", link_by("kofi", "blue", 1, 2))) == rule
+  expect broken_by("ama", db => db.links.put("waiting", link_by("ama", "red", 1, 4))) == rule
+  stolen = confirmed_by("esi", "gold", link_by("ama", "red", 2, 3))
+  expect broken_by("esi", db => db.links.put("confirmed", stolen)) == rule
+}
+
+test "only its rider takes a link back, while it's waiting" {
+  rule = "only its rider takes a link back, while it's waiting"
+  expect broken_by("ama", db => db.links.remove("waiting")) is none
+  expect broken_by(each("abena", "kofi", "efua"), db => db.links.remove("waiting")) == rule
+  expect broken_by("ama", db => db.links.remove("confirmed")) == rule
+}
+
+test "two stops have one link, in either direction" {
+  again = each(link_by("kofi", "blue", 1, 2), link_by("kofi", "blue", 2, 1))
+  expect broken_by("kofi", db => db.links.put("new", again))
+    == "two stops have one link, in either direction"
+}
+
+test "a link's stops are on the list" {
+  rule = "a link's stops are on the list"
+  expect broken_by("efua", db => db.stops.remove(4)) is none
+  expect broken_by("efua", db => db.stops.remove(each(1, 3))) == rule
+  expect broken_by("ama", db => db.links.put("new", link_by("ama", "red", 1, 9))) == rule
 }

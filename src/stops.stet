@@ -54,6 +54,10 @@ export mutation set_retired(_: Staff, edit db: State, id: Int, is_retired: Bool)
 export mutation delete(_: Staff, edit db: State, seen: Seen<Stop>) {
   id = seen.value.id
   seen.check_unchanged(shown(id, access.stop(db, id)))
+  if db.links.count_by(it => it.stop, id) > 0 {
+    fail calls.invalid("Links use that stop, so it can't be deleted. You can retire it instead.")
+  }
+
   db.stops.remove(id)
 }
 

@@ -1,0 +1,68 @@
+// What a rider does after a trip: log a new link, or confirm another team's.
+import calls
+import server/backend { Now, Tx, User }
+import ./access
+import ./records { Link }
+import ./state { State }
+
+pub type Note = records.Note
+
+// Returns the new link's id.
+export mutation log(
+  user: User,
+  now: Now,
+  edit db: State,
+  edit tx: Tx,
+  from: Int,
+  to: Int,
+  note: Note,
+) -> Text {
+  ride = access.ride(db, user, now)
+  check_is_free(db, user, from, to)
+  id = tx.new_id()
+  db.links.insert(id, Link { from, to, note, logged: ride })
+  id
+}
+
+fn check_is_free(db: State, user: User, from: Int, to: Int) {
+  claim succeeds
+    == (from != to
+      and db.stops.row(from)?.is_retired == false
+      and db.stops.row(to)?.is_retired == false
+      and db.links.count_by(it => it.pair, records.pair_key(from, to)) == 0)
+
+  if from == to { fail calls.invalid("Choose two different stops.") }
+  if db.link_between(from, to) is some((_, link)) { fail calls.invalid(why_taken(db, user, link)) }
+  check_is_in_play(db, from)
+  check_is_in_play(db, to)
+}
+
+fn check_is_in_play(db: State, stop_id: Int) {
+  stop = access.stop(db, stop_id)
+  if stop.is_retired {
+    fail calls.invalid("{stop.name} has been retired, and takes no new links.")
+  }
+}
+
+fn why_taken(db: State, user: User, link: Link) -> Text {
+  if db.team_of(user.id) == link.logged.team_id { return "Your team has already logged that link." }
+  taken: Text = "{access.team(db, link.logged.team_id).name} logged that link first."
+  if access.confirm_refusal(db, user, link) is none {
+    "{taken} You can confirm it instead."
+  } else {
+    taken
+  }
+}
+
+// A link's stops and team never change, so its id says all that the rider is vouching for.
+export mutation confirm(user: User, now: Now, edit db: State, id: Text) {
+  link = access.link(db, id)
+  if access.confirm_refusal(db, user, link) is some(reason) { fail calls.forbidden(reason) }
+  db.links.put(id, Link { ..link, confirmed: access.ride(db, user, now) })
+}
+
+export mutation take_back(user: User, edit db: State, id: Text) {
+  link = access.link(db, id)
+  if access.take_back_refusal(db, user, link) is some(reason) { fail calls.forbidden(reason) }
+  db.links.remove(id)
+}

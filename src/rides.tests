@@ -1,0 +1,143 @@
+import calls { Seen }
+import tasks
+import server/scenarios { TestClient, kill, start }
+import ./account { joined, signed_in }
+import ./links
+import ./main { play }
+import ./people { invited }
+import ./stops { stop_named }
+import ./teams { founder, team_id, teammate }
+
+with scenarios
+
+// Loads the stops. Returns Ama of the Stars, and Kofi of the Lions.
+pub fn two_rivals() -> (TestClient, TestClient) {
+  signed_in("admin").send(Server.stops.add_well_known())
+  (founder("ama", "Stars"), founder("kofi", "Lions"))
+}
+
+pub fn logging(rider: TestClient, from: Str, to: Str) -> calls.ExportCall<Text> {
+  Server.rides.log(stop_named(rider, from).id, stop_named(rider, to).id, "")
+}
+
+// Returns the link's id.
+pub fn log_ride(rider: TestClient, from: Str, to: Str) -> Text {
+  rider.send(logging(rider, from, to))
+}
+
+test "a link belongs to the first team to log it, in either direction" {
+  play(() => {
+    (ama, kofi) = two_rivals()
+    id = log_ride(ama, "Circle", "Osu")
+    for (from, to) in [("Circle", "Osu"), ("Osu", "Circle")] {
+      expect log_ride(kofi, from, to) fails e
+        and e.message == "Stars logged that link first. You can confirm it instead."
+      expect log_ride(ama, from, to) fails e
+        and e.message == "Your team has already logged that link."
+    }
+
+    kofi.send(Server.rides.confirm(id))
+    expect log_ride(kofi, "Osu", "Circle") fails e and e.message == "Stars logged that link first."
+  })
+}
+
+test "only a rider from another team confirms a link, and only once" {
+  play(() => {
+    (ama, kofi) = two_rivals()
+    confirming = Server.rides.confirm(log_ride(ama, "Circle", "Osu"))
+    for rider in [teammate("abena", ama), ama] {
+      expect rider.send(confirming) fails e
+        and e.message.starts_with("That's your own team's link.")
+    }
+
+    expect joined("yaw").send(confirming) fails e and e.message == "Join a team first."
+    expect signed_in("admin").send(confirming) fails e
+      and e.message == "Coordinators don't compete."
+    kofi.send(confirming)
+    expect founder("esi", "Eagles").send(confirming) fails e
+      and e.message == "That link has already been confirmed."
+  })
+}
+
+test "nobody changes teams after a ride, as they might to confirm their own link" {
+  play(() => {
+    (ama, kofi) = two_rivals()
+    kofi.send(Server.rides.confirm(log_ride(ama, "Circle", "Osu")))
+    for rider in [ama, kofi] {
+      expect rider.send(Server.teams.leave(team_id(rider))) fails e
+        and e.message == "You've ridden for this team, so you stay on it."
+    }
+  })
+}
+
+test "a rider who is made a coordinator stops competing" {
+  play(() => {
+    (ama, _) = two_rivals()
+    (esi, esi_id) = invited("esi")
+    _ = esi.send(Server.teams.start("Eagles"))
+    signed_in("admin").send(Server.people.set_role(esi_id, :coordinator))
+    expect log_ride(esi, "La", "Osu") fails e and e.message == "Coordinators don't compete."
+    expect esi.send(Server.rides.confirm(log_ride(ama, "Circle", "Osu"))) fails e
+      and e.kind is :forbidden
+  })
+}
+
+test "a link needs two different stops that are in play, and keeps them on the list" {
+  play(() => {
+    ((ama, kofi), admin) = (two_rivals(), signed_in("admin"))
+    (id, osu) = (log_ride(ama, "Circle", "Osu"), stop_named(ama, "Osu"))
+    expect log_ride(ama, "La", "La") fails e and e.message == "Choose two different stops."
+    expect ama.send(Server.rides.log(osu.id, 999, "")) fails e
+      and e.message == "That stop is no longer on the list."
+    expect admin.send(Server.stops.delete(Seen.of(osu))) fails e and e.message.contains("retire it")
+
+    admin.send(Server.stops.set_retired(osu.id, true))
+    expect log_ride(ama, "La", "Osu") fails e and e.message.starts_with("Osu has been retired")
+    kofi.send(Server.rides.confirm(id))
+  })
+}
+
+test "a rider takes back their own waiting link, which frees it" {
+  play(() => {
+    (ama, kofi) = two_rivals()
+    id = log_ride(ama, "Circle", "Osu")
+    expect teammate("abena", ama).send(Server.rides.take_back(id)) fails e and e.kind is :forbidden
+    ama.send(Server.rides.take_back(id))
+    expect kofi.send(Server.rides.confirm(id)) fails e
+      and e.message == "That link has been taken back."
+
+    kofis = log_ride(kofi, "Osu", "Circle")
+    ama.send(Server.rides.confirm(kofis))
+    expect kofi.send(Server.rides.take_back(kofis)) fails e
+      and e.message.contains("has been confirmed")
+  })
+}
+
+test "when four teams race to log a link and then to confirm it, one wins each race" {
+  play(() => {
+    simulate(only: [], () => {
+      (ama, kofi) = two_rivals()
+      riders = [ama, kofi, founder("esi", "Eagles"), founder("yaw", "Hawks")]
+      ways = [logging(riders[0], "Circle", "Osu"), logging(riders[0], "Osu", "Circle")]
+      logged = tasks.map_index(4, i => riders[i].post_call(ways[i % 2]).status() == 200)
+      expect logged.count(it => it) == 1
+
+      id = riders[0].send(Server.links.waiting())[0].id
+      confirmed =
+        tasks.map_index(4, i => riders[i].post_call(Server.rides.confirm(id)).status() == 200)
+      expect confirmed.count(it => it) == 1 and confirmed != logged
+    })
+  })
+}
+
+test "a link is logged once, even if the server crashes or its disk fails" {
+  play(() => {
+    (ama, kofi) = two_rivals()
+    (call, same_call) = (logging(ama, "Circle", "Osu"), ama.with_header("idempotency-key", "k1"))
+    _ = simulate(() => same_call.post_call(call))
+    id = same_call.send(call)
+    kill()
+    start([])
+    expect kofi.send(Server.links.waiting()).map(link => link.id) == [id]
+  })
+}

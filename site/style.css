@@ -36,3 +36,9 @@ fieldset[name=code] { display: contents }
 .team:hover { text-decoration: underline }
 .swatch { flex: none; display: inline-block; width: 0.7em; height: 0.7em; border-radius: 50%; background: var(--color) }
 .join-code { font: 700 1.5rem/1.2 ui-monospace, monospace; letter-spacing: 0.08em }
+
+.ride { display: grid; gap: 2rem 3rem; align-items: start; grid-template-columns: minmax(0, 1fr) }
+.ride > .stack { --gap: 2rem }
+.ride section { --gap: 0.75rem }
+@media (min-width: 50rem) { .ride { grid-template-columns: 24rem minmax(0, 1fr) } }
+.note { font-style: italic; overflow-wrap: anywhere }

@@ -7,6 +7,9 @@ import ./state { State }
 
 pub type Note = records.Note
 
+// Says why the user can't log or confirm anything, or is none if they can.
+export query refusal(user: User, db: State) -> Text? { Text(try access.ride_refusal(db, user)) }
+
 // Returns the new link's id.
 export mutation log(
   user: User,

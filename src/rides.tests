@@ -1,6 +1,7 @@
 import calls { Seen }
 import tasks
-import server/scenarios { TestClient, kill, start }
+import test_tabs { BrowserTab, css }
+import server/scenarios { TestClient, becomes_true, kill, start, wait }
 import ./account { joined, signed_in }
 import ./links
 import ./main { play }
@@ -139,5 +140,84 @@ test "a link is logged once, even if the server crashes or its disk fails" {
     kill()
     start([])
     expect kofi.send(Server.links.waiting()).map(link => link.id) == [id]
+  })
+}
+
+// ## Through the page
+
+fn fill_in(tab: BrowserTab, from: Str, to: Str) {
+  tab.type("Got on at", from)
+  tab.type("Got off at", to)
+}
+
+test "a rider logs a link, and a rival finds it and confirms it" with test_tabs {
+  play(() => {
+    (ama, kofi) = two_rivals()
+    (amas, kofis) = (ama.open_tab("/ride"), kofi.open_tab("/ride"))
+    amas.type("Got on at", "circle")
+    amas.type("Got off at", "La")
+    expect amas.texts(css("[role=option]"))[..2] == ["La", "Lapaz"]
+    amas.click(css("[role=option]", text: "Lapaz"))
+    amas.type("Note (optional)", "6 cedis")
+    amas.click("Log the link")
+    expect amas.value("Got on at") == "Lapaz" and amas.value("Got off at") == ""
+    _ = log_ride(ama, "Osu", "Tudu")
+
+    both: List<Text> = ["Circle – Lapaz", "Osu – Tudu"]
+    expect becomes_true(15s, () => kofis.texts(css("#to-confirm strong")) == both)
+    expect becomes_true(15s, () => amas.texts(css("#ours-waiting strong")) == both)
+    expect amas.count(css("#to-confirm li")) == 0 and kofis.count(css("#ours-waiting li")) == 0
+
+    kofis.type("Near which stop?", "lapaz")
+    expect kofis.texts(css(".note")) == ["“6 cedis”"] and kofis.count(css("#to-confirm li")) == 1
+    kofis.click("Confirm Circle – Lapaz")
+    kofis.click("Yes, I rode it")
+    expect kofis.is_visible("Confirmed. You've earned a bonus point.")
+
+    amas.click("Take back Osu – Tudu")
+    amas.click("Take it back")
+    expect amas.count(css("#ours-waiting li")) == 0
+  })
+}
+
+test "a stop that isn't listed is explained, and what was typed stays" with test_tabs {
+  play(() => {
+    tab = two_rivals().0.open_tab("/ride")
+    fill_in(tab, "Circle", "Kumasi")
+    tab.click("Log the link")
+    expect tab.is_visible("Choose both stops from the list.")
+      and tab.value("Got off at") == "Kumasi"
+  })
+}
+
+test "a rider whose request is overtaken is told who logged the link first" with test_tabs {
+  play(() => {
+    (ama, kofi) = two_rivals()
+    tab = kofi.open_tab("/ride")
+    fill_in(tab, "Osu", "Circle")
+    tab.set_network(:late_request(2s))
+    tab.click("Log the link")
+    _ = log_ride(ama, "Circle", "Osu")
+    wait(10s)
+    expect tab.is_visible("Stars logged that link first. You can confirm it instead.")
+  })
+}
+
+test "a link is logged once, whatever the network does" with test_tabs {
+  play(() => {
+    tab = two_rivals().0.open_tab("/ride")
+    fill_in(tab, "Osu", "Circle")
+    tab.set_network(each(:lost_request(1), :lost_reply(1), :repeat(5s)), only: "/_calls/rides/log")
+    tab.click("Log the link")
+    wait(45s)
+    expect tab.texts(css("#ours-waiting strong")) == ["Osu – Circle"]
+      and tab.value("Got off at") == ""
+  })
+}
+
+test "someone with no team is told to join one" with test_tabs {
+  play(() => {
+    tab = joined("yaw").open_tab("/ride")
+    expect tab.is_visible("Join a team first.") and not tab.is_visible("Log the link")
   })
 }

@@ -8,6 +8,7 @@ import ./home_screen
 import ./join_screen
 import ./people_screen
 import ./reset_screens
+import ./ride_screen
 import ./sign_in { SignInForm }
 import ./stops_screen
 import ./team_screen

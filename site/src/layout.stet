@@ -40,7 +40,12 @@ pub view Shell(children: view()) in Layout {
       <nav>
         <NavLink to="/" icon={icons.trophy} label="Standings"/>
         if not @is_coordinator {
-          <NavLink to={team_address(@team?.id)} icon={icons.waypoints} label="My team"/>
+          if @team is some(team) {
+            <NavLink to="/ride" icon={icons.bus_front} label="Ride"/>
+            <NavLink to="/teams/{team.id}" icon={icons.waypoints} label="My team"/>
+          } else {
+            <NavLink to="/join" icon={icons.waypoints} label="Find a team"/>
+          }
         }
         <NavLink to="/stops" icon={icons.map_pin} label="Stops"/>
         if @is_coordinator { <NavLink to="/people" icon={icons.users} label="People"/> }
@@ -52,10 +57,6 @@ pub view Shell(children: view()) in Layout {
     </header>
     <main class="flow">children()</main>
   </div>
-}
-
-fn team_address(team_id: Text?) -> Href {
-  if team_id is some(id) { "/teams/{id}" } else { "/join" }
 }
 
 view NavLink(to: Href, icon: icons.Drawing, label: Str) {

@@ -1,0 +1,63 @@
+// How a link is shown in a list, and the buttons that go with it.
+import icons { Icon }
+import widgets/dialog
+import widgets/relative_time { RelativeTime }
+import widgets/toasts
+import ../../src/links { Link }
+import ../../src/rides
+import ./team_link { TeamLink }
+
+pub fn link_name(link: Link) -> Text { "{link.from} – {link.to}" }
+
+pub view LinkRow(link: Link) {
+  <li tabindex="-1">
+    <div>
+      <strong>{link_name(link)}</strong>
+      <small>
+        <TeamLink team={link.logged.team}/>
+        " · {link.logged.rider} · "
+        <RelativeTime at={link.logged.at} is_past={true}/>
+      </small>
+      if not link.note.is_blank() { <small class="note">"“{link.note.trim()}”"</small> }
+    </div>
+    <LinkButtons link={link}/>
+  </li>
+}
+
+pub view LinkButtons(link: Link) {
+  <div class="row-buttons">
+    if link.may_confirm {
+      <button class="small" aria-label="Confirm {link_name(link)}" on.click={await confirm(link)}>
+        <Icon name={icons.check}/>
+        "Confirm"
+      </button>
+    }
+    if link.may_take_back {
+      <button
+        class="ghost small"
+        aria-label="Take back {link_name(link)}"
+        on.click={await take_back(link)}
+      >
+        "Take back"
+      </button>
+    }
+  </div>
+}
+
+fn confirm(link: Link) {
+  question: Text = "Did you ride between {link.from} and {link.to}?"
+  detail =
+    "Confirm it only if you made the trip yourself, in either direction. This can't be undone."
+  if await dialog.confirm(question, detail: detail, accept: "Yes, I rode it") {
+    await Server.rides.confirm(link.id)
+    toasts.show("Confirmed. You've earned a bonus point.", kind: :success)
+  }
+}
+
+fn take_back(link: Link) {
+  question: Text = "Take back {link_name(link)}?"
+  detail = "Any team can then log it."
+  if await dialog.confirm(question, detail: detail, accept: "Take it back", is_destructive: true) {
+    await Server.rides.take_back(link.id)
+  }
+}

@@ -1,0 +1,78 @@
+// The form that logs a link.
+import calls
+import text_search
+import widgets/combobox { Combobox }
+import widgets/toasts
+import ../../src/rides
+import ../../src/stops { Stop }
+import ./layout { Field }
+
+pub view RideForm(all_stops: List<Stop>) {
+  var from_name = ""
+  var to_name = ""
+  var note = ""
+  live from = stop_named(all_stops, @from_name)
+  live to = stop_named(all_stops, @to_name)
+
+  fn log() {
+    (some(start), some(end)) =
+      (copy @from, copy @to) else fail calls.invalid("Choose both stops from the list.")
+    checked_note =
+      rides.Note.of(copy @note) else fail calls.invalid("Keep the note to 200 characters.")
+    _ = await Server.rides.log(start.id, end.id, checked_note)
+    toasts.show(
+      "Logged {start.name} – {end.name}. It counts once another team confirms it.",
+      kind: :success,
+    )
+
+    // The next leg of a journey starts where this one ended.
+    (@from_name, @to_name, @note) = (end.name, "", "")
+  }
+
+  <form class="card" on.submit={await log()}>
+    <h2>"Log a link"</h2>
+    <StopPicker label="Got on at" all_stops={all_stops} typed={edit @from_name}/>
+    <StopPicker label="Got off at" all_stops={all_stops} typed={edit @to_name}/>
+    <Field
+      label="Note (optional)"
+      value={edit @note}
+      maxlength="200"
+      placeholder="The fare, or where to board"
+    />
+    <button class="primary">"Log the link"</button>
+  </form>
+}
+
+fn stop_named(all_stops: [Stop], typed: Str) -> Stop? {
+  copy try all_stops.first_where(stop => text_search.equals_no_case(stop.name, typed.trim()))
+}
+
+view StopPicker(label: Str, all_stops: List<Stop>, edit typed: Text) {
+  live names = suggestions(all_stops, @typed)
+
+  <label>
+    {label}
+    <Combobox
+      text={@typed}
+      options={@names}
+      mode={:auto_highlight}
+      placeholder="Type a stop's name"
+      required
+      on.input={@typed = value}
+      on.pick={@typed = value}
+    >
+      view row(name) { {name} }
+    </Combobox>
+  </label>
+}
+
+// Names that begin with what's typed come first, so that "La" offers La before Ashaley Botwe.
+fn suggestions(all_stops: [Stop], typed: Str) -> List<Text> {
+  words = text_search.fold(typed.trim())
+  var names = all_stops
+    .filter(stop => not stop.is_retired and text_search.contains(stop.name, words))
+    .map(stop => copy stop.name)
+  names.sort_by(name => not text_search.fold(name).starts_with(words))
+  names.truncate(50)
+  names
+}

@@ -1,0 +1,75 @@
+// Where a rider logs a link, or confirms another team's.
+import icons { Icon }
+import text_search
+import ../../src/links { Link }
+import ../../src/rides
+import ../../src/stops
+import ../../src/teams
+import ./layout { Shell }
+import ./link_parts { LinkRow, link_name }
+import ./ride_form { RideForm }
+
+view RideScreen() at "/ride" in Shell {
+  live refusal = await Server.rides.refusal()
+  live team = await Server.teams.mine()
+  live all_stops = await Server.stops.list()
+  live waiting = await Server.links.waiting()
+
+  <title>"Ride"</title>
+  <header>
+    <hgroup>
+      <h1>"Just off a trotro?"</h1>
+      <p>"Log a new link for your team, or confirm another team's for a bonus point."</p>
+    </hgroup>
+  </header>
+  if @refusal is some(reason) {
+    <div class="empty">
+      <Icon name={icons.bus_front}/>
+      <p>{reason}</p>
+      <a class="button" href="/">"See the standings"</a>
+    </div>
+  } else {
+    <div class="ride">
+      <RideForm all_stops={@all_stops}/>
+      <div class="stack">
+        <ToConfirm links={@waiting.filter(link => link.may_confirm)}/>
+        <OursWaiting links={@waiting.filter(link => @team?.id == link.logged.team.id)}/>
+      </div>
+    </div>
+  }
+}
+
+view ToConfirm(links: List<Link>) {
+  var search = ""
+  live found = links.filter(link => text_search.contains(link_name(link), @search.trim()))
+
+  <section id="to-confirm" class="stack">
+    <h2>"For you to confirm " <span class="badge">"{links.size}"</span></h2>
+    if links.is_empty() {
+      <p class="muted">"No other team has a link waiting."</p>
+    } else {
+      <input
+        type="search"
+        aria-label="Near which stop?"
+        placeholder="Near which stop?"
+        value={edit @search}
+      />
+      if @found.is_empty() { <p class="muted">"Nothing is waiting at that stop."</p> }
+      <ul class="list" tabindex="-1">
+        for link in @found { <LinkRow link={link}/> }
+      </ul>
+    }
+  </section>
+}
+
+view OursWaiting(links: List<Link>) {
+  <section id="ours-waiting" class="stack">
+    <h2>"Your team is waiting on " <span class="badge">"{links.size}"</span></h2>
+    if links.is_empty() {
+      <p class="muted">"Links that you log wait here until a rival confirms them."</p>
+    }
+    <ul class="list" tabindex="-1">
+      for link in links { <LinkRow link={link}/> }
+    </ul>
+  </section>
+}

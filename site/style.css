@@ -25,11 +25,17 @@ fieldset[name=code] { display: contents }
 .color-5 { --color: light-dark(#00798c, #4fd4e6) }
 .color-6 { --color: light-dark(#c2267d, #ff8ac5) }
 .color-7 { --color: light-dark(#6b4a2b, #c9a581) }
+.shared { --color: var(--foreground) }
 .faint { --color: light-dark(#9a9684, #7b7a6f) }
 
 /* A map, with what explains it alongside. */
 .beside { display: grid; gap: 2rem; align-items: start; grid-template-columns: minmax(0, 1fr) }
-@media (min-width: 60rem) { .beside { grid-template-columns: minmax(0, 1fr) 23rem } }
+@media (min-width: 60rem) {
+  .beside { grid-template-columns: minmax(0, 1fr) 23rem }
+  .beside.flipped { grid-template-columns: 23rem minmax(0, 1fr) }
+}
+.beside > section { --gap: 0.75rem }
+h2 > small { font-weight: 400 }
 @media screen { .stop-table { max-height: 27rem } }
 
 .team { display: inline-flex; align-items: baseline; gap: 0.4em; color: inherit; text-decoration: none }
@@ -42,3 +48,27 @@ fieldset[name=code] { display: contents }
 .ride section { --gap: 0.75rem }
 @media (min-width: 50rem) { .ride { grid-template-columns: 24rem minmax(0, 1fr) } }
 .note { font-style: italic; overflow-wrap: anywhere }
+
+/* The banner is painted like a trotro, with a stripe in Ghana's colors. */
+.banner {
+  padding: 1.5rem 1.5rem 1.9rem;
+  border-radius: calc(var(--radius) * 2);
+  color: #fff;
+  background: linear-gradient(90deg, #ce1126 33.3%, #fcd116 0 66.6%, #19a463 0) bottom / 100% 0.4rem no-repeat #0c3b2a;
+}
+.banner :is(h1, p) { color: inherit }
+.banner p { opacity: 0.85 }
+.banner .button { border-color: transparent; background: #fcd116; color: #1c1a05; font-weight: 600 }
+
+.leaderboard { display: grid; gap: 0.25rem; margin: 0; padding: 0; list-style: none }
+.leaderboard li { position: relative; display: grid; grid-template-columns: 1.75rem minmax(0, 1fr) 2.75rem; gap: 0.75rem; align-items: center; padding: 0.6rem 0.75rem; border-radius: var(--radius) }
+.leaderboard li:hover { background: var(--muted) }
+.leaderboard li.own { background: var(--selected) }
+.leaderboard a { color: inherit; font-weight: 600; text-decoration: none; overflow-wrap: anywhere }
+.leaderboard a::after { content: ""; position: absolute; inset: 0 }
+.leaderboard small { color: var(--muted-foreground) }
+.place { display: grid; place-items: center; height: 1.75rem; border-radius: 50%; background: var(--color); color: var(--background); font-weight: 700 }
+.bar { height: 0.4rem; margin-block: 0.3rem 0.15rem; border-radius: 1rem; background: var(--accent) }
+.bar > div { height: 100%; border-radius: inherit; background: var(--color); transition: width 0.4s }
+.score { display: grid; text-align: end; line-height: 1.1 }
+.score b { font-size: 1.5rem; font-variant-numeric: tabular-nums }

@@ -18,8 +18,8 @@ test "each route keeps users apart" with scenarios {
     :shared("/_calls/links/waiting"),
     :shared("/_calls/rides/log"),
     :shared("/_calls/rides/confirm"),
+    :shared("/_calls/standings/overview"),
     :shared("/_calls/stops/list"),
-    :shared("/_calls/teams/list"),
     :shared("/_calls/teams/roster"),
     :shared("/_calls/teams/join"),  // A code works for whoever has it.
   ])

@@ -7,6 +7,7 @@ import ./links
 import ./people
 import ./reset
 import ./rides
+import ./standings
 import ./state { database }
 import ./stops
 import ./teams
@@ -25,6 +26,7 @@ pub fn add(edit router: backend.Router) {
   people.add_routes(edit router)
   reset.add_routes(edit router)
   rides.add_routes(edit router)
+  standings.add_routes(edit router)
   stops.add_routes(edit router)
   teams.add_routes(edit router)
   backend.add_sign_out(edit router, database)

@@ -18,10 +18,6 @@ pub fn tag(db: State, id: Str) -> TeamTag {
   TeamTag { id, name: team.name, color: team.color }
 }
 
-export query list(_user: User, db: State) -> List<TeamTag> {
-  db.teams.all().keys().map(id => tag(db, id))
-}
-
 export query mine(user: User, db: State) -> TeamTag? { tag(db, try db.team_of(user.id)) }
 
 pub data Teammate { name: Text }

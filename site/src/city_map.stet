@@ -1,6 +1,7 @@
 // A map of stops, and of lines between them.
 import extra/zoomable { Zoom, Zoomable }
 import ../../share/position { Position }
+import ../../src/stops { Stop }
 import ./map_layout { Frame, Place, Point }
 
 // A color is one of the eight in style.css, counted round and round. A dot that has none is faint.
@@ -9,7 +10,26 @@ pub data Dot { key id: Int, name: Text, position: Position, color: Int? = none }
 pub type Stroke = confirmed | waiting | suggested
 pub data Line { from: Dot, to: Dot, stroke: Stroke, color: Int? = none }
 
+// The color of a stop that's in use, but isn't any one team's.
+pub const shared = -1
+
+pub fn dot_for(stop: Stop, color: Int? = none) -> Dot {
+  Dot { id: stop.id, name: stop.name, position: stop.position, color }
+}
+
+// It's none if a stop is missing, as one can be for a moment while the screen's queries catch up.
+pub fn line_between(
+  dots: Map<Int, Dot>,
+  from: Int,
+  to: Int,
+  stroke: Stroke,
+  color: Int? = none,
+) -> Line? {
+  Line { from: try dots.get(from), to: try dots.get(to), stroke, color }
+}
+
 pub fn color_class(color: Int?) -> HtmlName {
+  if color == shared { return "shared" }
   if color is some(number) { "color-{number % 8}" } else { "faint" }
 }
 

@@ -3,13 +3,13 @@ import icons { Icon }
 import widgets/dialog
 import widgets/relative_time { RelativeTime }
 import widgets/toasts
-import ../../src/links { Link }
+import ../../src/links { Link, Status }
 import ../../src/rides
 import ./team_link { TeamLink }
 
 pub fn link_name(link: Link) -> Text { "{link.from} – {link.to}" }
 
-pub view LinkRow(link: Link) {
+pub view LinkRow(link: Link, shows_status: Bool = false) {
   <li tabindex="-1">
     <div>
       <strong>{link_name(link)}</strong>
@@ -20,8 +20,19 @@ pub view LinkRow(link: Link) {
       </small>
       if not link.note.is_blank() { <small class="note">"“{link.note.trim()}”"</small> }
     </div>
-    <LinkButtons link={link}/>
+    if shows_status and not link.may_confirm and not link.may_take_back {
+      <StatusBadge status={link.status}/>
+    } else {
+      <LinkButtons link={link}/>
+    }
   </li>
+}
+
+pub view StatusBadge(status: Status) {
+  match status {
+    :waiting => <span class="badge warning">"Waiting"</span>
+    :confirmed => <span class="badge success">"Confirmed"</span>
+  }
 }
 
 pub view LinkButtons(link: Link) {

@@ -42,7 +42,7 @@ pub view StopEditor(stop: Stop, others: List<Stop>, on.close) {
 }
 
 view StopFields(edit stop: Draft<Details>, others: List<Stop>, on.cancel) {
-  live dots = others.map(other => Dot { id: other.id, name: other.name, position: other.position })
+  live dots = others.map(other => city_map.dot_for(other))
   live pin: List<Dot> = if @stop.position.value() is some(position) {
     [Dot { id: 0, name: @stop.name.text(), position, color: 1 }]
   } else {

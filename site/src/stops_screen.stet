@@ -5,7 +5,7 @@ import extra/data_table
 import widgets/dialog
 import ../../src/account
 import ../../src/stops { Stop }
-import ./city_map { CityMap, Dot }
+import ./city_map { CityMap, dot_for }
 import ./layout { Shell }
 import ./stop_forms { NewStopDialog, StopEditor }
 
@@ -34,7 +34,7 @@ view StopsScreen() at "/stops" in Shell {
     <div class="beside">
       <CityMap
         label="Map of the stops"
-        dots={@all_stops.map(dot_for)}
+        dots={@all_stops.map(stop => dot_for(stop, if stop.is_retired { none } else { 0 }))}
         focus={@all_stops.map(stop => stop.position)}
       />
       <StopTable rows={@all_stops} is_coordinator={@is_coordinator} on.edit={@editing_id = value}/>
@@ -49,15 +49,6 @@ view StopsScreen() at "/stops" in Shell {
       others={@all_stops.filter(other => other.id != stop.id)}
       on.close={@editing_id = none}
     />
-  }
-}
-
-fn dot_for(stop: Stop) -> Dot {
-  Dot {
-    id: stop.id,
-    name: stop.name,
-    position: stop.position,
-    color: if stop.is_retired { none } else { 0 },
   }
 }
 

@@ -10,3 +10,11 @@ pub type Longitude = Degrees
   where -0.8 <= it <= 0.8, "Enter a longitude near Accra, from -0.8 to 0.8."
 
 pub data Position { latitude: Latitude, longitude: Longitude }
+
+// In a straight line. Near the equator, a degree is about 111 km both ways.
+pub fn kilometers_between(a: Position, b: Position) -> F64 {
+  (north, east) = (to_float(a.latitude - b.latitude), to_float(a.longitude - b.longitude))
+  111.0 * (north * north + east * east).sqrt()
+}
+
+pub fn to_float(degrees: Degrees) -> F64 { F64(degrees.units) / 100_000.0 }

@@ -72,3 +72,15 @@ h2 > small { font-weight: 400 }
 .bar > div { height: 100%; border-radius: inherit; background: var(--color); transition: width 0.4s }
 .score { display: grid; text-align: end; line-height: 1.1 }
 .score b { font-size: 1.5rem; font-variant-numeric: tabular-nums }
+
+.network, .clusters { --gap: 0.75rem }
+.cluster { display: grid; gap: 0.4rem; padding: 0.85rem 1rem; border: 1px solid var(--border); border-inline-start: 0.35rem solid var(--color); border-radius: var(--radius) }
+.cluster h2 { display: flex; justify-content: space-between; align-items: center; font-size: 1rem }
+.hint { display: grid; gap: 0.25rem; justify-items: start; padding-top: 0.5rem; border-top: 1px solid var(--border) }
+.legend { display: flex; flex-wrap: wrap; gap: 0.25rem 1.25rem; margin: 0; padding: 0; list-style: none; color: var(--muted-foreground) }
+.legend li { margin: 0 }
+.legend li::before { content: ""; display: inline-block; width: 1.75rem; margin-inline-end: 0.5rem; vertical-align: middle; border-top: 4px solid light-dark(#0b7a4b, #3ecf8e) }
+.legend .waiting::before { border-top: 2px dashed var(--muted-foreground) }
+.legend .suggested::before { border-top: 4px dotted var(--foreground) }
+header.compact > button { flex: none }
+main > .stats { margin-bottom: 1.5rem }

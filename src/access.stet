@@ -1,5 +1,8 @@
 // Who may do what. Queries and mutations get their rows from these functions, and don't test the
 // user themselves. An export that takes `Staff` is for coordinators.
+//
+// Each `refusal` says why the user may not do something, or is none if they may. The queries ask
+// them too, so the page offers only what the server would allow.
 import calls
 import server/backend { User }
 import server/private_rows
@@ -33,11 +36,10 @@ pub fn check_may_join(db: State, user: User) {
   if db.riders.has(user.id) { fail calls.invalid("You're already on a team.") }
 }
 
-pub fn check_may_leave(db: State, user: User, team_id: Str) {
-  if db.team_of(user.id) != team_id { fail calls.forbidden("You aren't on that team.") }
-  if db.has_ridden(user.id) {
-    fail calls.forbidden("You've ridden for this team, so you stay on it.")
-  }
+pub fn leave_refusal(db: State, user: User, team_id: Str) -> Str? {
+  if db.team_of(user.id) != team_id { return "You aren't on that team." }
+  if db.has_ridden(user.id) { return "You've ridden for this team, so you stay on it." }
+  none
 }
 
 // It's none unless the user is on that team.
@@ -60,8 +62,6 @@ pub fn team_with_code(db: State, code: Str) -> Text? {
 }
 
 // ## Links
-// Each `refusal` says why the user may not do something, or is none if they may. The queries ask
-// them too, so the page offers only what the server would allow.
 
 pub fn link(db: State, id: Str) -> Link {
   db.links.get(id) else fail calls.invalid("That link has been taken back.")

@@ -16,6 +16,7 @@ test "each route keeps users apart" with scenarios {
     :shared("/_calls/account/join"),
     :shared("/_calls/reset/*"),
     :shared("/_calls/links/waiting"),
+    :shared("/_calls/networks/of_team"),
     :shared("/_calls/rides/log"),
     :shared("/_calls/rides/confirm"),
     :shared("/_calls/standings/overview"),

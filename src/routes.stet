@@ -4,6 +4,7 @@ import server/http
 import ./account
 import ./account_mail
 import ./links
+import ./networks
 import ./people
 import ./reset
 import ./rides
@@ -23,6 +24,7 @@ pub fn config() -> http.Config {
 pub fn add(edit router: backend.Router) {
   account.add_routes(edit router)
   links.add_routes(edit router)
+  networks.add_routes(edit router)
   people.add_routes(edit router)
   reset.add_routes(edit router)
   rides.add_routes(edit router)

@@ -22,7 +22,7 @@ pub fn edges_of(links: [Link], team_id: Str) -> List<Edge> {
   links.filter(link => link.status() is :confirmed and link.logged.team_id == team_id).map(edge_of)
 }
 
-fn edge_of(link: Link) -> Edge { Edge { from: link.from, to: link.to } }
+pub fn edge_of(link: Link) -> Edge { Edge { from: link.from, to: link.to } }
 
 pub data Tally { stops: Int, bonus: Int }
 

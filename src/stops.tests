@@ -120,7 +120,7 @@ test "pressing the map fills in a stop's position" with test_tabs {
   play(() => {
     tab = signed_in("admin").open_tab("/stops")
     tab.click("Add a stop")
-    tab.click(css("dialog svg[role=img]"))
+    tab.click(css("dialog svg:has(.sea)"))
 
     // That's the middle of the map, which is of central Accra while there are no stops.
     expect ((tab.value("Latitude").to_float() else 0.0) - 5.615).abs() < 0.002

@@ -6,6 +6,7 @@ import ./access
 import ./account
 import ./join_codes
 import ./records { Rider, Team }
+import ./scoring
 import ./state { State }
 
 pub type TeamName = records.Name
@@ -20,23 +21,35 @@ pub fn tag(db: State, id: Str) -> TeamTag {
 
 export query mine(user: User, db: State) -> TeamTag? { tag(db, try db.team_of(user.id)) }
 
-pub data Teammate { name: Text }
+pub data Teammate { name: Text, logged: Int, bonus: Int }
 pub data Roster { team: TeamTag, riders: List<Teammate>, may_rename: Bool }
 
 export query roster(user: User, db: State, id: Text) -> Roster {
   rider_ids = db.riders.all_with_key(it => it.team, id).keys()
   Roster {
     team: tag(db, id),
-    riders: rider_ids.map(rider_id => Teammate { name: account.name_of(db, rider_id) }),
+    riders: rider_ids.map(rider_id => teammate_with(db, rider_id)),
     may_rename: access.may_rename(db, user, id),
   }
 }
 
+fn teammate_with(db: State, id: Str) -> Teammate {
+  ridden = db.links.all_with_key(it => it.rider, Text(id)).values()
+  Teammate {
+    name: account.name_of(db, id),
+    logged: ridden.count(link => link.logged.rider_id == id),
+    bonus: scoring.rider_bonuses(ridden).get(id) else 0,
+  }
+}
+
 // What only a team's own riders are shown.
-pub data Membership { join_code: Text }
+pub data Membership { join_code: Text, may_leave: Bool }
 
 export query membership(user: User, db: State, id: Text) -> Membership? {
-  Membership { join_code: try access.join_code(db, user, id) }
+  Membership {
+    join_code: try access.join_code(db, user, id),
+    may_leave: access.leave_refusal(db, user, id) is none,
+  }
 }
 
 // Returns the new team's id. A transaction can't draw a random code, so that's done first.
@@ -70,7 +83,7 @@ export mutation join(user: User, edit db: State, code: Text) -> Text {
 
 // The team is named, so that an old screen can't take someone off one that they've joined since.
 export mutation leave(user: User, edit db: State, id: Text) {
-  access.check_may_leave(db, user, id)
+  if access.leave_refusal(db, user, id) is some(reason) { fail calls.forbidden(reason) }
   db.riders.remove(user.id)
   if db.riders.count_by(it => it.team, id) == 0 {
     db.teams.remove(id)

@@ -1,4 +1,3 @@
-div { width: 100% }
 svg { display: block; width: 100%; background: var(--land) }
 .sea { fill: var(--sea) }
 line { stroke: var(--color); stroke-linecap: round }

@@ -66,14 +66,16 @@ pub view CityMap(
 
   <Zoomable label={label} zoom={edit @zoom} class="map">
     // Whatever a press here does, a field beside the map does for the keyboard.
-    <div role="presentation" on.click={pick(event.x / event.width, event.y / event.height)}>
-      <svg viewBox="0 0 {@frame.width} {@frame.height}" role="img" aria-label={label}>
-        <polygon class="sea" points={@frame.sea()}/>
-        for i, line in lines key i { <MapLine line={line} frame={@frame} unit={@unit}/> }
-        for dot in dots { <MapDot dot={dot} frame={@frame} unit={@unit}/> }
-        <MapLabels dots={dots} frame={@frame} text_size={11.5 * @unit}/>
-      </svg>
-    </div>
+    <svg
+      viewBox="0 0 {@frame.width} {@frame.height}"
+      role="presentation"
+      on.click={pick(event.x / event.width, event.y / event.height)}
+    >
+      <polygon class="sea" points={@frame.sea()}/>
+      for i, line in lines key i { <MapLine line={line} frame={@frame} unit={@unit}/> }
+      for dot in dots { <MapDot dot={dot} frame={@frame} unit={@unit}/> }
+      <MapLabels dots={dots} frame={@frame} text_size={11.5 * @unit}/>
+    </svg>
   </Zoomable>
 }
 

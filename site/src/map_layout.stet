@@ -1,6 +1,6 @@
 // Where things go on a map. Accra is near enough to the equator that a degree is as wide as it's
 // tall, so the projection is a plain scale.
-import ../../share/position { Degrees, Latitude, Longitude, Position }
+import ../../share/position { Degrees, Latitude, Longitude, Position, to_float }
 
 pub data Point { x: F64, y: F64 }
 
@@ -36,8 +36,6 @@ fn extent(numbers: [F64]) -> (F64, F64) {
   for number in numbers { (low, high) = (min(low, number), max(high, number)) }
   (low, high)
 }
-
-fn to_float(degrees: Degrees) -> F64 { F64(degrees.units) / 100_000.0 }
 
 pub fn Frame.point(self, position: Position) -> Point {
   Point {

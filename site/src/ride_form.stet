@@ -7,9 +7,9 @@ import ../../src/rides
 import ../../src/stops { Stop }
 import ./layout { Field }
 
-pub view RideForm(all_stops: List<Stop>) {
-  var from_name = ""
-  var to_name = ""
+pub view RideForm(all_stops: List<Stop>, first_from: Int?, first_to: Int?) {
+  var from_name = name_of(all_stops, first_from)
+  var to_name = name_of(all_stops, first_to)
   var note = ""
   live from = stop_named(all_stops, @from_name)
   live to = stop_named(all_stops, @to_name)
@@ -41,6 +41,10 @@ pub view RideForm(all_stops: List<Stop>) {
     />
     <button class="primary">"Log the link"</button>
   </form>
+}
+
+fn name_of(all_stops: [Stop], id: Int?) -> Text {
+  all_stops.first_where(stop => id == stop.id)?.name else ""
 }
 
 fn stop_named(all_stops: [Stop], typed: Str) -> Stop? {

@@ -9,7 +9,8 @@ import ./layout { Shell }
 import ./link_parts { LinkRow, link_name }
 import ./ride_form { RideForm }
 
-view RideScreen() at "/ride" in Shell {
+// A hint on the team's screen passes the ids of two stops to fill in.
+view RideScreen(from: Int? = none, to: Int? = none) at "/ride" in Shell {
   live refusal = await Server.rides.refusal()
   live team = await Server.teams.mine()
   live all_stops = await Server.stops.list()
@@ -30,7 +31,7 @@ view RideScreen() at "/ride" in Shell {
     </div>
   } else {
     <div class="ride">
-      <RideForm all_stops={@all_stops}/>
+      <RideForm all_stops={@all_stops} first_from={from} first_to={to}/>
       <div class="stack">
         <ToConfirm links={@waiting.filter(link => link.may_confirm)}/>
         <OursWaiting links={@waiting.filter(link => @team?.id == link.logged.team.id)}/>

@@ -14,7 +14,13 @@ pub view Riders(riders: List<Teammate>) {
     <h2>"Riders"</h2>
     <ul class="list riders">
       for i, rider in riders key i {
-        <li><Avatar name={rider.name}/><div><strong>{rider.name}</strong></div></li>
+        <li>
+          <Avatar name={rider.name}/>
+          <div>
+            <strong>{rider.name}</strong>
+            <small>"{rider.logged} logged · {rider.bonus} bonus"</small>
+          </div>
+        </li>
       }
     </ul>
   </section>
@@ -39,7 +45,9 @@ pub view MembershipCard(team: TeamTag, membership: Membership) {
     <p class="join-code">{membership.join_code}</p>
     <div class="row">
       <button on.click={await copy_code()}><Icon name={icons.clipboard}/>"Copy the code"</button>
-      <button class="ghost" on.click={await leave()}>"Leave the team"</button>
+      if membership.may_leave {
+        <button class="ghost" on.click={await leave()}>"Leave the team"</button>
+      }
     </div>
   </div>
 }

@@ -1,22 +1,91 @@
-// A team, and its riders.
+// A team's network, drawn as its separate clusters, and its riders.
+import ../../src/networks { Network }
+import ../../src/rides
+import ../../src/standings { Standing }
+import ../../src/stops { Stop }
 import ../../src/teams
+import ./city_map { CityMap, Dot, Line }
+import ./cluster_list { ClusterList }
 import ./layout { Shell }
-import ./team_link { Swatch }
 import ./team_roster { MembershipCard, RenameButton, Riders }
 
 view TeamScreen(id: Text) at "/teams/{id}" in Shell {
   live roster = await Server.teams.roster(id)
   live membership = await Server.teams.membership(id)
+  live network = await Server.networks.of_team(id)
+  live all_stops = await Server.stops.list()
+  live ride_refusal = await Server.rides.refusal()
+  live dots = dots_for(@network, @all_stops)
 
   <title>{@roster.team.name}</title>
-  <header>
-    <h1><Swatch color={@roster.team.color}/> " {@roster.team.name}"</h1>
+  <header class="compact">
+    <h1>{@roster.team.name}</h1>
     if @roster.may_rename { <RenameButton team={@roster.team}/> }
   </header>
+  <Figures standing={@network.standing} cluster_count={@network.clusters.size}/>
   <div class="beside">
+    <NetworkMap network={@network} dots={@dots}/>
+    <ClusterList
+      clusters={@network.clusters}
+      dots={@dots}
+      may_ride={@membership is not none and @ride_refusal is none}
+    />
     <Riders riders={@roster.riders}/>
     if @membership is some(membership) {
       <MembershipCard team={@roster.team} membership={membership}/>
     }
+  </div>
+}
+
+view Figures(standing: Standing, cluster_count: Int) {
+  <dl class="stats">
+    <div><dt>"Score"</dt><dd>{standing.stops.with_noun("stop", "stops")}</dd></div>
+    <div><dt>"Place"</dt><dd>"No. {standing.place}"</dd></div>
+    <div><dt>"Clusters"</dt><dd>"{cluster_count}"</dd></div>
+    <div><dt>"Bonus points"</dt><dd>"{standing.bonus}"</dd></div>
+  </dl>
+}
+
+// Every stop by its id, in the color of its cluster if it's in one.
+fn dots_for(network: Network, all_stops: [Stop]) -> Map<Int, Dot> {
+  var dots = Map.of(all_stops, stop => (stop.id, city_map.dot_for(stop)))
+  for number, cluster in network.clusters {
+    for id in cluster.stops {
+      if edit dots.get(id) is some(dot) { dot.color = cluster_list.color_of(number) }
+    }
+  }
+
+  dots
+}
+
+fn lines_for(network: Network, dots: Map<Int, Dot>) -> List<Line> {
+  waiting = network.waiting.filter_map(it => city_map.line_between(dots, it.from, it.to, :waiting))
+  suggested = network.clusters.filter_map(cluster => {
+    :to_ride(edge) = try cluster.bridge else return none
+    city_map.line_between(dots, edge.from, edge.to, :suggested)
+  })
+
+  confirmed = network.confirmed.filter_map(edge => {
+    city_map.line_between(dots, edge.from, edge.to, :confirmed, dots.get(edge.from)?.color)
+  })
+
+  waiting + suggested + confirmed
+}
+
+view NetworkMap(network: Network, dots: Map<Int, Dot>) {
+  live lines = lines_for(network, dots)
+
+  <div class="stack network">
+    <CityMap
+      label="The clusters of {network.standing.team.name}"
+      dots={dots.values()}
+      lines={@lines}
+      focus={@lines.flat_map(line => [line.from.position, line.to.position])}
+    />
+    <ul class="legend">
+      <li class="confirmed">"Confirmed"</li>
+      <li class="waiting">"Waiting"</li>
+      <li class="suggested">"Would merge two clusters"</li>
+    </ul>
   </div>
 }

@@ -84,3 +84,4 @@ h2 > small { font-weight: 400 }
 .legend .suggested::before { border-top: 4px dotted var(--foreground) }
 header.compact > button { flex: none }
 main > .stats { margin-bottom: 1.5rem }
+.outlook { display: grid; gap: 0.5rem }

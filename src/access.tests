@@ -17,6 +17,7 @@ test "each route keeps users apart" with scenarios {
     :shared("/_calls/reset/*"),
     :shared("/_calls/links/waiting"),
     :shared("/_calls/networks/of_team"),
+    :shared("/_calls/rides/outlook"),
     :shared("/_calls/rides/log"),
     :shared("/_calls/rides/confirm"),
     :shared("/_calls/standings/overview"),

@@ -2,13 +2,45 @@
 import calls
 import server/backend { Now, Tx, User }
 import ./access
+import ./clusters { Edge }
+import ./links
 import ./records { Link }
+import ./scoring
 import ./state { State }
 
 pub type Note = records.Note
 
 // Says why the user can't log or confirm anything, or is none if they can.
 export query refusal(user: User, db: State) -> Text? { Text(try access.ride_refusal(db, user)) }
+
+// What would come of logging a link.
+pub type Outlook =
+  | free(Gain)
+  | confirmable(links.Link)  // Another team logged it first, and it's waiting.
+  | refused(Text)
+
+// The team's score now, and if this link alone were confirmed.
+pub data Gain { score: Int, score_then: Int, merges_clusters: Bool }
+
+export query outlook(user: User, now: Now, db: State, from: Int, to: Int) -> Outlook {
+  if db.link_between(from, to) is some((id, link))
+      and access.confirm_refusal(db, user, link) is none {
+    return :confirmable(links.shown(db, user, id, link))
+  }
+
+  ride = access.ride(db, user, now) catch e { return :refused(e.message) }
+  check_is_free(db, user, from, to) catch e { return :refused(e.message) }
+  :free(gain(scoring.edges_of(db.links.all().values(), ride.team_id), Edge { from, to }))
+}
+
+fn gain(edges: List<Edge>, added: Edge) -> Gain {
+  grown = edges + [added]
+  Gain {
+    score: clusters.score(edges),
+    score_then: clusters.score(grown),
+    merges_clusters: clusters.find(grown).size < clusters.find(edges).size,
+  }
+}
 
 // Returns the new link's id.
 export mutation log(

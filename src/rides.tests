@@ -6,6 +6,7 @@ import ./account { joined, signed_in }
 import ./links
 import ./main { play }
 import ./people { invited }
+import ./standings { contest_under_way }
 import ./stops { stop_named }
 import ./teams { founder, team_id, teammate }
 
@@ -219,5 +220,37 @@ test "someone with no team is told to join one" with test_tabs {
   play(() => {
     tab = joined("yaw").open_tab("/ride")
     expect tab.is_visible("Join a team first.") and not tab.is_visible("Log the link")
+  })
+}
+
+test "the form says what a link would do for the team's score" with test_tabs {
+  play(() => {
+    tab = contest_under_way().ama.open_tab("/ride")
+    merges = "It's free, and it would merge two of your clusters."
+    for (from, to, outlook) in [
+      ("Circle", "Tudu", "It's free. Once it's confirmed, your score goes from 4 to 5 stops."),
+      ("Circle", "Osu", "It's free. Your score would stay at 4 stops for now."),
+      ("Legon", "Osu", "{merges} Once it's confirmed, your score goes from 4 to 7 stops."),
+      ("Lapaz", "Haatso", "{merges} Once it's confirmed, your score goes from 4 to 5 stops."),
+      ("La", "Osu", "Your team has already logged that link."),
+      ("Kaneshie", "Circle", "Lions logged that link first."),
+      ("Osu", "Osu", "Choose two different stops."),
+    ] {
+      fill_in(tab, from, to)
+      expect tab.texts(css(".outlook p")) == [outlook]
+    }
+  })
+}
+
+test "a rider who enters a rival's waiting link can confirm it from the form" with test_tabs {
+  play(() => {
+    (ama, kofi) = two_rivals()
+    _ = log_ride(ama, "Circle", "Osu")
+    tab = kofi.open_tab("/ride")
+    fill_in(tab, "Osu", "Circle")
+    tab.press("escape")
+    tab.click("Confirm their link")
+    tab.click("Yes, I rode it")
+    expect kofi.send(Server.links.waiting()).is_empty() and tab.value("Got on at") == "Circle"
   })
 }

@@ -38,7 +38,11 @@ pub view StatusBadge(status: Status) {
 pub view LinkButtons(link: Link) {
   <div class="row-buttons">
     if link.may_confirm {
-      <button class="small" aria-label="Confirm {link_name(link)}" on.click={await confirm(link)}>
+      <button
+        class="small"
+        aria-label="Confirm {link_name(link)}"
+        on.click={_ = await confirm(link)}
+      >
         <Icon name={icons.check}/>
         "Confirm"
       </button>
@@ -55,14 +59,15 @@ pub view LinkButtons(link: Link) {
   </div>
 }
 
-fn confirm(link: Link) {
+// Returns whether they went through with it.
+pub fn confirm(link: Link) -> Bool {
   question: Text = "Did you ride between {link.from} and {link.to}?"
   detail =
     "Confirm it only if you made the trip yourself, in either direction. This can't be undone."
-  if await dialog.confirm(question, detail: detail, accept: "Yes, I rode it") {
-    await Server.rides.confirm(link.id)
-    toasts.show("Confirmed. You've earned a bonus point.", kind: :success)
-  }
+  if not await dialog.confirm(question, detail: detail, accept: "Yes, I rode it") { return false }
+  await Server.rides.confirm(link.id)
+  toasts.show("Confirmed. You've earned a bonus point.", kind: :success)
+  true
 }
 
 fn take_back(link: Link) {

@@ -3,9 +3,10 @@ import calls
 import text_search
 import widgets/combobox { Combobox }
 import widgets/toasts
-import ../../src/rides
+import ../../src/rides { Gain }
 import ../../src/stops { Stop }
 import ./layout { Field }
+import ./link_parts
 
 pub view RideForm(all_stops: List<Stop>, first_from: Int?, first_to: Int?) {
   var from_name = name_of(all_stops, first_from)
@@ -24,10 +25,10 @@ pub view RideForm(all_stops: List<Stop>, first_from: Int?, first_to: Int?) {
       "Logged {start.name} – {end.name}. It counts once another team confirms it.",
       kind: :success,
     )
-
-    // The next leg of a journey starts where this one ended.
-    (@from_name, @to_name, @note) = (end.name, "", "")
+    start_next_leg()
   }
+
+  fn start_next_leg() { (@from_name, @to_name, @note) = (copy @to_name, "", "") }
 
   <form class="card" on.submit={await log()}>
     <h2>"Log a link"</h2>
@@ -39,8 +40,46 @@ pub view RideForm(all_stops: List<Stop>, first_from: Int?, first_to: Int?) {
       maxlength="200"
       placeholder="The fare, or where to board"
     />
+    if @from is some(from) and @to is some(to) {
+      <OutlookNote from={from.id} to={to.id} on.confirm={start_next_leg()}/>
+    }
     <button class="primary">"Log the link"</button>
   </form>
+}
+
+// Says what logging the link would do, before the rider presses.
+view OutlookNote(from: Int, to: Int, on.confirm) {
+  live outlook = Server.rides.outlook(from, to)
+
+  <div role="status" class="outlook">
+    match @outlook {
+      none => {}
+      some(:free(gain)) => <p class="alert success">{describe(gain)}</p>
+      some(:refused(reason)) => <p class="alert warning">{reason}</p>
+      some(:confirmable(link)) => {
+        <p class="alert warning">
+          "{link.logged.team.name} got there first, but you can earn a bonus point."
+        </p>
+        <button type="button" on.click={if await link_parts.confirm(link) { await on.confirm() }}>
+          "Confirm their link"
+        </button>
+      }
+    }
+  </div>
+}
+
+fn describe(gain: Gain) -> Text {
+  start = if gain.merges_clusters {
+    "It's free, and it would merge two of your clusters."
+  } else {
+    "It's free."
+  }
+
+  if gain.score_then > gain.score {
+    "{start} Once it's confirmed, your score goes from {gain.score} to {gain.score_then} stops."
+  } else {
+    "{start} Your score would stay at {gain.score} stops for now."
+  }
 }
 
 fn name_of(all_stops: [Stop], id: Int?) -> Text {

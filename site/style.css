@@ -47,7 +47,7 @@ h2 > small { font-weight: 400 }
 .ride > .stack { --gap: 2rem }
 .ride section { --gap: 0.75rem }
 @media (min-width: 50rem) { .ride { grid-template-columns: 24rem minmax(0, 1fr) } }
-.note { font-style: italic; overflow-wrap: anywhere }
+.note { display: block; font-style: italic; overflow-wrap: anywhere }
 
 /* The banner is painted like a trotro, with a stripe in Ghana's colors. */
 .banner {

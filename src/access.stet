@@ -89,7 +89,8 @@ pub fn confirm_refusal(db: State, user: User, saved: Link) -> Str? {
     == (ride_refusal(db, user) is none
       and db.riders.row(user.id)?.team_id != saved.logged.team_id
       and user.id != saved.logged.rider_id
-      and saved.confirmed is none)
+      and saved.confirmed is none
+      and saved.struck is none)
 
   if ride_refusal(db, user) is some(reason) { return reason }
   if db.team_of(user.id) == saved.logged.team_id or user.id == saved.logged.rider_id {
@@ -99,6 +100,7 @@ pub fn confirm_refusal(db: State, user: User, saved: Link) -> Str? {
   match saved.status() {
     :waiting => none
     :confirmed => "That link has already been confirmed."
+    :struck => "A coordinator has struck that link."
   }
 }
 
@@ -111,5 +113,6 @@ pub fn take_back_refusal(db: State, user: User, saved: Link) -> Str? {
   match saved.status() {
     :waiting => none
     :confirmed => "That link has been confirmed, so only a coordinator can strike it."
+    :struck => "A coordinator has struck that link."
   }
 }

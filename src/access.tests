@@ -15,7 +15,7 @@ test "each route keeps users apart" with scenarios {
   access_test.run(play, set_up_users, [
     :shared("/_calls/account/join"),
     :shared("/_calls/reset/*"),
-    :shared("/_calls/links/waiting"),
+    :shared("/_calls/links/*"),
     :shared("/_calls/networks/of_team"),
     :shared("/_calls/rides/outlook"),
     :shared("/_calls/rides/log"),
@@ -61,7 +61,11 @@ fn set_up_users(name: Str) -> Customer {
   Customer {
     people: [user],
     staff: [copy admin, copy clerk],  // They may see every user's data.
-    staff_only: ["/_calls/people/*", "/_calls/stops/* except /_calls/stops/list"],
+    staff_only: [
+      "/_calls/people/*",
+      "/_calls/strikes/*",
+      "/_calls/stops/* except /_calls/stops/list",
+    ],
     refused: [(signed_out, "/_calls/account/my_name"), (clerk, only_for_admins)],
     leavers: [(leaver, admin.new_call(Server.people.set_disabled(leaver_id, true)))],
   }

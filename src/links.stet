@@ -1,4 +1,8 @@
 // Links, as the page shows them.
+import fields
+import text_search
+import extra/data_table { Query, ServerPage }
+import extra/text_order
 import server/backend { User }
 import ./access
 import ./account
@@ -19,9 +23,13 @@ pub data Link {
   status: Status,
   logged: Ride,
   confirmed: Ride?,
+  strike_reason: Text?,
   may_confirm: Bool,
   may_take_back: Bool,
+  may_strike: Bool,  // or restore it, if it's struck
 }
+
+pub Link is fields.Fields
 
 pub fn shown(db: State, user: User, id: Str, saved: records.Link) -> Link {
   Link {
@@ -32,8 +40,10 @@ pub fn shown(db: State, user: User, id: Str, saved: records.Link) -> Link {
     status: saved.status(),
     logged: shown_ride(db, saved.logged),
     confirmed: saved.confirmed.map(ride => shown_ride(db, ride)),
+    strike_reason: saved.struck?.reason,
     may_confirm: access.confirm_refusal(db, user, saved) is none,
     may_take_back: access.take_back_refusal(db, user, saved) is none,
+    may_strike: access.is_coordinator(user),
   }
 }
 
@@ -50,4 +60,39 @@ export query waiting(user: User, db: State) -> List<Link> {
   }
 
   found
+}
+
+// Gives one page of all the links, searched, filtered and sorted as the table asks.
+export query search(user: User, db: State, query: Query) -> ServerPage<Link> {
+  (words, statuses) = (query.search_words(), query.filter_values("status"))
+  var found = List<Link>()
+  for row in db.links.all() {
+    saved = row.value()
+    if not statuses.is_empty() and not statuses.has(saved.status().name) { continue }
+    link = shown(db, user, row.key(), saved)
+    if words.all(word => mentions(link, word)) { found.push(link) }
+  }
+
+  // The table is kept in the order that links were logged, so a sort by time has nothing to do.
+  order = query.order("-logged.at")
+  match order.field {
+    "from" => text_order.sort_by(edit found, link => link.from)
+    "logged.team.name" => text_order.sort_by(edit found, link => link.logged.team.name)
+    "status" => found.sort_by(link => Int(link.status))
+    else => {}
+  }
+
+  if order.is_descending { found.reverse() }
+  query.page_of(found)
+}
+
+fn mentions(link: Link, word: Str) -> Bool {
+  names: [Str] = [
+    link.from,
+    link.to,
+    link.logged.team.name,
+    link.logged.rider,
+    link.confirmed?.rider else "",
+  ]
+  names.any(name => text_search.contains(name, word))
 }

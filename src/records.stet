@@ -53,15 +53,28 @@ pub type Note = Text where it.char_count() <= 200, "Keep the note to 200 charact
 // One rider's trip along a link, and the team that they made it for.
 pub data Ride { rider_id: Text, team_id: Text, at: Moment }
 
+pub type Reason = Text
+  where not it.is_blank() and it.char_count() <= 200, "Say why, in up to 200 characters."
+
+pub data Strike { coordinator_id: Text, reason: Reason, at: Moment }
+
 // `from` and `to` are stops, in the direction that the link was first ridden.
-pub data Link { from: Int, to: Int, note: Note = "", logged: Ride, confirmed: Ride? = none }
+pub data Link {
+  from: Int,
+  to: Int,
+  note: Note = "",
+  logged: Ride,
+  confirmed: Ride? = none,
+  struck: Strike? = none,
+}
   where from != to
     and confirmed?.team_id != logged.team_id
     and confirmed?.rider_id != logged.rider_id
 
-pub type Status = waiting | confirmed
+pub type Status = waiting | confirmed | struck
 
 pub fn Link.status(self) -> Status {
+  if @struck is not none { return :struck }
   if @confirmed is none { :waiting } else { :confirmed }
 }
 
@@ -74,14 +87,14 @@ pub fn pair_key(a: Int, b: Int) -> (Int, Int) {
 }
 
 pub data LinkIndexes {
-  pair: store.Index<(Int, Int)>,
+  pair: store.Index<(Int, Int)>,  // A struck link gives up its pair.
   stop: store.Index<Int>,
   rider: store.Index<Text>,  // whoever logged it, and whoever confirmed it
 }
 
 pub LinkIndexes is store.Indexes<Text, Link> {
   fn add_keys(edit self, _id: Text, link: Link) {
-    @pair.add_unique(pair_key(link.from, link.to))
+    if link.struck is none { @pair.add_unique(pair_key(link.from, link.to)) }
     @stop.add(link.from)
     @stop.add(link.to)
     @rider.add(link.logged.rider_id)

@@ -11,6 +11,7 @@ import ./rides
 import ./standings
 import ./state { database }
 import ./stops
+import ./strikes
 import ./teams
 
 // To keep one user from filling the server, add `calls_per_tenant` (`stet doc OVERLOAD`).
@@ -30,6 +31,7 @@ pub fn add(edit router: backend.Router) {
   rides.add_routes(edit router)
   standings.add_routes(edit router)
   stops.add_routes(edit router)
+  strikes.add_routes(edit router)
   teams.add_routes(edit router)
   backend.add_sign_out(edit router, database)
   router.background(() => account_mail.send_codes(database))

@@ -3,7 +3,7 @@ import ./clusters { Edge }
 import ./records { Link }
 
 // What the claims mean by a link that counts. The code asks for a link's status instead.
-spec fn counts(link: Link) -> Bool { link.confirmed is not none }
+spec fn counts(link: Link) -> Bool { link.confirmed is not none and link.struck is none }
 
 // The links that make up a team's network.
 pub fn edges_of(links: [Link], team_id: Str) -> List<Edge> {

@@ -90,7 +90,7 @@ pub State is saved_state.Stored {
     stays_as_logged = links.all_changes(before.links, (_, old_link, new_link) => {
       (some(was), some(link)) = (old_link, new_link) else return true
       (link.from, link.to, link.logged) == (was.from, was.to, was.logged)
-        and (was.confirmed is none or link.confirmed == was.confirmed)
+        and (was.status() is :waiting or link.confirmed == was.confirmed)
     })
 
     kept_links =
@@ -105,6 +105,14 @@ pub State is saved_state.Stored {
     kept_removals =
       tx.keeps_rule("only its rider takes a link back, while it's waiting", only_own_waiting)
     proved require kept_removals
+
+    same_strikes = links.all_changes(before.links, (_, old_link, new_link) => {
+      old_link?.struck == new_link?.struck
+    })
+
+    kept_strikes =
+      tx.keeps_rule("only a coordinator strikes or restores a link", same_strikes or is_coordinator)
+    proved require kept_strikes
   }
 
   // These are true of all the rows, and a release tests them on the rows that it starts with.
@@ -113,8 +121,8 @@ pub State is saved_state.Stored {
 
     one_link_per_pair = links.all_new_values(
       before.links,
-      link => records.pair_key(link.from, link.to),
-      pair => links.count_by(it => it.pair, pair) <= 1,
+      link => (records.pair_key(link.from, link.to), link.struck is none),
+      ((pair, stands)) => not stands or links.count_by(it => it.pair, pair) <= 1,
     )
     kept_pairs =
       checks.keeps_rule("two stops have one link, in either direction", one_link_per_pair)
@@ -142,7 +150,7 @@ fn is_own_ride(before: State, tx: saved_state.Tx, ride: Ride) -> Bool {
 
 pub fn State.has_ridden(self, user_id: Str) -> Bool { @links.count_by(it => it.rider, user_id) > 0 }
 
-// Returns the link between two stops, whichever way it was ridden, and its id.
+// Returns the link that stands between two stops, whichever way it was ridden, and its id.
 pub fn State.link_between(self, a: Int, b: Int) -> (Text, Link)? {
   @links.find(it => it.pair, records.pair_key(a, b))
 }

@@ -19,11 +19,12 @@ fn confirmed_by(rider_id: Str, team_id: Str, link: Link) -> Link {
 }
 
 // Ama and Abena are on the red team, Kofi is on the blue, and Esi is on the gold. Ama has logged
-// two links, and Kofi has confirmed one of them.
+// three links. One is waiting, Kofi has confirmed one, and one is struck.
 fn sample_state() -> State {
   var sample = State {}
-  for id in 1..=4 { sample.stops.insert(id, stop_named("Stop {id}")) }
+  for id in 1..=5 { sample.stops.insert(id, stop_named("Stop {id}")) }
   sample.links.insert("waiting", link_by("ama", "red", 1, 2))
+  sample.links.insert("struck", struck(link_by("ama", "red", 1, 4)))
   sample.links.insert("confirmed", confirmed_by("kofi", "blue", link_by("ama", "red", 2, 3)))
   for (user_id, team_id) in [("ama", "red"), ("abena", "red"), ("kofi", "blue"), ("esi", "gold")] {
     sample.teams.put(team_id, team_named(team_id))
@@ -115,7 +116,29 @@ test "two stops have one link, in either direction" {
 
 test "a link's stops are on the list" {
   rule = "a link's stops are on the list"
-  expect broken_by("efua", db => db.stops.remove(4)) is none
-  expect broken_by("efua", db => db.stops.remove(each(1, 3))) == rule
+  expect broken_by("efua", db => db.stops.remove(5)) is none
+  expect broken_by("efua", db => db.stops.remove(each(1, 3, 4))) == rule
   expect broken_by("ama", db => db.links.put("new", link_by("ama", "red", 1, 9))) == rule
+}
+
+fn struck(link: Link) -> Link {
+  Link {
+    ..link,
+    struck: records.Strike { coordinator_id: "efua", reason: "No such route", at: Moment.epoch() },
+  }
+}
+
+test "only a coordinator strikes or restores a link" {
+  link = struck(link_by("ama", "red", 1, 2))
+  expect broken_by("efua", db => db.links.put("waiting", link)) is none
+  expect broken_by(each("ama", "kofi"), db => db.links.put("waiting", link))
+    == "only a coordinator strikes or restores a link"
+  expect broken_by("ama", db => db.links.put("struck", link_by("ama", "red", 1, 4)))
+    == "only a coordinator strikes or restores a link"
+}
+
+test "a struck link can't be confirmed" {
+  link = confirmed_by("kofi", "blue", struck(link_by("ama", "red", 1, 4)))
+  expect broken_by("kofi", db => db.links.put("struck", link))
+    == "a link keeps its stops, its team and its confirmation"
 }

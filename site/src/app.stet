@@ -6,6 +6,7 @@ import ./layout { Narrow }
 import ./account_screen
 import ./home_screen
 import ./join_screen
+import ./links_screen
 import ./people_screen
 import ./reset_screens
 import ./ride_screen

@@ -47,6 +47,7 @@ pub view Shell(children: view()) in Layout {
             <NavLink to="/join" icon={icons.waypoints} label="Find a team"/>
           }
         }
+        <NavLink to="/links" icon={icons.route} label="Links"/>
         <NavLink to="/stops" icon={icons.map_pin} label="Stops"/>
         if @is_coordinator { <NavLink to="/people" icon={icons.users} label="People"/> }
       </nav>

@@ -5,6 +5,7 @@ import widgets/relative_time { RelativeTime }
 import widgets/toasts
 import ../../src/links { Link, Status }
 import ../../src/rides
+import ./strike_button { StrikeButton }
 import ./team_link { TeamLink }
 
 pub fn link_name(link: Link) -> Text { "{link.from} – {link.to}" }
@@ -18,7 +19,7 @@ pub view LinkRow(link: Link, shows_status: Bool = false) {
         " · {link.logged.rider} · "
         <RelativeTime at={link.logged.at} is_past={true}/>
       </small>
-      if not link.note.is_blank() { <small class="note">"“{link.note.trim()}”"</small> }
+      <LinkNote link={link}/>
     </div>
     if shows_status and not link.may_confirm and not link.may_take_back {
       <StatusBadge status={link.status}/>
@@ -28,10 +29,16 @@ pub view LinkRow(link: Link, shows_status: Bool = false) {
   </li>
 }
 
+pub view LinkNote(link: Link) {
+  if not link.note.is_blank() { <small class="note">"“{link.note.trim()}”"</small> }
+  if link.strike_reason is some(reason) { <small class="note danger">"Struck: {reason}"</small> }
+}
+
 pub view StatusBadge(status: Status) {
   match status {
     :waiting => <span class="badge warning">"Waiting"</span>
     :confirmed => <span class="badge success">"Confirmed"</span>
+    :struck => <span class="badge danger">"Struck"</span>
   }
 }
 
@@ -47,6 +54,7 @@ pub view LinkButtons(link: Link) {
         "Confirm"
       </button>
     }
+    if link.may_strike { <StrikeButton link={link}/> }
     if link.may_take_back {
       <button
         class="ghost small"

@@ -1,0 +1,76 @@
+// The record of every link that has been logged.
+import extra/data_table { DataTable, Query }
+import widgets/relative_time { RelativeTime }
+import ../../src/links { Link }
+import ./layout { Shell }
+import ./link_parts { LinkButtons, LinkNote, StatusBadge, link_name }
+import ./team_link { TeamLink }
+
+view LinksScreen(
+  edit search: Text = "",
+  edit filter: Text = "",
+  edit sort: Text = "",
+  edit page: Int = 1,
+  edit page_size: Int = 25,
+) at "/links" in Shell {
+  live found = await Server.links.search(Query {
+    search: @search,
+    filter: @filter,
+    sort: @sort,
+    page: @page,
+    page_size: @page_size,
+  })
+
+  live query = Query {
+    search: @search,
+    filter: @filter,
+    sort: @sort,
+    page: @page,
+    page_size: @page_size,
+  }
+
+  live columns = [
+    data_table.column("from", "Link", cell_class: "wrap"),
+    data_table.column("status", "Status", filter: true, cell_class: "card-top"),
+    data_table.column("logged.team.name", "Team"),
+    data_table.column("logged.at", "Logged"),
+    data_table.column("confirmed.rider", "Confirmed by", sortable: false),
+    data_table.actions_column("What you can do", width: 120),
+  ]
+  live table = data_table.table(
+    @found.rows,
+    link => link.id,
+    @columns,
+    @query,
+    default_sort: "-logged.at",
+    server_total: @found.total,
+    is_loading: @found.query != @query,
+    on.query: (@search, @filter, @sort, @page, @page_size) = value.parts(),
+  )
+
+  <title>"Links"</title>
+  <header>
+    <hgroup>
+      <h1>"Links"</h1>
+      <p>"Each belongs to the first team to log it, in either direction."</p>
+    </hgroup>
+  </header>
+  <DataTable table={@table} label="Links" empty="Nobody has logged a link yet." class="link-table">
+    view cell(link, field) { <LinkCell link={link} field={field}/> }
+  </DataTable>
+}
+
+view LinkCell(link: Link, field: Str) {
+  match field {
+    "from" => <div><strong>{link_name(link)}</strong><LinkNote link={link}/></div>
+    "status" => <StatusBadge status={link.status}/>
+    "logged.team.name" => <TeamLink team={link.logged.team}/>
+    "logged.at" => <span>
+      "{link.logged.rider}, " <RelativeTime at={link.logged.at} is_past={true}/>
+    </span>
+    "confirmed.rider" => {
+      if link.confirmed is some(ride) { "{ride.rider} ({ride.team.name})" }
+    }
+    else => <LinkButtons link={link}/>
+  }
+}

@@ -67,10 +67,13 @@ pub fn link(db: State, id: Str) -> Link {
   db.links.get(id) else fail calls.invalid("That link has been taken back.")
 }
 
-pub fn ride_refusal(db: State, user: User) -> Str? {
+pub fn ride_refusal(db: State, user: User, now: Moment) -> Str? {
   claim (result is none)
-    == (user.role < Role.coordinator.rank() and db.riders.row(user.id) is not none)
+    == (user.role < Role.coordinator.rank()
+      and db.riders.row(user.id) is not none
+      and not db.is_over(now))
 
+  if db.is_over(now) { return "The contest has ended." }
   if is_coordinator(user) { return "Coordinators don't compete." }
   if not db.riders.has(user.id) { return "Join a team first." }
   none
@@ -78,21 +81,21 @@ pub fn ride_refusal(db: State, user: User) -> Str? {
 
 // The trip that the user says they've just made.
 pub fn ride(db: State, user: User, now: Moment) -> Ride {
-  if ride_refusal(db, user) is some(reason) { fail calls.forbidden(reason) }
+  if ride_refusal(db, user, now) is some(reason) { fail calls.forbidden(reason) }
   team_id = db.team_of(user.id) else panic("ride_refusal has just found their team")
   Ride { rider_id: user.id, team_id, at: now }
 }
 
-pub fn confirm_refusal(db: State, user: User, saved: Link) -> Str? {
+pub fn confirm_refusal(db: State, user: User, now: Moment, saved: Link) -> Str? {
   // The rules would all hold if nobody could confirm anything, so this says exactly who can.
   claim (result is none)
-    == (ride_refusal(db, user) is none
+    == (ride_refusal(db, user, now) is none
       and db.riders.row(user.id)?.team_id != saved.logged.team_id
       and user.id != saved.logged.rider_id
       and saved.confirmed is none
       and saved.struck is none)
 
-  if ride_refusal(db, user) is some(reason) { return reason }
+  if ride_refusal(db, user, now) is some(reason) { return reason }
   if db.team_of(user.id) == saved.logged.team_id or user.id == saved.logged.rider_id {
     return "That's your own team's link. A rider from another team has to confirm it."
   }
@@ -104,8 +107,8 @@ pub fn confirm_refusal(db: State, user: User, saved: Link) -> Str? {
   }
 }
 
-pub fn take_back_refusal(db: State, user: User, saved: Link) -> Str? {
-  if ride_refusal(db, user) is some(reason) { return reason }
+pub fn take_back_refusal(db: State, user: User, now: Moment, saved: Link) -> Str? {
+  if ride_refusal(db, user, now) is some(reason) { return reason }
   if saved.logged.rider_id != user.id {
     return "Only the rider who logged a link can take it back."
   }

@@ -15,6 +15,7 @@ test "each route keeps users apart" with scenarios {
   access_test.run(play, set_up_users, [
     :shared("/_calls/account/join"),
     :shared("/_calls/reset/*"),
+    :shared("/_calls/contest/schedule"),
     :shared("/_calls/links/*"),
     :shared("/_calls/networks/of_team"),
     :shared("/_calls/rides/outlook"),
@@ -62,6 +63,7 @@ fn set_up_users(name: Str) -> Customer {
     people: [user],
     staff: [copy admin, copy clerk],  // They may see every user's data.
     staff_only: [
+      "/_calls/contest/* except /_calls/contest/schedule",
       "/_calls/people/*",
       "/_calls/strikes/*",
       "/_calls/stops/* except /_calls/stops/list",

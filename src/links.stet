@@ -3,7 +3,7 @@ import fields
 import text_search
 import extra/data_table { Query, ServerPage }
 import extra/text_order
-import server/backend { User }
+import server/backend { Now, User }
 import ./access
 import ./account
 import ./records
@@ -31,7 +31,7 @@ pub data Link {
 
 pub Link is fields.Fields
 
-pub fn shown(db: State, user: User, id: Str, saved: records.Link) -> Link {
+pub fn shown(db: State, user: User, now: Moment, id: Str, saved: records.Link) -> Link {
   Link {
     id,
     from: access.stop(db, saved.from).name,
@@ -41,8 +41,8 @@ pub fn shown(db: State, user: User, id: Str, saved: records.Link) -> Link {
     logged: shown_ride(db, saved.logged),
     confirmed: saved.confirmed.map(ride => shown_ride(db, ride)),
     strike_reason: saved.struck?.reason,
-    may_confirm: access.confirm_refusal(db, user, saved) is none,
-    may_take_back: access.take_back_refusal(db, user, saved) is none,
+    may_confirm: access.confirm_refusal(db, user, now, saved) is none,
+    may_take_back: access.take_back_refusal(db, user, now, saved) is none,
     may_strike: access.is_coordinator(user),
   }
 }
@@ -52,24 +52,24 @@ fn shown_ride(db: State, ride: records.Ride) -> Ride {
 }
 
 // Gives every link that needs confirming, with those that have waited longest first.
-export query waiting(user: User, db: State) -> List<Link> {
+export query waiting(user: User, now: Now, db: State) -> List<Link> {
   var found = List<Link>()
   for row in db.links.all() {
     saved = row.value()
-    if saved.status() is :waiting { found.push(shown(db, user, row.key(), saved)) }
+    if saved.status() is :waiting { found.push(shown(db, user, now, row.key(), saved)) }
   }
 
   found
 }
 
 // Gives one page of all the links, searched, filtered and sorted as the table asks.
-export query search(user: User, db: State, query: Query) -> ServerPage<Link> {
+export query search(user: User, now: Now, db: State, query: Query) -> ServerPage<Link> {
   (words, statuses) = (query.search_words(), query.filter_values("status"))
   var found = List<Link>()
   for row in db.links.all() {
     saved = row.value()
     if not statuses.is_empty() and not statuses.has(saved.status().name) { continue }
-    link = shown(db, user, row.key(), saved)
+    link = shown(db, user, now, row.key(), saved)
     if words.all(word => mentions(link, word)) { found.push(link) }
   }
 

@@ -11,7 +11,9 @@ import ./state { State }
 pub type Note = records.Note
 
 // Says why the user can't log or confirm anything, or is none if they can.
-export query refusal(user: User, db: State) -> Text? { Text(try access.ride_refusal(db, user)) }
+export query refusal(user: User, now: Now, db: State) -> Text? {
+  Text(try access.ride_refusal(db, user, now))
+}
 
 // What would come of logging a link.
 pub type Outlook =
@@ -24,12 +26,12 @@ pub data Gain { score: Int, score_then: Int, merges_clusters: Bool }
 
 export query outlook(user: User, now: Now, db: State, from: Int, to: Int) -> Outlook {
   if db.link_between(from, to) is some((id, link))
-      and access.confirm_refusal(db, user, link) is none {
-    return :confirmable(links.shown(db, user, id, link))
+      and access.confirm_refusal(db, user, now, link) is none {
+    return :confirmable(links.shown(db, user, now, id, link))
   }
 
   ride = access.ride(db, user, now) catch e { return :refused(e.message) }
-  check_is_free(db, user, from, to) catch e { return :refused(e.message) }
+  check_is_free(db, user, now, from, to) catch e { return :refused(e.message) }
   :free(gain(scoring.edges_of(db.links.all().values(), ride.team_id), Edge { from, to }))
 }
 
@@ -53,13 +55,13 @@ export mutation log(
   note: Note,
 ) -> Text {
   ride = access.ride(db, user, now)
-  check_is_free(db, user, from, to)
+  check_is_free(db, user, now, from, to)
   id = tx.new_id()
   db.links.insert(id, Link { from, to, note, logged: ride })
   id
 }
 
-fn check_is_free(db: State, user: User, from: Int, to: Int) {
+fn check_is_free(db: State, user: User, now: Moment, from: Int, to: Int) {
   claim succeeds
     == (from != to
       and db.stops.row(from)?.is_retired == false
@@ -67,7 +69,10 @@ fn check_is_free(db: State, user: User, from: Int, to: Int) {
       and db.links.count_by(it => it.pair, records.pair_key(from, to)) == 0)
 
   if from == to { fail calls.invalid("Choose two different stops.") }
-  if db.link_between(from, to) is some((_, link)) { fail calls.invalid(why_taken(db, user, link)) }
+  if db.link_between(from, to) is some((_, link)) {
+    fail calls.invalid(why_taken(db, user, now, link))
+  }
+
   check_is_in_play(db, from)
   check_is_in_play(db, to)
 }
@@ -79,10 +84,10 @@ fn check_is_in_play(db: State, stop_id: Int) {
   }
 }
 
-fn why_taken(db: State, user: User, link: Link) -> Text {
+fn why_taken(db: State, user: User, now: Moment, link: Link) -> Text {
   if db.team_of(user.id) == link.logged.team_id { return "Your team has already logged that link." }
   taken: Text = "{access.team(db, link.logged.team_id).name} logged that link first."
-  if access.confirm_refusal(db, user, link) is none {
+  if access.confirm_refusal(db, user, now, link) is none {
     "{taken} You can confirm it instead."
   } else {
     taken
@@ -92,12 +97,12 @@ fn why_taken(db: State, user: User, link: Link) -> Text {
 // A link's stops and team never change, so its id says all that the rider is vouching for.
 export mutation confirm(user: User, now: Now, edit db: State, id: Text) {
   link = access.link(db, id)
-  if access.confirm_refusal(db, user, link) is some(reason) { fail calls.forbidden(reason) }
+  if access.confirm_refusal(db, user, now, link) is some(reason) { fail calls.forbidden(reason) }
   db.links.put(id, Link { ..link, confirmed: access.ride(db, user, now) })
 }
 
-export mutation take_back(user: User, edit db: State, id: Text) {
+export mutation take_back(user: User, now: Now, edit db: State, id: Text) {
   link = access.link(db, id)
-  if access.take_back_refusal(db, user, link) is some(reason) { fail calls.forbidden(reason) }
+  if access.take_back_refusal(db, user, now, link) is some(reason) { fail calls.forbidden(reason) }
   db.links.remove(id)
 }

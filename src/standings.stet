@@ -1,5 +1,5 @@
 // How the whole contest stands.
-import server/backend { User }
+import server/backend { Now, User }
 import ./access
 import ./account
 import ./links
@@ -42,12 +42,12 @@ pub data Overview {
 
 const shortlist_size = 5
 
-export query overview(user: User, db: State) -> Overview {
+export query overview(user: User, now: Now, db: State) -> Overview {
   all_links = db.links.all().values()
   standings = ranked(db, all_links)
   map = standings.flat_map(row => map_links(all_links, row.team))
   newest_ids = db.links.all().reversed().limit(shortlist_size).keys()
-  latest = newest_ids.map(id => links.shown(db, user, id, access.link(db, id)))
+  latest = newest_ids.map(id => links.shown(db, user, now, id, access.link(db, id)))
   Overview { standings, map, top_confirmers: top_confirmers(db, all_links), latest }
 }
 

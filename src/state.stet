@@ -1,5 +1,6 @@
 // What the server saves, and the rules that every change has to follow. Rows are held in memory,
 // and each change is synced to a log on disk before the reply is sent.
+import time
 import server/members
 import server/private_rows { Private }
 import server/saved_state
@@ -19,6 +20,7 @@ pub type State {
   // by their team, which owns them
   pub join_codes: store.Table<Text, Private<Text>> = store.Table(),
   pub links: store.Table<Text, Link, store.InMemory, LinkIndexes> = store.Table(),  // oldest first
+  pub last_day: time.Date? = none,
 }
 
 pub State is store.Tables
@@ -42,7 +44,7 @@ pub State is saved_state.Stored {
   // This runs after every change, and nothing is saved if a rule is broken. Each `proved require`
   // says that no mutation can break that rule in the first place.
   fn rules(before: State, after: State, edit tx: saved_state.Tx) {
-    State { names, stops, last_stop_id: _, teams, riders, join_codes, links } = after
+    State { names, stops, last_stop_id: _, teams, riders, join_codes, links, last_day } = after
     is_coordinator = tx.role >= Role.coordinator.rank()
 
     only_own_name = names.all_changes(before.names, (user_id, _, _) => user_id == tx.user_id)
@@ -113,6 +115,22 @@ pub State is saved_state.Stored {
     kept_strikes =
       tx.keeps_rule("only a coordinator strikes or restores a link", same_strikes or is_coordinator)
     proved require kept_strikes
+
+    only_strikes = links.all_changes(before.links, (_, old_link, new_link) => {
+      old_link?.logged == new_link?.logged and old_link?.confirmed == new_link?.confirmed
+    })
+
+    kept_result = tx.keeps_rule(
+      "nothing is logged, confirmed or taken back after the last day",
+      only_strikes or not before.is_over(tx.now),
+    )
+    proved require kept_result
+
+    kept_last_day = tx.keeps_rule(
+      "only a coordinator sets the last day",
+      last_day == before.last_day or is_coordinator,
+    )
+    proved require kept_last_day
   }
 
   // These are true of all the rows, and a release tests them on the rows that it starts with.
@@ -147,6 +165,9 @@ fn is_own_ride(before: State, tx: saved_state.Tx, ride: Ride) -> Bool {
     and before.team_of(tx.user_id) == ride.team_id
     and tx.role < Role.coordinator.rank()
 }
+
+// Accra keeps UTC all year.
+pub fn State.is_over(self, now: Moment) -> Bool { @last_day is some(day) and time.date(now) > day }
 
 pub fn State.has_ridden(self, user_id: Str) -> Bool { @links.count_by(it => it.rider, user_id) > 0 }
 

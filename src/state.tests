@@ -21,7 +21,7 @@ fn confirmed_by(rider_id: Str, team_id: Str, link: Link) -> Link {
 // Ama and Abena are on the red team, Kofi is on the blue, and Esi is on the gold. Ama has logged
 // three links. One is waiting, Kofi has confirmed one, and one is struck.
 fn sample_state() -> State {
-  var sample = State {}
+  var sample = State { last_day: time.date(Moment.epoch()) }
   for id in 1..=5 { sample.stops.insert(id, stop_named("Stop {id}")) }
   sample.links.insert("waiting", link_by("ama", "red", 1, 2))
   sample.links.insert("struck", struck(link_by("ama", "red", 1, 4)))
@@ -35,10 +35,10 @@ fn sample_state() -> State {
 }
 
 // Returns the name of the first rule that this edit of the sample breaks. Efua is the coordinator.
-fn broken_by(user_id: Str, make_edit: fn(edit State)) -> Text? {
+fn broken_by(user_id: Str, now: Moment = Moment.epoch(), make_edit: fn(edit State)) -> Text? {
   before = sample_state()
   role = if user_id == "efua" { Role.coordinator } else { Role.rider }
-  var after = copy before, tx = saved_state.fake_tx(user_id, Moment.epoch(), role.rank())
+  var after = copy before, tx = saved_state.fake_tx(user_id, now, role.rank())
   make_edit(edit after)
   saved_state.run_rules(before, after, edit tx)
   tx.broken_rule.map(rule => "{rule.text()}")
@@ -141,4 +141,23 @@ test "a struck link can't be confirmed" {
   link = confirmed_by("kofi", "blue", struck(link_by("ama", "red", 1, 4)))
   expect broken_by("kofi", db => db.links.put("struck", link))
     == "a link keeps its stops, its team and its confirmation"
+}
+
+test "nothing is logged, confirmed or taken back after the last day" {
+  rule = "nothing is logged, confirmed or taken back after the last day"
+  (midnight, waiting) = (Moment.epoch() + 24h, link_by("ama", "red", 1, 2))
+  expect broken_by("ama", midnight - 1ms, db => db.links.remove("waiting")) is none
+  expect broken_by("ama", midnight, db => db.links.remove("waiting")) == rule
+  expect broken_by("ama", midnight, db => db.links.put("new", link_by("ama", "red", 3, 4))) == rule
+  expect broken_by(
+    "kofi",
+    midnight,
+    db => db.links.put("waiting", confirmed_by("kofi", "blue", waiting)),
+  ) == rule
+  expect broken_by("efua", midnight, db => db.links.put("waiting", struck(waiting))) is none
+}
+
+test "only a coordinator sets the last day" {
+  expect broken_by("efua", db => { db.last_day = none }) is none
+  expect broken_by("ama", db => { db.last_day = none }) == "only a coordinator sets the last day"
 }

@@ -4,6 +4,7 @@ import calls { CallError }
 import site
 import ./layout { Narrow }
 import ./account_screen
+import ./desk_screen
 import ./home_screen
 import ./join_screen
 import ./links_screen

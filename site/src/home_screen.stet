@@ -1,11 +1,12 @@
 // The first screen: who is ahead, and how much of the city is joined up.
 import icons { Icon }
-import locale
 import ../../src/account
+import ../../src/contest
 import ../../src/links { Link }
 import ../../src/standings { Confirmer, MapLink, Standing }
 import ../../src/stops { Stop }
 import ../../src/teams
+import ./banner { Banner }
 import ./city_map { CityMap, color_class }
 import ./layout { Shell }
 import ./link_parts { LinkRow }
@@ -13,15 +14,12 @@ import ./team_link { TeamLink }
 
 view HomeScreen() at "/" in Shell {
   live overview = await Server.standings.overview()
+  live schedule = await Server.contest.schedule()
   live all_stops = await Server.stops.list()
   live team = await Server.teams.mine()
   live is_coordinator = await Server.account.is_coordinator()
 
-  <header class="banner">
-    <hgroup>
-      <h1>{headline(@overview.standings)}</h1>
-      <p>"The team that joins the most stops into one network wins."</p>
-    </hgroup>
+  <Banner rows={@overview.standings} schedule={@schedule}>
     if @is_coordinator {
       if @all_stops.is_empty() { <a class="button" href="/stops">"Set up the stops"</a> }
     } else if @team is none {
@@ -29,24 +27,13 @@ view HomeScreen() at "/" in Shell {
     } else {
       <a class="button" href="/ride"><Icon name={icons.plus}/>"Log a ride"</a>
     }
-  </header>
+  </Banner>
   <div class="beside flipped">
     <Leaderboard rows={@overview.standings} own_team_id={@team?.id}/>
     <CityProgress links={@overview.map} all_stops={@all_stops}/>
     <TopConfirmers confirmers={@overview.top_confirmers}/>
     <LatestLinks latest={@overview.latest}/>
   </div>
-}
-
-fn headline(rows: [Standing]) -> Text {
-  leaders = rows.filter(row => row.place == 1 and row.stops > 0)
-  first = leaders.first() else return "Accra is waiting to be connected"
-  names = locale.list(leaders.map(row => copy row.team.name))
-  if leaders.size == 1 {
-    "In the lead: {names}, with {first.stops} stops"
-  } else {
-    "Sharing the lead: {names}, with {first.stops} stops"
-  }
 }
 
 view Leaderboard(rows: List<Standing>, own_team_id: Text?) {

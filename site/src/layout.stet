@@ -39,7 +39,9 @@ pub view Shell(children: view()) in Layout {
       <a class="brand" href="/"><Icon name={icons.bus_front}/>"Connect the City"</a>
       <nav>
         <NavLink to="/" icon={icons.trophy} label="Standings"/>
-        if not @is_coordinator {
+        if @is_coordinator {
+          <NavLink to="/desk" icon={icons.inbox} label="Desk"/>
+        } else {
           if @team is some(team) {
             <NavLink to="/ride" icon={icons.bus_front} label="Ride"/>
             <NavLink to="/teams/{team.id}" icon={icons.waypoints} label="My team"/>

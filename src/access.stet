@@ -4,9 +4,9 @@
 // Each `refusal` says why the user may not do something, or is none if they may. The queries ask
 // them too, so the page offers only what the server would allow.
 import calls
-import server/backend { User }
-import server/private_rows
-import ./records { Link, Ride, Stop, Team }
+import server/backend { Staff, User }
+import server/private_rows { Private }
+import ./records { Link, Ride, Stop, Team, Tip }
 import ./roles { Role }
 import ./state { State }
 
@@ -118,4 +118,11 @@ pub fn take_back_refusal(db: State, user: User, now: Moment, saved: Link) -> Str
     :confirmed => "That link has been confirmed, so only a coordinator can strike it."
     :struck => "A coordinator has struck that link."
   }
+}
+
+// ## Tips
+
+// Only a coordinator's call has a `Staff` to pass.
+pub fn tip(_: Staff, stored: Private<Tip>) -> Tip {
+  copy (stored.read(private_rows.read_as(stored.owner)) else panic("it's read as its owner"))
 }

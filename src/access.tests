@@ -5,14 +5,15 @@ import ./account { joined, signed_in }
 import ./main { play }
 import ./people { invited }
 import ./rides { log_ride }
-import ./teams
-import ./stops
+import ./stops { details }
+import ./teams { founder }
+import ./tips
 
 // This fails if a user can see or change what's another's, or use what's only for staff. It finds
 // each export by itself. What the whole contest is meant to see is listed as shared.
 test "each route keeps users apart" with scenarios {
   set_time_limit(5m)
-  access_test.run(play, set_up_users, [
+  access_test.run(play_with_stops, set_up_users, [
     :shared("/_calls/account/join"),
     :shared("/_calls/reset/*"),
     :shared("/_calls/contest/schedule"),
@@ -25,6 +26,7 @@ test "each route keeps users apart" with scenarios {
     :shared("/_calls/stops/list"),
     :shared("/_calls/teams/roster"),
     :shared("/_calls/teams/join"),  // A code works for whoever has it.
+    :shared_input("/_calls/tips/send", "link_id"),
   ])
 }
 
@@ -43,6 +45,31 @@ test "only coordinators can tell what a rider's email address is" with scenarios
   })
 }
 
+test "a team can't tell which of its links was reported, or what was said" with scenarios {
+  set_time_limit(5m)
+  two_worlds.run(play_with_stops, worlds => {
+    (admin, ama, kofi) = (signed_in("admin"), founder("ama", "Stars"), founder("kofi", "Lions"))
+    ids = [log_ride(ama, "Circle", "Osu"), log_ride(ama, "Circle", "Nima")]
+    _ = worlds.secretly_either(
+      owner: admin,
+      outsiders: [ama, anonymous()],
+      () => kofi.post_call(Server.tips.send(ids[0], "Nothing runs there")),
+      () => kofi.post_call(Server.tips.send(ids[1], "You have to change")),
+    )
+
+    ama.send(Server.rides.take_back(ids[0]))
+  })
+}
+
+// These tests try every id and word that they see, so they're quicker with few stops.
+fn play_with_stops(scene: fn()) {
+  play(() => {
+    admin = signed_in("admin")
+    for name in ["Circle", "Nima", "Osu"] { admin.send(Server.stops.add(details(name))) }
+    scene()
+  })
+}
+
 // List what a lower role may use after `except`, so that a route that's added later is refused too.
 const only_for_admins = """
   /_calls/people/* except /_calls/people/list /_calls/people/invite /_calls/people/withdraw
@@ -56,8 +83,8 @@ fn set_up_users(name: Str) -> Customer {
   expect signed_out.post("/_calls/sign_out", "").status() == 204
   ((clerk, _), (leaver, leaver_id)) =
     (invited("clerk-{name}", :coordinator), invited("left-{name}", :coordinator))
+  user.send(Server.teams.leave(user.send(Server.teams.start("Trial {name}"))))
   _ = user.send(Server.teams.start("Team {name}"))
-  admin.send(Server.stops.add_well_known())
   _ = log_ride(user, "Circle", if name == access_test.names[0] { "Osu" } else { "Nima" })
   Customer {
     people: [user],
@@ -66,6 +93,7 @@ fn set_up_users(name: Str) -> Customer {
       "/_calls/contest/* except /_calls/contest/schedule",
       "/_calls/people/*",
       "/_calls/strikes/*",
+      "/_calls/tips/* except /_calls/tips/send",
       "/_calls/stops/* except /_calls/stops/list",
     ],
     refused: [(signed_out, "/_calls/account/my_name"), (clerk, only_for_admins)],

@@ -1,5 +1,6 @@
 // The rows that the server saves. A form shows the message that follows each `where`.
 import unicode
+import server/private_rows { Private }
 import server/store
 import ../share/position { Position }
 
@@ -99,5 +100,22 @@ pub LinkIndexes is store.Indexes<Text, Link> {
     @stop.add(link.to)
     @rider.add(link.logged.rider_id)
     if link.confirmed is some(ride) { @rider.add(ride.rider_id) }
+  }
+}
+
+// ## Tips
+
+pub type TipText = Text
+  where not it.is_blank() and it.char_count() <= 300, "Write up to 300 characters."
+
+// It's saved as a private row, which its sender owns.
+pub data Tip { link_id: Text?, text: TipText, at: Moment }
+
+pub data TipIndexes { sender: store.Index<Text>, link: store.Index<Text> }
+
+pub TipIndexes is store.Indexes<Text, Private<Tip>> {
+  fn add_keys(edit self, _id: Text, stored: Private<Tip>) {
+    @sender.add(stored.owner)
+    if copy stored.read_for_index(@link).link_id is some(id) { @link.add(id) }
   }
 }

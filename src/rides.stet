@@ -7,6 +7,7 @@ import ./links
 import ./records { Link }
 import ./scoring
 import ./state { State }
+import ./tips
 
 pub type Note = records.Note
 
@@ -105,4 +106,5 @@ export mutation take_back(user: User, now: Now, edit db: State, id: Text) {
   link = access.link(db, id)
   if access.take_back_refusal(db, user, now, link) is some(reason) { fail calls.forbidden(reason) }
   db.links.remove(id)
+  tips.remove_those_about(edit db, id)
 }

@@ -6,7 +6,8 @@ import server/private_rows { Private }
 import server/saved_state
 import server/store
 import ./records {
-  Link, LinkIndexes, Ride, Rider, RiderIndexes, Stop, StopIndexes, Team, TeamIndexes, UserName,
+  Link, LinkIndexes, Ride, Rider, RiderIndexes, Stop, StopIndexes, Team, TeamIndexes, Tip,
+  TipIndexes, UserName,
 }
 import ./roles { Role }
 
@@ -20,6 +21,7 @@ pub type State {
   // by their team, which owns them
   pub join_codes: store.Table<Text, Private<Text>> = store.Table(),
   pub links: store.Table<Text, Link, store.InMemory, LinkIndexes> = store.Table(),  // oldest first
+  pub tips: store.Table<Text, Private<Tip>, store.InMemory, TipIndexes> = store.Table(),
   pub last_day: time.Date? = none,
 }
 
@@ -44,7 +46,8 @@ pub State is saved_state.Stored {
   // This runs after every change, and nothing is saved if a rule is broken. Each `proved require`
   // says that no mutation can break that rule in the first place.
   fn rules(before: State, after: State, edit tx: saved_state.Tx) {
-    State { names, stops, last_stop_id: _, teams, riders, join_codes, links, last_day } = after
+    State { names, stops, last_stop_id: _, teams, riders, join_codes, links, tips, last_day } =
+      after
     is_coordinator = tx.role >= Role.coordinator.rank()
 
     only_own_name = names.all_changes(before.names, (user_id, _, _) => user_id == tx.user_id)
@@ -131,6 +134,10 @@ pub State is saved_state.Stored {
       last_day == before.last_day or is_coordinator,
     )
     proved require kept_last_day
+
+    own_tips = tips.all_changes(before.tips, (_, _, tip) => tip is none or tip?.owner == tx.user_id)
+    kept_tips = tx.keeps_rule("nobody sends a tip in someone else's name", own_tips)
+    proved require kept_tips
   }
 
   // These are true of all the rows, and a release tests them on the rows that it starts with.

@@ -161,3 +161,10 @@ test "only a coordinator sets the last day" {
   expect broken_by("efua", db => { db.last_day = none }) is none
   expect broken_by("ama", db => { db.last_day = none }) == "only a coordinator sets the last day"
 }
+
+test "nobody sends a tip in someone else's name" {
+  amas = Private("ama", Tip { link_id: none, text: "Kasoa", at: Moment.epoch() })
+  expect broken_by("ama", db => db.tips.put("1", amas)) is none
+  expect broken_by(each("kofi", "efua"), db => db.tips.put("1", amas))
+    == "nobody sends a tip in someone else's name"
+}

@@ -10,7 +10,7 @@ pub fn stop_named(client: TestClient, name: Str) -> Stop {
   copy (all_stops.first_where(stop => stop.name == name) else panic("{name} isn't listed"))
 }
 
-fn details(name: Name) -> Details {
+pub fn details(name: Name) -> Details {
   Details { name, position: Position { latitude: 5.6, longitude: -0.2 } }
 }
 

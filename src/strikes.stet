@@ -4,6 +4,7 @@ import server/backend { Now, Staff }
 import ./access
 import ./records { Link, Strike }
 import ./state { State }
+import ./tips
 
 pub type Reason = records.Reason
 
@@ -16,6 +17,7 @@ export mutation strike(staff: Staff, now: Now, edit db: State, seen: Seen<Doubt>
   if link.struck is not none { fail calls.invalid("That link has already been struck.") }
   seen.check_unchanged(Doubt { id, status: link.status() })
   db.links.put(id, Link { ..link, struck: Strike { coordinator_id: staff.id, reason, at: now } })
+  tips.remove_those_about(edit db, id)
 }
 
 export mutation restore(_: Staff, edit db: State, id: Text) {

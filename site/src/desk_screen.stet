@@ -1,17 +1,65 @@
-// The coordinator's desk.
+// The coordinator's desk, with the riders' tips and the contest's last day.
 import editing { Draft }
+import icons { Icon }
+import widgets/relative_time { RelativeTime }
 import widgets/toasts
 import ../../src/contest { Dates }
+import ../../src/tips { Tip }
 import ./layout { Field, Shell }
+import ./link_parts { StatusBadge, link_name }
+import ./strike_button { StrikeButton }
+import ./team_link { TeamLink }
 
 view DeskScreen() at "/desk" in Shell {
   live dates = await Server.contest.dates()
+  live waiting_tips = await Server.tips.list()
 
   <title>"Desk"</title>
   <h1>"Coordinator's desk"</h1>
   <div class="beside">
+    <section id="tips" class="stack">
+      <h2>"Tips from riders"</h2>
+      if @waiting_tips.is_empty() {
+        <div class="empty"><Icon name={icons.inbox}/><p>"No tips are waiting."</p></div>
+      }
+      <ul class="list" tabindex="-1">
+        for tip in @waiting_tips { <TipRow tip={tip}/> }
+      </ul>
+    </section>
     <LastDayForm dates={@dates}/>
   </div>
+}
+
+view TipRow(tip: Tip) {
+  <li tabindex="-1">
+    <div>
+      if tip.link is some(link) {
+        <div class="row">
+          <strong>{link_name(link)}</strong>
+          <TeamLink team={link.logged.team}/>
+          <StatusBadge status={link.status}/>
+        </div>
+      } else {
+        <strong>"A missing stop"</strong>
+      }
+      <q class="note">{tip.text}</q>
+      <small>"From {tip.sender}, " <RelativeTime at={tip.at} is_past={true}/></small>
+    </div>
+    <div class="row-buttons">
+      if tip.link is some(link) {
+        <StrikeButton link={link}/>
+      } else {
+        <a class="button ghost small" href="/stops">"Go to the stops"</a>
+      }
+      <button
+        class="ghost small"
+        aria-label="Dismiss the tip: {tip.text}"
+        on.click={await Server.tips.dismiss(tip.id)}
+      >
+        "Dismiss"
+      </button>
+    </div>
+  </li>
 }
 
 view LastDayForm(dates: Dates) {

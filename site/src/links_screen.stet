@@ -5,6 +5,7 @@ import ../../src/links { Link }
 import ./layout { Shell }
 import ./link_parts { LinkButtons, LinkNote, StatusBadge, link_name }
 import ./team_link { TeamLink }
+import ./tip_button { ReportButton }
 
 view LinksScreen(
   edit search: Text = "",
@@ -35,7 +36,7 @@ view LinksScreen(
     data_table.column("logged.team.name", "Team"),
     data_table.column("logged.at", "Logged"),
     data_table.column("confirmed.rider", "Confirmed by", sortable: false),
-    data_table.actions_column("What you can do", width: 120),
+    data_table.actions_column("What you can do", width: 210),
   ]
   live table = data_table.table(
     @found.rows,
@@ -71,6 +72,11 @@ view LinkCell(link: Link, field: Str) {
     "confirmed.rider" => {
       if link.confirmed is some(ride) { "{ride.rider} ({ride.team.name})" }
     }
-    else => <LinkButtons link={link}/>
+    else => <div class="row-buttons">
+      <LinkButtons link={link}/>
+      if not link.may_strike and not link.may_take_back and link.status != :struck {
+        <ReportButton link={link}/>
+      }
+    </div>
   }
 }

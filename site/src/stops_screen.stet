@@ -8,6 +8,7 @@ import ../../src/stops { Stop }
 import ./city_map { CityMap, dot_for }
 import ./layout { Shell }
 import ./stop_forms { NewStopDialog, StopEditor }
+import ./tip_button { MissingStopButton }
 
 view StopsScreen() at "/stops" in Shell {
   live all_stops = await Server.stops.list()
@@ -26,6 +27,8 @@ view StopsScreen() at "/stops" in Shell {
         <Icon name={icons.plus}/>
         "Add a stop"
       </button>
+    } else {
+      <MissingStopButton/>
     }
   </header>
   if @all_stops.is_empty() {

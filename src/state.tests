@@ -1,6 +1,7 @@
 // These tests break each rule on purpose. The mutations never do, so nothing else would notice if
 // one were weakened.
 import ../share/position { Position }
+import ./records { Ride }
 
 fn stop_named(name: records.Name) -> Stop {
   Stop { name, position: Position { latitude: 5.6, longitude: -0.2 } }

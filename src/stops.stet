@@ -34,6 +34,10 @@ export mutation add(_: Staff, edit db: State, details: Details) {
 // Adds whichever of Accra's best-known stops aren't listed yet.
 export mutation add_well_known(_: Staff, edit db: State) {
   for stop in well_known_stops {
+    invariant every id: Int {
+      (old db).stops.row(id) is none or db.stops.row(id) is not none
+    }
+
     if id_named(db, stop.name) is none { insert(edit db, stop) }
   }
 }

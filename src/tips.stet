@@ -56,5 +56,11 @@ export mutation dismiss(_: Staff, edit db: State, id: Text) { db.tips.remove(id)
 
 // There's nothing left to look into once a link is struck or taken back.
 pub fn remove_those_about(edit db: State, link_id: Str) {
-  for id in db.tips.all_with_key(it => it.link, Text(link_id)).keys() { db.tips.remove(id) }
+  for id in db.tips.all_with_key(it => it.link, Text(link_id)).keys() {
+    invariant every other: Text {
+      db.tips.row(other) is none or identical(db.tips.row(other), (old db).tips.row(other))
+    }
+
+    db.tips.remove(id)
+  }
 }

@@ -1,0 +1,119 @@
+// The rules that every change has to follow. Each function says whether one change keeps one rule.
+// state.stet names them, runs them and has them proved.
+import server/saved_state { Tx }
+import ./records { Link, Ride }
+import ./roles { Role }
+import ./state { State }
+
+fn is_coordinator(tx: Tx) -> Bool { tx.role >= Role.coordinator.rank() }
+
+// ## What coordinators keep
+
+pub fn may_set_names(before: State, after: State, tx: Tx) -> Bool {
+  is_coordinator(tx) or after.names.all_changes(before.names, (id, _, _) => id == tx.user_id)
+}
+
+pub fn may_change_stops(before: State, after: State, tx: Tx) -> Bool {
+  is_coordinator(tx) or after.stops.all_changes(before.stops, (_, _, _) => false)
+}
+
+pub fn may_strike(before: State, after: State, tx: Tx) -> Bool {
+  is_coordinator(tx)
+    or after.links.all_changes(before.links, (_, was, link) => was?.struck == link?.struck)
+}
+
+pub fn may_set_last_day(before: State, after: State, tx: Tx) -> Bool {
+  is_coordinator(tx) or after.last_day == before.last_day
+}
+
+// ## Teams
+
+pub fn chooses_own_team(before: State, after: State, tx: Tx) -> Bool {
+  after.riders.all_changes(before.riders, (id, _, rider) => {
+    id == tx.user_id and (rider is none or not is_coordinator(tx))
+  })
+}
+
+pub fn may_change_teams(before: State, after: State, tx: Tx) -> Bool {
+  if is_coordinator(tx) { return true }
+  (old_team, new_team) = (before.team_of(tx.user_id), after.team_of(tx.user_id))
+  after.teams.all_changes(before.teams, (id, _, _) => old_team == id or new_team == id)
+    and after.join_codes.all_changes(
+      before.join_codes,
+      (id, _, _) => old_team == id or new_team == id,
+    )
+}
+
+pub fn riders_stay(before: State, after: State) -> Bool {
+  after.riders.all_changes(before.riders, (id, was, _) => was is none or not before.has_ridden(id))
+}
+
+// ## Links
+// That no team or rider confirms their own link is part of the type Link.
+
+pub fn rides_are_own(before: State, after: State, tx: Tx) -> Bool {
+  after.links.all_changes(before.links, (_, was, new_link) => {
+    link = new_link else return true
+    if was is none and not is_own_ride(before, tx, link.logged) { return false }
+    link.confirmed == was?.confirmed
+      or (link.confirmed is some(ride) and is_own_ride(before, tx, ride))
+  })
+}
+
+fn is_own_ride(before: State, tx: Tx, ride: Ride) -> Bool {
+  ride.rider_id == tx.user_id
+    and before.team_of(tx.user_id) == ride.team_id
+    and not is_coordinator(tx)
+}
+
+pub fn links_stay_as_logged(before: State, after: State) -> Bool {
+  after.links.all_changes(before.links, (_, old_link, new_link) => {
+    (some(was), some(link)) = (old_link, new_link) else return true
+    (link.from, link.to, link.logged) == (was.from, was.to, was.logged)
+      and (is_waiting(was) or link.confirmed == was.confirmed)
+  })
+}
+
+pub fn may_take_back(before: State, after: State, tx: Tx) -> Bool {
+  after.links.all_changes(before.links, (_, old_link, new_link) => {
+    (some(was), none) = (old_link, new_link) else return true
+    was.logged.rider_id == tx.user_id and is_waiting(was)
+  })
+}
+
+// The mutations go by a link's status, so the rules don't.
+fn is_waiting(link: Link) -> Bool { link.confirmed is none and link.struck is none }
+
+pub fn rides_are_in_time(before: State, after: State, tx: Tx) -> Bool {
+  not before.is_over(tx.now) or after.links.all_changes(before.links, (_, was, link) => {
+    was?.logged == link?.logged and was?.confirmed == link?.confirmed
+  })
+}
+
+pub fn one_link_per_pair(before: State, after: State) -> Bool {
+  after.links.all_new_values(
+    before.links,
+    link => (records.pair_key(link.from, link.to), link.struck is none),
+    ((pair, stands)) => not stands or after.links.count_by(it => it.pair, pair) <= 1,
+  )
+}
+
+// This can be broken by saving a link, or by deleting a stop.
+pub fn stops_are_listed(before: State, after: State) -> Bool {
+  State { links, stops, .. } = after
+  ends_exist = links.all_new_values(
+    before.links,
+    link => (link.from, link.to),
+    ((from, to)) => { stops.has(from) and stops.has(to) },
+  )
+
+  ends_exist and stops.all_changes(before.stops, (id, _, _) => {
+    stops.has(id) or links.count_by(it => it.stop, id) == 0
+  })
+}
+
+// ## Tips
+
+pub fn tips_are_own(before: State, after: State, tx: Tx) -> Bool {
+  after.tips.all_changes(before.tips, (_, _, tip) => tip is none or tip?.owner == tx.user_id)
+}

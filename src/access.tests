@@ -18,6 +18,7 @@ test "each route keeps users apart" with scenarios {
     :shared("/_calls/reset/*"),
     :shared("/_calls/contest/schedule"),
     :shared("/_calls/links/*"),
+    :shared("/links.csv"),
     :shared("/_calls/networks/of_team"),
     :shared("/_calls/rides/outlook"),
     :shared("/_calls/rides/log"),

@@ -4,6 +4,7 @@ import server/http
 import ./account
 import ./account_mail
 import ./contest
+import ./download
 import ./links
 import ./networks
 import ./people
@@ -27,6 +28,7 @@ pub fn config() -> http.Config {
 pub fn add(edit router: backend.Router) {
   account.add_routes(edit router)
   contest.add_routes(edit router)
+  download.add_routes(edit router)
   links.add_routes(edit router)
   networks.add_routes(edit router)
   people.add_routes(edit router)

@@ -2,6 +2,7 @@
 import router
 import ../../src/teams
 import ./layout { Field, Shell }
+import ./welcome { HowItWorks }
 
 view JoinScreen() at "/join" in Shell {
   <title>"Find your team"</title>
@@ -37,4 +38,5 @@ view JoinScreen() at "/join" in Shell {
       <button>"Start the team"</button>
     </form>
   </div>
+  <section><HowItWorks/></section>
 }

@@ -1,4 +1,5 @@
 // The record of every link that has been logged.
+import icons { Icon }
 import extra/data_table { DataTable, Query }
 import widgets/relative_time { RelativeTime }
 import ../../src/links { Link }
@@ -55,6 +56,9 @@ view LinksScreen(
       <h1>"Links"</h1>
       <p>"Each belongs to the first team to log it, in either direction."</p>
     </hgroup>
+    <a class="button" href="/links.csv" download="accra-links.csv">
+      <Icon name={icons.download}/>"Download confirmed links"
+    </a>
   </header>
   <DataTable table={@table} label="Links" empty="Nobody has logged a link yet." class="link-table">
     view cell(link, field) { <LinkCell link={link} field={field}/> }

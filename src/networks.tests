@@ -25,9 +25,9 @@ test "a team's screen draws its clusters, and says what merging each would give"
       == ["37 Station, Circle, Nima, Osu", "Haatso, Legon, Madina", "Achimota, Lapaz"]
     expect tab.texts(css(".hint p")) == [
       "Joining it to cluster 1 would merge them into 7 stops.",
-      "The shortest free gap is 37 Station – Legon, 6.9 km.",
+      "The nearest unclaimed link is 37 Station – Legon, 6.9 km.",
       "Joining it to cluster 1 would merge them into 6 stops.",
-      "The shortest free gap is Nima – Achimota, 5.4 km.",
+      "The nearest unclaimed link is Nima – Achimota, 5.4 km.",
     ]
 
     expect count_lines(tab, ["color-0", "color-1", "color-2", "waiting", "suggested"])
@@ -63,13 +63,13 @@ test "a hint skips retired stops, and links that another team holds" with test_t
     map_route(ama, kofi, ["Osu", "La"])
     _ = log_ride(kofi, "Osu", "Tudu")
     tab = kofi.open_tab("/teams/{team_id(ama)}")
-    expect tab.is_visible("The shortest free gap is Circle – Osu, 3.8 km.")
+    expect tab.is_visible("The nearest unclaimed link is Circle – Osu, 3.8 km.")
     expect not tab.is_visible("Log Circle – Osu")
 
     _ = log_ride(kofi, "Circle", "Osu")
     signed_in("admin").send(Server.stops.set_retired(stop_named(ama, "La").id, true))
     tab.reload()
-    expect tab.is_visible("No direct link is free, so the way is through another stop.")
+    expect tab.is_visible("No direct link can be claimed, so the way is through another stop.")
 
     _ = log_ride(ama, "Nima", "Circle")
     tab.reload()

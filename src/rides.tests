@@ -226,10 +226,10 @@ test "someone with no team is told to join one" with test_tabs {
 test "the form says what a link would do for the team's score" with test_tabs {
   play(() => {
     tab = contest_under_way().ama.open_tab("/ride")
-    merges = "It's free, and it would merge two of your clusters."
+    merges = "It's unclaimed, and it would merge two of your clusters."
     for (from, to, outlook) in [
-      ("Circle", "Tudu", "It's free. Once it's confirmed, your score goes from 4 to 5 stops."),
-      ("Circle", "Osu", "It's free. Your score would stay at 4 stops for now."),
+      ("Circle", "Tudu", "It's unclaimed. Once it's confirmed, your score goes from 4 to 5 stops."),
+      ("Circle", "Osu", "It's unclaimed. Your score would stay at 4 stops for now."),
       ("Legon", "Osu", "{merges} Once it's confirmed, your score goes from 4 to 7 stops."),
       ("Lapaz", "Haatso", "{merges} Once it's confirmed, your score goes from 4 to 5 stops."),
       ("La", "Osu", "Your team has already logged that link."),

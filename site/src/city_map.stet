@@ -2,7 +2,7 @@
 import extra/zoomable { Zoom, Zoomable }
 import ../../share/position { Position }
 import ../../src/stops { Stop }
-import ./map_layout { Frame, Place, Point }
+import ./map_layout { Frame, Label, Place, Point }
 
 // A color is one of the eight in style.css, counted round and round. A dot that has none is faint.
 pub data Dot { key id: Int, name: Text, position: Position, color: Int? = none }
@@ -43,7 +43,7 @@ task follow_window {
 }
 
 // The map is fitted to `focus`. It's drawn at about the size that it's shown, so that a phone's
-// labels are as large as a laptop's.
+// labels are as large as a laptop's. `on.pick` needs a pointer, so offer a field as well.
 pub view CityMap(
   label: Str,
   dots: List<Dot>,
@@ -56,8 +56,11 @@ pub view CityMap(
   live size = if is_small or @window_width < 640 { (380.0, 320.0) } else { (740.0, 480.0) }
   live frame = map_layout.frame_around(focus, @size.0, @size.1)
 
-  // Marks shrink as the map grows, so they stay the same size on the screen.
-  live unit = 1.0 / @zoom.scale
+  // Marks shrink as the map grows, so they stay the same size on the screen. They do so in
+  // steps, so that a pinch doesn't lay out every label again at each frame.
+  live unit = 4.0 / (4.0 * @zoom.scale).round()
+  live text_size = 11.5 * @unit
+  live labels = @frame.labels(places_for(dots, lines, @frame), @text_size)
 
   fn pick(x_share: F64, y_share: F64) {
     point = Point { x: x_share * @frame.width, y: y_share * @frame.height }
@@ -65,16 +68,16 @@ pub view CityMap(
   }
 
   <Zoomable label={label} zoom={edit @zoom} class="map">
-    // Whatever a press here does, a field beside the map does for the keyboard.
     <svg
       viewBox="0 0 {@frame.width} {@frame.height}"
       role="presentation"
       on.click={pick(event.x / event.width, event.y / event.height)}
     >
       <polygon class="sea" points={@frame.sea()}/>
+      <MapLabels labels={@labels.filter(it => it.place.is_faint)} text_size={@text_size}/>
       for i, line in lines key i { <MapLine line={line} frame={@frame} unit={@unit}/> }
       for dot in dots { <MapDot dot={dot} frame={@frame} unit={@unit}/> }
-      <MapLabels dots={dots} frame={@frame} text_size={11.5 * @unit}/>
+      <MapLabels labels={@labels.filter(it => not it.place.is_faint)} text_size={@text_size}/>
     </svg>
   </Zoomable>
 }
@@ -117,16 +120,9 @@ view MapDot(dot: Dot, frame: Frame, unit: F64) {
   </circle>
 }
 
-view MapLabels(dots: List<Dot>, frame: Frame, text_size: F64) {
-  live places = dots.map(dot => Place {
-    id: dot.id,
-    name: dot.name,
-    at: frame.point(dot.position),
-    is_faint: dot.color is none,
-  })
-
+view MapLabels(labels: List<Label>, text_size: F64) {
   <g font-size={text_size} stroke-width={text_size / 4.0}>
-    for label in frame.labels(@places, text_size) key label.place.id {
+    for label in labels key label.place.id {
       <text
         class={label.anchor.name}
         class.faint={label.place.is_faint}
@@ -137,4 +133,20 @@ view MapLabels(dots: List<Dot>, frame: Frame, text_size: F64) {
       </text>
     }
   </g>
+}
+
+fn places_for(dots: [Dot], lines: [Line], frame: Frame) -> List<Place> {
+  var ends = Map<Int, List<Point>>()
+  for line in lines {
+    ends.get_or_insert(line.from.id, []).push(frame.point(line.to.position))
+    ends.get_or_insert(line.to.id, []).push(frame.point(line.from.position))
+  }
+
+  dots.map(dot => Place {
+    id: dot.id,
+    name: dot.name,
+    at: frame.point(dot.position),
+    is_faint: dot.color is none,
+    leads_to: ends.get(dot.id) else [],
+  })
 }

@@ -61,7 +61,7 @@ view MergeHint(bridge: Bridge, merged: Int, dots: Map<Int, Dot>, may_ride: Bool)
         line = city_map.line_between(dots, edge.from, edge.to, :suggested) else return
         <ShortestGap line={line} may_ride={may_ride}/>
       }
-      :roundabout => <p>"No direct link is free, so the way is through another stop."</p>
+      :roundabout => <p>"No direct link can be claimed, so the way is through another stop."</p>
     }
   </div>
 }
@@ -69,7 +69,9 @@ view MergeHint(bridge: Bridge, merged: Int, dots: Map<Int, Dot>, may_ride: Bool)
 view ShortestGap(line: Line, may_ride: Bool) {
   live length = kilometers_between(line.from.position, line.to.position)
 
-  <p>"The shortest free gap is {line.from.name} – {line.to.name}, {@length.to_fixed(1)} km."</p>
+  <p>
+    "The nearest unclaimed link is {line.from.name} – {line.to.name}, {@length.to_fixed(1)} km."
+  </p>
   if may_ride {
     <a href="/ride?from={line.from.id}&to={line.to.id}">"Log {line.from.name} – {line.to.name}"</a>
   }

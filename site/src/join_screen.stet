@@ -38,5 +38,5 @@ view JoinScreen() at "/join" in Shell {
       <button>"Start the team"</button>
     </form>
   </div>
-  <section><HowItWorks/></section>
+  <HowItWorks/>
 }

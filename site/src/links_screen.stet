@@ -56,11 +56,11 @@ view LinksScreen(
       <h1>"Links"</h1>
       <p>"Each belongs to the first team to log it, in either direction."</p>
     </hgroup>
-    <a class="button" href="/links.csv" download="accra-links.csv">
+    <a class="button wide-only" href="/links.csv" download="accra-links.csv">
       <Icon name={icons.download}/>"Download confirmed links"
     </a>
   </header>
-  <DataTable table={@table} label="Links" empty="Nobody has logged a link yet." class="link-table">
+  <DataTable table={@table} label="Links" empty="Nobody has logged a link yet.">
     view cell(link, field) { <LinkCell link={link} field={field}/> }
   </DataTable>
 }

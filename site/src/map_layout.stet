@@ -75,7 +75,14 @@ pub fn Frame.sea(self) -> Text {
 
 // ## Labels
 
-pub data Place { id: Int, name: Text, at: Point, is_faint: Bool = false }
+// `leads_to` has the far ends of the lines that leave it.
+pub data Place {
+  id: Int,
+  name: Text,
+  at: Point,
+  is_faint: Bool = false,
+  leads_to: List<Point> = [],
+}
 
 // Which part of a label is at its point, and how much of the label is to the left of that.
 pub table Anchor | share: F64 {
@@ -108,7 +115,7 @@ pub fn Frame.labels(self, places: [Place], text_size: F64) -> List<Label> {
     group = places.filter(place => place.is_faint == is_faint)
     for place in group { taken.push(dot_area(place.at, text_size)) }
     for place in group {
-      choices = labels_beside(place, text_size)
+      choices = labels_beside(place, text_size).sorted_by(it => hides_a_line(it, text_size))
       label = choices.first_where(it => @has_room(it.area, taken)) else continue
       taken.push(label.area)
       labels.push(label)
@@ -116,6 +123,18 @@ pub fn Frame.labels(self, places: [Place], text_size: F64) -> List<Label> {
   }
 
   labels
+}
+
+// Whether a label covers the start of one of its own place's lines.
+fn hides_a_line(label: Label, text_size: F64) -> Bool {
+  start = label.place.at
+  label.place.leads_to.any(end => {
+    (across, down) = (end.x - start.x, end.y - start.y)
+    share = 1.5 * text_size / max((across * across + down * down).sqrt(), 1.5 * text_size)
+    label.area.overlaps(
+      dot_area(Point { x: start.x + across * share, y: start.y + down * share }, text_size)
+    )
+  })
 }
 
 fn dot_area(at: Point, text_size: F64) -> Area {

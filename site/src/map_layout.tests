@@ -25,3 +25,9 @@ test "a crowded label moves to the other side, and is left out if there's no roo
   expect labels.map(label => label.place.id) == [0, 1, 2, 3]
   expect labels[0].area.left > 200.0 and labels[1].area.left + labels[1].area.width < 200.0
 }
+
+test "a label keeps off its own stop's line" {
+  (at, east) = (Point { x: 200.0, y: 200.0 }, Point { x: 300.0, y: 205.0 })
+  place = Place { id: 1, name: "Circle", at, leads_to: [east] }
+  expect frame_around([], 400.0, 400.0).labels([place], 10.0)[0].anchor is :end
+}

@@ -70,9 +70,9 @@ view OutlookNote(from: Int, to: Int, on.confirm) {
 
 fn describe(gain: Gain) -> Text {
   start = if gain.merges_clusters {
-    "It's free, and it would merge two of your clusters."
+    "It's unclaimed, and it would merge two of your clusters."
   } else {
-    "It's free."
+    "It's unclaimed."
   }
 
   if gain.score_then > gain.score {

@@ -25,15 +25,17 @@ view TeamScreen(id: Text) at "/teams/{id}" in Shell {
   <Figures standing={@network.standing} cluster_count={@network.clusters.size}/>
   <div class="beside">
     <NetworkMap network={@network} dots={@dots}/>
-    <ClusterList
-      clusters={@network.clusters}
-      dots={@dots}
-      may_ride={@membership is not none and @ride_refusal is none}
-    />
+    <div class="stack side-column">
+      <ClusterList
+        clusters={@network.clusters}
+        dots={@dots}
+        may_ride={@membership is not none and @ride_refusal is none}
+      />
+      if @membership is some(membership) {
+        <MembershipCard team={@roster.team} membership={membership}/>
+      }
+    </div>
     <Riders riders={@roster.riders}/>
-    if @membership is some(membership) {
-      <MembershipCard team={@roster.team} membership={membership}/>
-    }
   </div>
 }
 

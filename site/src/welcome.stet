@@ -19,8 +19,8 @@ pub view Welcome() {
 // Two clusters, and the ride that would merge them.
 view TwoClusters() {
   stops = [
-    ("Kaneshie", 45, 100), ("Circle", 140, 100), ("Nima", 200, 50), ("Legon", 340, 50),
-    ("Madina", 435, 50), ("Osu", 230, 130),
+    ("Kaneshie", 45, 100), ("Circle", 140, 100), ("Nima", 220, 50), ("Legon", 340, 50),
+    ("Madina", 435, 50), ("Osu", 260, 130),
   ]
 
   <svg
@@ -28,9 +28,9 @@ view TwoClusters() {
     role="img"
     aria-label="Two clusters of stops, and a ride that would merge them"
   >
-    <polyline points="45,100 140,100 200,50 140,100 170,130 230,130" class="first"/>
+    <polyline points="45,100 140,100 170,100 220,50 170,100 200,130 260,130" class="first"/>
     <polyline points="340,50 435,50" class="second"/>
-    <polyline points="200,50 340,50" class="gap"/>
+    <polyline points="220,50 340,50" class="gap"/>
     for (name, x, y) in stops key name {
       <circle cx={x} cy={y} r="7"/>
       <text x={x} y={y - 16}>{name}</text>

@@ -42,5 +42,5 @@ Stops:
 - A strike needs a reason, which everyone can read. A struck link can be restored unless its two stops have been logged again.
 - A retired stop takes no new links. The links that it has still count, and can still be confirmed.
 - A stop has to be in or near Greater Accra: latitude 5.2 to 6.3, and longitude -0.8 to 0.8.
-- A team is removed when its last rider leaves. Its riders, or a coordinator, can rename it.
+- A team is removed when its last rider leaves. Its riders, or a coordinator, can rename it. Its riders can change its join code.
 - A tip reports a link or asks for a missing stop. A rider can have ten waiting. A link's tips go when it's struck or taken back.

@@ -36,6 +36,10 @@ pub fn check_may_join(db: State, user: User) {
   if db.riders.has(user.id) { fail calls.invalid("You're already on a team.") }
 }
 
+pub fn check_is_on_team(db: State, user: User, team_id: Str) {
+  if db.team_of(user.id) != team_id { fail calls.forbidden("That isn't your team.") }
+}
+
 pub fn leave_refusal(db: State, user: User, team_id: Str) -> Str? {
   if db.team_of(user.id) != team_id { return "You aren't on that team." }
   if db.has_ridden(user.id) { return "You've ridden for this team, so you stay on it." }

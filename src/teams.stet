@@ -72,6 +72,20 @@ NewTeam is backend.Change {
   }
 }
 
+// For a code that has got out. The old one stops working.
+export mutation change_code(_user: User, id: Text) -> After<NewCode, ()> {
+  After(NewCode { team_id: id, code: join_codes.random_code() })
+}
+
+data NewCode { team_id: Text, code: Text }
+
+NewCode is backend.Change {
+  fn save(self, user: User, edit db: State, edit _tx: Tx) {
+    access.check_is_on_team(db, user, @team_id)
+    db.join_codes.put(@team_id, Private(@team_id, @code))
+  }
+}
+
 // Returns the team's id.
 export mutation join(user: User, edit db: State, code: Text) -> Text {
   access.check_may_join(db, user)

@@ -94,3 +94,16 @@ test "a team goes when its last rider leaves, and its code stops working" {
     expect ama.send(Server.teams.join(code)) fails e and e.message.contains("No team has that code")
   })
 }
+
+test "a team changes its code, and the old one stops working" with test_tabs {
+  play(() => {
+    (ama, yaw) = (founder("ama", "Stars"), joined("yaw"))
+    (id, old_code) = (team_id(ama), code_of(ama))
+    expect yaw.send(Server.teams.change_code(id)) fails e and e.message == "That isn't your team."
+    tab = ama.open_tab("/teams/{id}")
+    tab.click("New code")
+    tab.click("Change it")
+    expect yaw.send(Server.teams.join(old_code)) fails e and e.kind is :invalid
+    expect yaw.send(Server.teams.join(tab.texts(css(".join-code"))[0])) == id
+  })
+}

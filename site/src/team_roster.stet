@@ -32,6 +32,13 @@ pub view MembershipCard(team: TeamTag, membership: Membership) {
     toasts.show(if is_copied { "The code is copied." } else { "Your browser wouldn't copy it." })
   }
 
+  fn change_code() {
+    detail = "The old one will stop working. Everyone who has joined stays on the team."
+    if await dialog.confirm("Change the join code?", detail: detail, accept: "Change it") {
+      await Server.teams.change_code(team.id)
+    }
+  }
+
   fn leave() {
     if await dialog.confirm("Leave {team.name}?", accept: "Leave", is_destructive: true) {
       await Server.teams.leave(team.id)
@@ -45,6 +52,7 @@ pub view MembershipCard(team: TeamTag, membership: Membership) {
     <p class="join-code">{membership.join_code}</p>
     <div class="row">
       <button on.click={await copy_code()}><Icon name={icons.clipboard}/>"Copy the code"</button>
+      <button class="ghost" on.click={await change_code()}>"New code"</button>
       if membership.may_leave {
         <button class="ghost" on.click={await leave()}>"Leave the team"</button>
       }

@@ -1,0 +1,119 @@
+#!/usr/bin/env node
+// Plays a contest far larger than we expect against the built server: 600 stops, 8 teams and 4,000
+// links. It checks each score against its own count, and prints how long each screen's query takes.
+import assert from "node:assert/strict";
+import { spawn } from "node:child_process";
+import { randomUUID } from "node:crypto";
+import { setTimeout as sleep } from "node:timers/promises";
+
+const [stopCount, teamCount, linkCount] = [600, 8, 4000];
+const [url, password] = [process.env.URL, "a-long-password"];
+
+// The server prints its mail, which has the codes for joining.
+let output = "";
+const settings = { ADMIN_EMAIL: "admin@example.com", ADMIN_PASSWORD: password, SMTP: "log" };
+const server = spawn(process.env.PROGRAM, { env: { ...process.env, ...settings }, timeout: 300_000 });
+for (const stream of [server.stdout, server.stderr]) stream.on("data", text => (output += text));
+
+async function eventually(find) {
+  for (let tries = 0; tries < 300; tries++) {
+    const found = await find();
+    if (found) return found;
+    await sleep(100);
+  }
+  throw new Error(`Gave up waiting. The server printed:\n${output.slice(-2000)}`);
+}
+
+// Returns a function that calls an export, and keeps the cookie that it's given.
+function newClient() {
+  let cookie = "";
+  return async (name, args = {}) => {
+    const headers = { "content-type": "application/json", "idempotency-key": randomUUID(), cookie, origin: url };
+    const reply = await fetch(`${url}/_calls/${name}`, { method: "POST", headers, body: JSON.stringify(args) });
+    const text = await reply.text();
+    assert(reply.ok, `${name}: ${reply.status} ${text}`);
+    cookie = reply.headers.getSetCookie().map(it => it.split(";")[0]).join("; ") || cookie;
+    return JSON.parse(text);
+  };
+}
+
+async function newTeam(number) {
+  const [call, since] = [newClient(), output.length];
+  const account = { name: `Rider ${number}`, email: `rider${number}@example.com`, password };
+  await call("account/join", { ...account, code: null });
+  const code = await eventually(() => output.slice(since).match(/^mail: +(\w{4}-\w{4}-\w{4})$/m)?.[1]);
+  await call("account/join", { ...account, code });
+  return { call, id: await call("teams/start", { name: `Team ${number}` }), confirmed: [] };
+}
+
+let seed = 1;
+const randomBelow = limit => (seed = (seed * 48271) % 2147483647) % limit;
+
+function randomPairs() {
+  const pairs = new Map();
+  while (pairs.size < linkCount) {
+    const [from, to] = [1 + randomBelow(stopCount), 1 + randomBelow(stopCount)];
+    if (from < to) pairs.set(`${from} ${to}`, { from, to });
+  }
+  return [...pairs.values()];
+}
+
+function largestCluster(pairs) {
+  const clusters = new Map();
+  for (const { from, to } of pairs) {
+    const merged = new Set([...(clusters.get(from) ?? [from]), ...(clusters.get(to) ?? [to])]);
+    for (const stop of merged) clusters.set(stop, merged);
+  }
+  return Math.max(...[...clusters.values()].map(cluster => cluster.size));
+}
+
+async function addStops() {
+  const admin = newClient();
+  await admin("account/sign_in", { email: settings.ADMIN_EMAIL, password });
+  for (let number = 1; number <= stopCount; number++) {
+    const position = { latitude: (5600 + randomBelow(200)) / 1000, longitude: -randomBelow(300) / 1000 };
+    await admin("stops/add", { details: { name: `Stop ${number}`, position } });
+  }
+}
+
+// The teams all ride at once, and a fifth of their links are left waiting.
+async function ride(teams) {
+  const pairs = randomPairs();
+  await Promise.all(teams.map(async (team, number) => {
+    for (let i = number; i < pairs.length; i += teamCount) {
+      const id = await team.call("rides/log", { ...pairs[i], note: "" });
+      if (i % 5 === 0) continue;
+      await teams[(number + 1) % teamCount].call("rides/confirm", { id });
+      team.confirmed.push(pairs[i]);
+    }
+  }));
+}
+
+async function timed(call, name, args) {
+  const start = performance.now();
+  const result = await call(name, args);
+  console.log(`${name}: ${Math.round(performance.now() - start)} ms, ${JSON.stringify(result).length} bytes`);
+  return result;
+}
+
+try {
+  await eventually(() => fetch(`${url}/healthz`).then(reply => reply.ok, () => false));
+  await addStops();
+  const teams = [];
+  for (let number = 0; number < teamCount; number++) teams.push(await newTeam(number));
+  await ride(teams);
+
+  const { call, id, confirmed } = teams[0];
+  const { standings } = await timed(call, "standings/overview");
+  for (const team of teams) {
+    assert.equal(standings.find(row => row.team.id === team.id).stops, largestCluster(team.confirmed));
+  }
+
+  const network = await timed(call, "networks/of_team", { id });
+  assert.equal(network.clusters[0].stops.length, largestCluster(confirmed));
+  assert.equal((await timed(call, "links/waiting")).length, linkCount / 5);
+  const query = { search: "stop", filter: "", sort: "from", page: 1, page_size: 25 };
+  assert.equal((await timed(call, "links/search", { query })).total, linkCount);
+} finally {
+  server.kill();
+}

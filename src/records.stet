@@ -95,6 +95,11 @@ pub data LinkIndexes {
 
 pub LinkIndexes is store.Indexes<Text, Link> {
   fn add_keys(edit self, _id: Text, link: Link) {
+    // The rules count by these keys, so they'd all pass if one were left out.
+    claim if link.struck is none { @pair.has(pair_key(link.from, link.to)) }
+    claim @stop.has(link.from) and @stop.has(link.to) and @rider.has(link.logged.rider_id)
+    claim if link.confirmed is some(ride) { @rider.has(ride.rider_id) }
+
     if link.struck is none { @pair.add_unique(pair_key(link.from, link.to)) }
     @stop.add(link.from)
     @stop.add(link.to)

@@ -254,3 +254,16 @@ test "a rider who enters a rival's waiting link can confirm it from the form" wi
     expect kofi.send(Server.links.waiting()).is_empty() and tab.value("Got on at") == "Circle"
   })
 }
+
+test "a long queue shows the oldest links, and a search finds the rest" with test_tabs {
+  play(() => {
+    (ama, kofi) = two_rivals()
+    for to in 2..=18 { _ = ama.send(Server.rides.log(1, to, "")) }
+    tab = kofi.open_tab("/ride")
+    expect tab.texts(css("#to-confirm h2 .badge")) == ["17"]
+      and tab.count(css("#to-confirm li")) == 15
+    expect tab.is_visible("There are 2 more. Search for a stop to find them.")
+    tab.type("Near which stop?", "korle")
+    expect tab.texts(css("#to-confirm strong")) == ["37 Station – Korle Bu"]
+  })
+}

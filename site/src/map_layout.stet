@@ -13,7 +13,7 @@ const margin = 36.0
 const least_span = 0.08
 
 // What's shown before there are any stops.
-const central_accra: List<Position> = [
+pub const central_accra: List<Position> = [
   Position { latitude: 5.52, longitude: -0.33 },
   Position { latitude: 5.71, longitude: -0.05 },
 ]

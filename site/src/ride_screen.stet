@@ -40,6 +40,8 @@ view RideScreen(from: Int? = none, to: Int? = none) at "/ride" in Shell {
   }
 }
 
+const most_shown = 15
+
 view ToConfirm(links: List<Link>) {
   var search = ""
   live found = links.filter(link => text_search.contains(link_name(link), @search.trim()))
@@ -57,8 +59,13 @@ view ToConfirm(links: List<Link>) {
       />
       if @found.is_empty() { <p class="muted">"Nothing is waiting at that stop."</p> }
       <ul class="list" tabindex="-1">
-        for link in @found { <LinkRow link={link}/> }
+        for link in @found[..min(@found.size, most_shown)] { <LinkRow link={link}/> }
       </ul>
+      if @found.size > most_shown {
+        <p class="muted">
+          "There are {@found.size - most_shown} more. Search for a stop to find them."
+        </p>
+      }
     }
   </section>
 }

@@ -4,6 +4,7 @@ import widgets/dialog
 import ../../src/stops { Details, Stop }
 import ./city_map { CityMap, Dot }
 import ./layout { Field }
+import ./map_layout
 
 pub view NewStopDialog(others: List<Stop>, on.close) {
   var draft = Draft<Details>.blank()
@@ -57,7 +58,7 @@ view StopFields(edit stop: Draft<Details>, others: List<Stop>, on.cancel) {
   <CityMap
     label="Where the stop is"
     dots={@dots + @pin}
-    focus={@dots.map(dot => dot.position)}
+    focus={map_layout.central_accra + (@dots + @pin).map(dot => dot.position)}
     is_small={true}
     on.pick={@stop.position.set(value)}
   />

@@ -72,3 +72,18 @@ test "a rider can't open the desk, or move the last day" with test_tabs {
     expect set_last_day(yaw, "2027-04-01") fails e and e.kind is :forbidden
   })
 }
+
+test "level teams share the win, and nobody wins with no stops" with test_tabs {
+  play(() => {
+    ((ama, kofi), admin) = (two_rivals(), signed_in("admin"))
+    set_last_day(admin, "2027-03-01")
+    wait(15h)
+    expect banner(ama)[0] == "No link was confirmed, so nobody won"
+
+    set_last_day(admin, "2027-03-02")
+    map_route(ama, kofi, ["Osu", "La"])
+    map_route(kofi, ama, ["La", "Teshie"])
+    wait(24h)
+    expect banner(ama)[0] == "Joint winners: Stars and Lions, with 2 stops"
+  })
+}

@@ -19,6 +19,9 @@ test "the table lists links newest first, and searches, filters, sorts and pages
     tab.visit("/links?filter=status:waiting&sort=from")
     expect tab.texts(names) == ["Odorkor – Awoshie", "Osu – La"]
 
+    tab.visit("/links?sort=logged.team.name")
+    expect tab.texts(css("td .team"))[1..6] == ["Eagles", "Lions", "Lions", "Lions", "Stars"]
+
     tab.visit("/links?page=2&page_size=10")
     expect tab.texts(names) == ["Nima – 37 Station", "Circle – Nima", "Lapaz – Achimota"]
   })

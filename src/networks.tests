@@ -88,3 +88,12 @@ test "a waiting link is the bridge, whichever way it was ridden" {
       == Bridge.waiting(bridge)
   })
 }
+
+test "a rival's screen has that team's own figures" with test_tabs {
+  play(() => {
+    cast = contest_under_way()
+    tab = cast.ama.open_tab("/teams/{team_id(cast.kofi)}")
+    expect tab.texts(css(".stats dd")) == ["3 stops", "No. 2", "1", "7"]
+    expect tab.texts(css(".cluster p")) == ["Circle, Kaneshie, Odorkor"]
+  })
+}

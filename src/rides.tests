@@ -267,3 +267,13 @@ test "a long queue shows the oldest links, and a search finds the rest" with tes
     expect tab.texts(css("#to-confirm strong")) == ["37 Station – Korle Bu"]
   })
 }
+
+test "a retired stop isn't offered" with test_tabs {
+  play(() => {
+    (ama, _) = two_rivals()
+    signed_in("admin").send(Server.stops.set_retired(stop_named(ama, "Accra Mall").id, true))
+    tab = ama.open_tab("/ride")
+    tab.type("Got on at", "mall")
+    expect tab.texts(css("[role=option]")) == ["Mallam Junction"]
+  })
+}

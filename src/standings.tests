@@ -1,8 +1,9 @@
 import test_tabs { css }
 import server/scenarios { TestClient, becomes_true }
-import ./account { joined }
+import ./account { joined, signed_in }
 import ./main { play }
 import ./rides { log_ride, two_rivals }
+import ./stops { stop_named }
 import ./teams { founder, teammate }
 
 with scenarios
@@ -40,6 +41,8 @@ test "teams rank by their largest cluster of confirmed links, and then by bonus"
     expect tab.texts(css(".leaderboard .score b")) == ["4", "3", "3"]
     expect tab.texts(css(".leaderboard div > small"))
       == ["2 bonus · 1 waiting", "7 bonus · 1 waiting", "2 bonus · 0 waiting"]
+    expect tab.count(css(".bar > div[style*='100%']")) == 1
+    expect tab.count(css(".bar > div[style*='75%']")) == 2
     expect tab.texts(css(".leaderboard .own a")) == ["Eagles"]
 
     expect tab.texts(css("#confirmers strong")) == ["kofi", "esi", "abena"]
@@ -76,5 +79,20 @@ test "nobody leads until a link is confirmed, and level teams share the lead" wi
     tab.reload()
     expect tab.is_visible("Sharing the lead: Stars and Lions, with 2 stops")
     expect tab.texts(css(".leaderboard .place")) == ["1", "1"]
+  })
+}
+
+test "a retired stop stays on the map and in the score only if a link reaches it" with test_tabs {
+  play(() => {
+    (ama, kofi) = two_rivals()
+    map_route(ama, kofi, ["Osu", "La"])
+    admin = signed_in("admin")
+    for name in ["La", "Dome"] {
+      admin.send(Server.stops.set_retired(stop_named(ama, name).id, true))
+    }
+
+    tab = ama.open_tab("/")
+    expect tab.is_visible("1 confirmed link, reaching 2 of 35 stops")
+    expect tab.is_visible("In the lead: Stars, with 2 stops")
   })
 }

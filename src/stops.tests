@@ -1,5 +1,5 @@
 import test_tabs { css, open_tab }
-import server/scenarios { TestClient, anonymous }
+import server/scenarios { TestClient, anonymous, wait }
 import ./account { join_by_form, joined, signed_in }
 import ./main { play }
 
@@ -100,6 +100,9 @@ test "a rider reads the stop list, but can't change it" with test_tabs {
     tab = ama.open_tab("/stops")
     expect tab.texts(css("td strong")) == ["circle", "Osu", "Tudu"]
     expect tab.count(css(".map circle")) == 3
+    tab.hover(css(".map circle[aria-label=Tudu]"))
+    wait(1s)
+    expect tab.texts(css("[role=tooltip]")) == ["Tudu"]
     expect not tab.is_visible("Add a stop") and not tab.is_visible("Edit Osu")
 
     osu = stop_named(ama, "Osu")

@@ -115,9 +115,8 @@ view MapDot(dot: Dot, frame: Frame, unit: F64) {
     r={unit * if dot.color is none { 2.5 } else { 4.5 }}
     stroke-width={2.5 * unit}
     aria-label={dot.name}
-  >
-    <title>{dot.name}</title>
-  </circle>
+    data-tip={dot.name}
+  />
 }
 
 view MapLabels(labels: List<Label>, text_size: F64) {

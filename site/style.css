@@ -34,7 +34,7 @@ fieldset[name=code] { display: contents }
 .outlook { display: grid; gap: 0.5rem }
 header.compact > button { flex: none }
 main > .stats { margin-bottom: 1.5rem }
-h2 > small { font-weight: 400 }
+h2 > small { display: inline-block; font-weight: 400 }
 
 /* A dialog that's opened from a table's cell would otherwise be aligned as that is. */
 dialog { text-align: start; white-space: normal }

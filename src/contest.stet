@@ -12,6 +12,8 @@ pub type Stage = open_ended | running(days_left: Int) | over
 pub data Schedule { dates: Dates, stage: Stage }
 
 export query schedule(_user: User, now: Now, db: State) -> Schedule {
+  claim succeeds and (result.stage is :over) == db.is_over(now)
+
   stage: Stage = match db.last_day {
     none => :open_ended
     some(_) if db.is_over(now) => :over

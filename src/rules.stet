@@ -26,6 +26,11 @@ pub fn may_set_last_day(before: State, after: State, tx: Tx) -> Bool {
   is_coordinator(tx) or after.last_day == before.last_day
 }
 
+// Otherwise the result could hold rides that were made after the end.
+pub fn last_day_is_ahead(before: State, after: State, tx: Tx) -> Bool {
+  after.last_day == before.last_day or not after.is_over(tx.now)
+}
+
 // ## Teams
 
 pub fn chooses_own_team(before: State, after: State, tx: Tx) -> Bool {

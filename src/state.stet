@@ -82,6 +82,12 @@ pub State is saved_state.Stored {
     )
     proved require kept_last_day
 
+    kept_notice = tx.keeps_rule(
+      "the last day isn't set to one that has passed",
+      rules.last_day_is_ahead(before, after, tx),
+    )
+    proved require kept_notice
+
     kept_choices = tx.keeps_rule(
       "a rider chooses their own team, and a coordinator joins none",
       rules.chooses_own_team(before, after, tx),
@@ -143,8 +149,18 @@ pub State is saved_state.Stored {
   }
 }
 
+// The start of the year 10000, which no Date can reach.
+const end_of_calendar = Moment.from_seconds(253_402_300_800)
+
 // Accra keeps UTC all year.
-pub fn State.is_over(self, now: Moment) -> Bool { @last_day is some(day) and time.date(now) > day }
+pub fn State.is_over(self, now: Moment) -> Bool {
+  // The rules and the mutations both call this, so only this claim would notice a mistake in it.
+  claim if now < end_of_calendar {
+    result == (@last_day is some(day) and now >= day.start_of_day() + 24h)
+  }
+
+  @last_day is some(day) and time.date(now) > day
+}
 
 pub fn State.has_ridden(self, user_id: Str) -> Bool { @links.count_by(it => it.rider, user_id) > 0 }
 

@@ -163,6 +163,14 @@ test "only a coordinator sets the last day" {
   expect broken_by("ama", db => { db.last_day = none }) == "only a coordinator sets the last day"
 }
 
+test "the last day isn't set to one that has passed" {
+  (next_day, its_end) = (time.date(Moment.epoch() + 24h), Moment.epoch() + 48h)
+  expect broken_by("efua", its_end - 1ms, db => { db.last_day = next_day }) is none
+  expect broken_by("efua", its_end, db => { db.last_day = none }) is none
+  expect broken_by("efua", its_end, db => { db.last_day = next_day })
+    == "the last day isn't set to one that has passed"
+}
+
 test "nobody sends a tip in someone else's name" {
   amas = Private("ama", Tip { link_id: none, text: "Kasoa", at: Moment.epoch() })
   expect broken_by("ama", db => db.tips.put("1", amas)) is none

@@ -53,6 +53,34 @@ pub fn riders_stay(before: State, after: State) -> Bool {
   after.riders.all_changes(before.riders, (id, was, _) => was is none or not before.has_ridden(id))
 }
 
+// This can be broken by saving a rider, or by removing a team.
+pub fn teams_exist(before: State, after: State) -> Bool {
+  State { riders, teams, .. } = after
+  riders.all_new_values(before.riders, rider => rider.team_id, id => teams.has(id))
+    and teams.all_changes(before.teams, (id, _, _) => teams.has(id) or not has_riders(after, id))
+}
+
+// This can be broken by adding a team, or by taking a rider off one.
+pub fn teams_have_riders(before: State, after: State) -> Bool {
+  State { riders, teams, .. } = after
+  teams.all_changes(before.teams, (id, was, _) => was is not none or has_riders(after, id))
+    and riders.all_old_rows(before.riders, was => {
+      not teams.has(was.team_id) or has_riders(after, was.team_id)
+    })
+}
+
+fn has_riders(db: State, team_id: Str) -> Bool { db.riders.count_by(it => it.team, team_id) > 0 }
+
+pub fn codes_match_teams(before: State, after: State) -> Bool {
+  State { join_codes, teams, .. } = after
+  join_codes.all_changes(before.join_codes, (id, _, code) => {
+    if code is some(stored) { teams.has(id) and stored.owner == id } else { not teams.has(id) }
+  })
+    and teams.all_changes(before.teams, (id, was, team) => {
+      (was is none) == (team is none) or teams.has(id) == join_codes.has(id)
+    })
+}
+
 // ## Links
 // That no team or rider confirms their own link is part of the type Link.
 
@@ -70,6 +98,21 @@ fn is_own_ride(before: State, tx: Tx, ride: Ride) -> Bool {
     and before.team_of(tx.user_id) == ride.team_id
     and not is_coordinator(tx)
 }
+
+// This can be broken by saving a ride, or by moving its rider. With `teams_exist`, it means that a
+// link's teams exist.
+pub fn rides_match_teams(before: State, after: State) -> Bool {
+  State { links, riders, .. } = after
+  links.all_new_values(before.links, link => link.logged, ride => is_on_its_team(after, ride))
+    and links.all_new_values(
+      before.links,
+      link => link.confirmed,
+      confirmed => { is_on_its_team(after, confirmed else return true) },
+    )
+    and riders.all_changes(before.riders, (id, was, _) => was is none or not after.has_ridden(id))
+}
+
+fn is_on_its_team(db: State, ride: Ride) -> Bool { db.team_of(ride.rider_id) == ride.team_id }
 
 pub fn links_stay_as_logged(before: State, after: State) -> Bool {
   after.links.all_changes(before.links, (_, old_link, new_link) => {

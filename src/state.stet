@@ -1,5 +1,7 @@
 // What the server saves, and which rules every change has to follow. Rows are held in memory, and
 // each change is synced to a log on disk before the reply is sent.
+part validity
+
 import time
 import server/members
 import server/private_rows { Private }
@@ -146,6 +148,29 @@ pub State is saved_state.Stored {
     kept_stops =
       checks.keeps_rule("a link's stops are on the list", rules.stops_are_listed(before, after))
     proved require kept_stops
+
+    kept_teams = checks.keeps_rule("a rider's team exists", rules.teams_exist(before, after))
+    proved require kept_teams
+
+    kept_rides = checks.keeps_rule(
+      "whoever has ridden is on the team that they rode for",
+      rules.rides_match_teams(before, after),
+    )
+    proved require kept_rides
+
+    kept_codes = checks.keeps_rule(
+      "each team has a join code of its own, and each code has a team",
+      rules.codes_match_teams(before, after),
+    )
+    proved require kept_codes
+
+    kept_riders = checks.keeps_rule("a team has a rider", rules.teams_have_riders(before, after))
+    proved require kept_riders
+
+    // Those rules only look at the rows that changed. This says that they leave nothing out.
+    prove if before.is_valid() and checks.have_passed() { after.riders_have_teams() }
+    prove if before.is_valid() and checks.have_passed() { after.links_have_riders() }
+    proved require if before.is_valid() and checks.have_passed() { after.is_valid() }
   }
 }
 

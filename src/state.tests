@@ -29,6 +29,7 @@ fn sample_state() -> State {
   sample.links.insert("confirmed", confirmed_by("kofi", "blue", link_by("ama", "red", 2, 3)))
   for (user_id, team_id) in [("ama", "red"), ("abena", "red"), ("kofi", "blue"), ("esi", "gold")] {
     sample.teams.put(team_id, team_named(team_id))
+    sample.join_codes.put(team_id, Private(team_id, "{team_id}'s code"))
     sample.riders.insert(user_id, Rider { team_id })
   }
 
@@ -176,4 +177,69 @@ test "nobody sends a tip in someone else's name" {
   expect broken_by("ama", db => db.tips.put("1", amas)) is none
   expect broken_by(each("kofi", "efua"), db => db.tips.put("1", amas))
     == "nobody sends a tip in someone else's name"
+}
+
+// ## How rows refer to each other
+
+fn remove_team(edit db: State, id: Str) {
+  db.teams.remove(id)
+  db.join_codes.remove(id)
+}
+
+fn add_team(edit db: State, id: Str) {
+  db.teams.insert(id, team_named(id))
+  db.join_codes.insert(id, Private(id, "A new code"))
+}
+
+test "a rider's team exists" {
+  rule = "a rider's team exists"
+  expect broken_by("yaw", db => db.riders.put("yaw", Rider { team_id: "green" })) == rule
+  expect broken_by(each("ama", "efua"), db => remove_team(edit db, "red")) == rule
+  expect broken_by("esi", db => {
+    db.riders.remove("esi")
+    remove_team(edit db, "gold")
+  }) is none
+}
+
+test "a team has a rider" {
+  rule = "a team has a rider"
+  expect broken_by("esi", db => db.riders.remove("esi")) == rule
+  expect broken_by("efua", db => add_team(edit db, "green")) == rule
+  expect broken_by("yaw", db => {
+    add_team(edit db, "green")
+    db.riders.put("yaw", Rider { team_id: "green" })
+  }) is none
+}
+
+test "each team has a join code of its own, and each code has a team" {
+  rule = "each team has a join code of its own, and each code has a team"
+  expect broken_by("ama", db => db.join_codes.put("red", Private("red", "1234"))) is none
+  expect broken_by("ama", db => db.join_codes.put("red", Private("blue", "1234"))) == rule
+  expect broken_by("ama", db => db.join_codes.remove("red")) == rule
+  expect broken_by("esi", db => {
+    db.riders.remove("esi")
+    db.teams.remove("gold")
+  }) == rule
+
+  expect broken_by("yaw", db => {
+    db.teams.put("green", team_named("Greens"))
+    db.riders.put("yaw", Rider { team_id: "green" })
+  }) == rule
+}
+
+// The rules about who may do what catch these first, so this asks the invariant itself.
+test "whoever has ridden is on the team that they rode for" {
+  before = sample_state()
+  var after = copy before
+  after.links.put("new", confirmed_by("kofi", "blue", link_by("ama", "red", 3, 4)))
+  expect rules.rides_match_teams(before, after)
+
+  match each(0..4) {
+    0 => after.links.put("new", link_by("ama", "gold", 3, 4))
+    1 => after.links.put("new", confirmed_by("kofi", "gold", link_by("ama", "red", 3, 4)))
+    2 => after.riders.remove("ama")
+    else => after.riders.put("kofi", Rider { team_id: "gold" })
+  }
+
+  expect not rules.rides_match_teams(before, after)
 }

@@ -82,6 +82,7 @@ data NewCode { team_id: Text, code: Text }
 NewCode is backend.Change {
   fn save(self, user: User, edit db: State, edit _tx: Tx) {
     access.check_is_on_team(db, user, @team_id)
+    _ = access.team(db, @team_id)
     db.join_codes.put(@team_id, Private(@team_id, @code))
   }
 }
@@ -91,6 +92,7 @@ export mutation join(user: User, edit db: State, code: Text) -> Text {
   access.check_may_join(db, user)
   team_id = access.team_with_code(db, join_codes.respelled(code))
     else fail calls.invalid("No team has that code. Check it with a teammate.", field: "code")
+  _ = access.team(db, team_id)
   db.riders.insert(user.id, Rider { team_id })
   team_id
 }

@@ -57,9 +57,13 @@ pub fn join_code(db: State, user: User, team_id: Str) -> Text? {
 
 // Returns the id of the team that has this code, and so gives away no code but the one it's given.
 pub fn team_with_code(db: State, code: Str) -> Text? {
+  claim if result is some(id) { db.has_code(id, code) }
+  claim if result is none {
+    every id: Text { not db.has_code(id, code) }
+  }
+
   for row in db.join_codes.all() {
-    stored = row.value()
-    if stored.read(private_rows.read_as(stored.owner)) == code { return row.key() }
+    if row.value() == Private(row.key(), Text(code)) { return row.key() }
   }
 
   none

@@ -16,3 +16,9 @@ pub fn respelled(typed: Str) -> Text {
 }
 
 expect respelled(each("K7QM-2X9D", " k7qm 2x9d ", "k7qm2x9d")) == "K7QM-2X9D"
+
+test "every character of a code is drawn from the whole alphabet, and the code can be typed back" {
+  codes = List.filled_by(2000, _ => random_code())
+  expect Set.of(codes).size == 2000 and codes.all(code => respelled(code) == code)
+  for at in [0, 1, 2, 3, 5, 6, 7, 8] { expect Set.of(codes.map(code => code[at])).size == 32 }
+}

@@ -33,20 +33,26 @@ pub fn last_day_is_ahead(before: State, after: State, tx: Tx) -> Bool {
 
 // ## Teams
 
+// That joining takes the team's code is proved at `State.add_rider`.
 pub fn chooses_own_team(before: State, after: State, tx: Tx) -> Bool {
-  after.riders.all_changes(before.riders, (id, _, rider) => {
-    id == tx.user_id and (rider is none or not is_coordinator(tx))
+  after.riders.all_changes(before.riders, (id, was, rider) => {
+    id == tx.user_id and (rider is none or (was is none and not is_coordinator(tx)))
   })
 }
 
 pub fn may_change_teams(before: State, after: State, tx: Tx) -> Bool {
-  if is_coordinator(tx) { return true }
-  (old_team, new_team) = (before.team_of(tx.user_id), after.team_of(tx.user_id))
-  after.teams.all_changes(before.teams, (id, _, _) => old_team == id or new_team == id)
-    and after.join_codes.all_changes(
-      before.join_codes,
-      (id, _, _) => old_team == id or new_team == id,
-    )
+  is_coordinator(tx)
+    or after.teams.all_changes(before.teams, (id, _, _) => is_own_team(before, after, tx, id))
+}
+
+// Whoever could set a team's code could join it.
+pub fn may_change_codes(before: State, after: State, tx: Tx) -> Bool {
+  after.join_codes.all_changes(before.join_codes, (id, _, _) => is_own_team(before, after, tx, id))
+}
+
+// The user was on this team before the change, or has just started it.
+fn is_own_team(before: State, after: State, tx: Tx, id: Str) -> Bool {
+  before.team_of(tx.user_id) == id or (after.team_of(tx.user_id) == id and not before.teams.has(id))
 }
 
 pub fn riders_stay(before: State, after: State) -> Bool {

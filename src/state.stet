@@ -20,8 +20,10 @@ pub type State {
   pub stops: store.Table<Int, Stop, store.InMemory, StopIndexes> = store.Table(),
   pub last_stop_id: Int = 0,  // An id isn't used again, since an old screen may still have it.
   pub teams: store.Table<Text, Team, store.InMemory, TeamIndexes> = store.Table(),
-  pub riders: store.Table<Text, Rider, store.InMemory, RiderIndexes> = store.Table(),  // by user id
-  pub join_codes: store.Table<Text, Private<Text>> = store.Table(),  // by team id
+
+  // By user id. Other modules have to go through `add_rider`, which takes the team's code.
+  pub readonly riders: store.Table<Text, Rider, store.InMemory, RiderIndexes> = store.Table(),
+  pub join_codes: store.Table<Text, Private<Text>> = store.Table(),                 // by team id
   pub links: store.Table<Text, Link, store.InMemory, LinkIndexes> = store.Table(),  // oldest first
   pub tips: store.Table<Text, Private<Tip>, store.InMemory, TipIndexes> = store.Table(),
   pub last_day: time.Date? = none,
@@ -90,6 +92,10 @@ pub State is saved_state.Stored {
     )
     proved require kept_notice
 
+    kept_riders =
+      tx.keeps_rule("a rider who has ridden stays on their team", rules.riders_stay(before, after))
+    proved require kept_riders
+
     kept_choices = tx.keeps_rule(
       "a rider chooses their own team, and a coordinator joins none",
       rules.chooses_own_team(before, after, tx),
@@ -102,9 +108,11 @@ pub State is saved_state.Stored {
     )
     proved require kept_teams
 
-    kept_riders =
-      tx.keeps_rule("a rider who has ridden stays on their team", rules.riders_stay(before, after))
-    proved require kept_riders
+    kept_codes = tx.keeps_rule(
+      "only its riders change a team's code",
+      rules.may_change_codes(before, after, tx),
+    )
+    proved require kept_codes
 
     kept_rides = tx.keeps_rule(
       "a rider logs and confirms only as themselves, for their team",
@@ -152,6 +160,9 @@ pub State is saved_state.Stored {
     kept_teams = checks.keeps_rule("a rider's team exists", rules.teams_exist(before, after))
     proved require kept_teams
 
+    kept_riders = checks.keeps_rule("a team has a rider", rules.teams_have_riders(before, after))
+    proved require kept_riders
+
     kept_rides = checks.keeps_rule(
       "whoever has ridden is on the team that they rode for",
       rules.rides_match_teams(before, after),
@@ -163,9 +174,6 @@ pub State is saved_state.Stored {
       rules.codes_match_teams(before, after),
     )
     proved require kept_codes
-
-    kept_riders = checks.keeps_rule("a team has a rider", rules.teams_have_riders(before, after))
-    proved require kept_riders
 
     // Those rules only look at the rows that changed. This says that they leave nothing out.
     prove if before.is_valid() and checks.have_passed() { after.riders_have_teams() }
@@ -199,4 +207,17 @@ pub fn State.team_of(self, user_id: Str) -> Text? {
   claim result == @riders.row(user_id)?.team_id
 
   @riders.get(user_id)?.team_id
+}
+
+// The only way onto a team. A rule can't see what code was typed, so each caller proves it instead.
+pub fn State.add_rider(edit self, user_id: Str, team_id: Str, _code: Str) {
+  proved require @has_code(team_id, _code)
+
+  @riders.insert(user_id, Rider { team_id })
+}
+
+pub fn State.remove_rider(edit self, user_id: Str) { @riders.remove(user_id) }
+
+pub spec fn State.has_code(self, team_id: Str, code: Str) -> Bool {
+  @join_codes.row(team_id) == Private(team_id, Text(code))
 }

@@ -63,6 +63,7 @@ test "a rider chooses their own team, and a coordinator joins none" {
   expect broken_by("yaw", db => db.riders.put("yaw", Rider { team_id: "red" })) is none
   expect broken_by("ama", db => db.riders.put("yaw", Rider { team_id: "red" })) == rule
   expect broken_by("ama", db => db.riders.remove("abena")) == rule
+  expect broken_by("abena", db => db.riders.put("abena", Rider { team_id: "blue" })) == rule
   expect broken_by("efua", db => db.riders.put("efua", Rider { team_id: "red" })) == rule
 }
 
@@ -70,7 +71,20 @@ test "only its riders or a coordinator change a team" {
   rule = "only its riders or a coordinator change a team"
   expect broken_by(each("ama", "efua"), db => db.teams.put("red", team_named("Reds"))) is none
   expect broken_by("kofi", db => db.teams.put("red", team_named("Losers"))) == rule
-  expect broken_by("kofi", db => db.join_codes.put("red", Private("red", "1234"))) == rule
+  expect broken_by("yaw", db => {
+    db.riders.put("yaw", Rider { team_id: "red" })
+    db.teams.put("red", team_named("Losers"))
+  }) == rule
+}
+
+test "only its riders change a team's code" {
+  (rule, code) = ("only its riders change a team's code", Private("red", Text("1234")))
+  expect broken_by(each("ama", "abena"), db => db.join_codes.put("red", code)) is none
+  expect broken_by(each("kofi", "efua"), db => db.join_codes.put("red", code)) == rule
+  expect broken_by("yaw", db => {
+    db.join_codes.put("red", code)
+    db.add_rider("yaw", "red", "1234")
+  }) == rule
 }
 
 test "a rider who has ridden stays on their team" {
@@ -186,15 +200,11 @@ fn remove_team(edit db: State, id: Str) {
   db.join_codes.remove(id)
 }
 
-fn add_team(edit db: State, id: Str) {
-  db.teams.insert(id, team_named(id))
-  db.join_codes.insert(id, Private(id, "A new code"))
-}
-
 test "a rider's team exists" {
   rule = "a rider's team exists"
   expect broken_by("yaw", db => db.riders.put("yaw", Rider { team_id: "green" })) == rule
-  expect broken_by(each("ama", "efua"), db => remove_team(edit db, "red")) == rule
+  expect broken_by("ama", db => remove_team(edit db, "red")) == rule
+  expect broken_by("efua", db => db.teams.remove("red")) == rule
   expect broken_by("esi", db => {
     db.riders.remove("esi")
     remove_team(edit db, "gold")
@@ -204,9 +214,10 @@ test "a rider's team exists" {
 test "a team has a rider" {
   rule = "a team has a rider"
   expect broken_by("esi", db => db.riders.remove("esi")) == rule
-  expect broken_by("efua", db => add_team(edit db, "green")) == rule
+  expect broken_by("efua", db => db.teams.put("green", team_named("Greens"))) == rule
   expect broken_by("yaw", db => {
-    add_team(edit db, "green")
+    db.teams.put("green", team_named("Greens"))
+    db.join_codes.put("green", Private("green", "1234"))
     db.riders.put("yaw", Rider { team_id: "green" })
   }) is none
 }

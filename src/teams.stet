@@ -5,7 +5,7 @@ import server/private_rows { Private }
 import ./access
 import ./account
 import ./join_codes
-import ./records { Rider, Team }
+import ./records { Team }
 import ./scoring
 import ./state { State }
 
@@ -67,7 +67,7 @@ NewTeam is backend.Change {
     color = (db.teams.all().values().map(team => team.color).max() else -1) + 1
     db.teams.insert(id, Team { name: records.tidy(@name), color })
     db.join_codes.insert(id, Private(id, @code))
-    db.riders.insert(user.id, Rider { team_id: id })
+    db.add_rider(user.id, id, @code)
     id
   }
 }
@@ -89,18 +89,22 @@ NewCode is backend.Change {
 
 // Returns the team's id.
 export mutation join(user: User, edit db: State, code: Text) -> Text {
+  claim if succeeds { (old db).has_code(result, join_codes.respelled(code)) }
+  claim if succeeds { db.team_of(user.id) == result }
+
   access.check_may_join(db, user)
-  team_id = access.team_with_code(db, join_codes.respelled(code))
+  typed = join_codes.respelled(code)
+  team_id = access.team_with_code(db, typed)
     else fail calls.invalid("No team has that code. Check it with a teammate.", field: "code")
   _ = access.team(db, team_id)
-  db.riders.insert(user.id, Rider { team_id })
+  db.add_rider(user.id, team_id, typed)
   team_id
 }
 
 // The team is named, so that an old screen can't take someone off one that they've joined since.
 export mutation leave(user: User, edit db: State, id: Text) {
   if access.leave_refusal(db, user, id) is some(reason) { fail calls.forbidden(reason) }
-  db.riders.remove(user.id)
+  db.remove_rider(user.id)
   if db.riders.count_by(it => it.team, id) == 0 {
     db.teams.remove(id)
     db.join_codes.remove(id)

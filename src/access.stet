@@ -116,6 +116,12 @@ pub fn confirm_refusal(db: State, user: User, now: Moment, saved: Link) -> Str? 
 }
 
 pub fn take_back_refusal(db: State, user: User, now: Moment, saved: Link) -> Str? {
+  claim (result is none)
+    == (ride_refusal(db, user, now) is none
+      and user.id == saved.logged.rider_id
+      and saved.confirmed is none
+      and saved.struck is none)
+
   if ride_refusal(db, user, now) is some(reason) { return reason }
   if saved.logged.rider_id != user.id {
     return "Only the rider who logged a link can take it back."

@@ -101,6 +101,7 @@ pub fn rides_are_own(before: State, after: State, tx: Tx) -> Bool {
 
 fn is_own_ride(before: State, tx: Tx, ride: Ride) -> Bool {
   ride.rider_id == tx.user_id
+    and ride.at == tx.now
     and before.team_of(tx.user_id) == ride.team_id
     and not is_coordinator(tx)
 }
@@ -131,7 +132,7 @@ pub fn links_stay_as_logged(before: State, after: State) -> Bool {
 pub fn may_take_back(before: State, after: State, tx: Tx) -> Bool {
   after.links.all_changes(before.links, (_, old_link, new_link) => {
     (some(was), none) = (old_link, new_link) else return true
-    was.logged.rider_id == tx.user_id and is_waiting(was)
+    was.logged.rider_id == tx.user_id and is_waiting(was) and not is_coordinator(tx)
   })
 }
 
@@ -141,6 +142,14 @@ fn is_waiting(link: Link) -> Bool { link.confirmed is none and link.struck is no
 pub fn rides_are_in_time(before: State, after: State, tx: Tx) -> Bool {
   not before.is_over(tx.now) or after.links.all_changes(before.links, (_, was, link) => {
     was?.logged == link?.logged and was?.confirmed == link?.confirmed
+  })
+}
+
+pub fn new_links_are_in_play(before: State, after: State) -> Bool {
+  after.links.all_changes(before.links, (_, was, new_link) => {
+    (none, some(link)) = (was, new_link) else return true
+    before.stops.get(link.from)?.is_retired != true
+      and before.stops.get(link.to)?.is_retired != true
   })
 }
 
@@ -170,4 +179,11 @@ pub fn stops_are_listed(before: State, after: State) -> Bool {
 
 pub fn tips_are_own(before: State, after: State, tx: Tx) -> Bool {
   after.tips.all_changes(before.tips, (_, _, tip) => tip is none or tip?.owner == tx.user_id)
+}
+
+// The coordinators' list of tips shows each one's link, so it couldn't be read if one were missing.
+pub fn tips_go_with_links(before: State, after: State) -> Bool {
+  after.links.all_changes(before.links, (id, _, link) => {
+    (link is not none and link?.struck is none) or after.tips.count_by(it => it.link, id) == 0
+  })
 }

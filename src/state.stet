@@ -114,6 +114,12 @@ pub State is saved_state.Stored {
     )
     proved require kept_codes
 
+    kept_result = tx.keeps_rule(
+      "nothing is logged, confirmed or taken back after the last day",
+      rules.rides_are_in_time(before, after, tx),
+    )
+    proved require kept_result
+
     kept_rides = tx.keeps_rule(
       "a rider logs and confirms only as themselves, for their team",
       rules.rides_are_own(before, after, tx),
@@ -132,17 +138,21 @@ pub State is saved_state.Stored {
     )
     proved require kept_removals
 
-    kept_result = tx.keeps_rule(
-      "nothing is logged, confirmed or taken back after the last day",
-      rules.rides_are_in_time(before, after, tx),
-    )
-    proved require kept_result
+    kept_retired =
+      tx.keeps_rule("a retired stop takes no new links", rules.new_links_are_in_play(before, after))
+    proved require kept_retired
 
     kept_tips = tx.keeps_rule(
       "nobody sends a tip in someone else's name",
       rules.tips_are_own(before, after, tx),
     )
     proved require kept_tips
+
+    kept_reports = tx.keeps_rule(
+      "a link's tips go when it's struck or taken back",
+      rules.tips_go_with_links(before, after),
+    )
+    proved require kept_reports
   }
 
   // These are true of all the rows, and a release tests them on the rows that it starts with.

@@ -38,8 +38,17 @@ fn sample_state() -> State {
 
 // Returns the name of the first rule that this edit of the sample breaks. Efua is the coordinator.
 fn broken_by(user_id: Str, now: Moment = Moment.epoch(), make_edit: fn(edit State)) -> Text? {
-  before = sample_state()
   role = if user_id == "efua" { Role.coordinator } else { Role.rider }
+  broken_in(sample_state(), user_id, role, now, make_edit)
+}
+
+fn broken_in(
+  before: State,
+  user_id: Str,
+  role: Role,
+  now: Moment = Moment.epoch(),
+  make_edit: fn(edit State),
+) -> Text? {
   var after = copy before, tx = saved_state.fake_tx(user_id, now, role.rank())
   make_edit(edit after)
   saved_state.run_rules(before, after, edit tx)
@@ -107,6 +116,36 @@ test "a rider logs and confirms only as themselves, for their team" {
   expect broken_by("ama", db => db.links.put("waiting", by_kofi)) == rule
   expect broken_by("abena", db => db.links.put("waiting", confirmed_by("abena", "blue", waiting)))
     == rule
+}
+
+test "a ride is dated when it's saved" {
+  expect broken_by(
+    "ama",
+    Moment.epoch() + 1h,
+    db => db.links.put("new", link_by("ama", "red", 3, 4)),
+  ) == "a rider logs and confirms only as themselves, for their team"
+}
+
+test "a rider who is made a coordinator can't log, confirm or take back a link" {
+  (sample, role) = (sample_state(), each(Role.coordinator, Role.admin))
+  rule = "a rider logs and confirms only as themselves, for their team"
+  by_kofi = confirmed_by("kofi", "blue", link_by("ama", "red", 1, 2))
+  expect broken_in(sample, "ama", role, db => db.links.put("new", link_by("ama", "red", 3, 4)))
+    == rule
+  expect broken_in(sample, "kofi", role, db => db.links.put("waiting", by_kofi)) == rule
+  expect broken_in(sample, "ama", role, db => db.links.remove("waiting"))
+    == "only its rider takes a link back, while it's waiting"
+}
+
+test "a retired stop takes no new links" {
+  var sample = sample_state()
+  sample.stops.put(1, Stop { ..stop_named("Stop 1"), is_retired: true })
+  by_kofi = confirmed_by("kofi", "blue", link_by("ama", "red", 1, 2))
+  expect broken_in(sample, "kofi", :rider, db => db.links.put("waiting", by_kofi)) is none
+
+  link = each(link_by("ama", "red", 1, 5), link_by("ama", "red", 5, 1))
+  expect broken_in(sample, "ama", :rider, db => db.links.put("new", link))
+    == "a retired stop takes no new links"
 }
 
 test "a link keeps its stops, its team and its confirmation" {
@@ -191,6 +230,24 @@ test "nobody sends a tip in someone else's name" {
   expect broken_by("ama", db => db.tips.put("1", amas)) is none
   expect broken_by(each("kofi", "efua"), db => db.tips.put("1", amas))
     == "nobody sends a tip in someone else's name"
+}
+
+test "a link's tips go when it's struck or taken back" {
+  rule = "a link's tips go when it's struck or taken back"
+  var sample = sample_state()
+  sample.tips.insert("1", Private("kofi", Tip {
+    link_id: "waiting",
+    text: "No",
+    at: Moment.epoch(),
+  }))
+
+  link = struck(link_by("ama", "red", 1, 2))
+  expect broken_in(sample, "efua", :coordinator, db => db.links.put("waiting", link)) == rule
+  expect broken_in(sample, "ama", :rider, db => db.links.remove("waiting")) == rule
+  expect broken_in(sample, "ama", :rider, db => {
+    db.links.remove("waiting")
+    db.tips.remove("1")
+  }) is none
 }
 
 // ## How rows refer to each other

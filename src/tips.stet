@@ -56,7 +56,11 @@ export mutation dismiss(_: Staff, edit db: State, id: Text) { db.tips.remove(id)
 
 // There's nothing left to look into once a link is struck or taken back.
 pub fn remove_those_about(edit db: State, link_id: Str) {
-  for id in db.tips.all_with_key(it => it.link, Text(link_id)).keys() {
+  claim db.tips.count_by(it => it.link, link_id) == 0
+
+  ids = db.tips.all_with_key(it => it.link, Text(link_id)).keys()
+  for done, id in ids {
+    invariant every i in 0..done { db.tips.row(ids[i]) is none }
     invariant every other: Text {
       db.tips.row(other) is none or identical(db.tips.row(other), (old db).tips.row(other))
     }

@@ -55,6 +55,17 @@ export mutation log(
   to: Int,
   note: Note,
 ) -> Text {
+  // The store's rules would all hold if this refused everything, or saved some other link.
+  claim succeeds == (access.ride_refusal(old db, user, now) is none and (old db).is_free(from, to))
+  claim if succeeds {
+    db.links.row(result) is some(link)
+      and (link.from, link.to, link.note) == (from, to, note)
+      and link.confirmed is none
+      and link.struck is none
+  }
+
+  claim if succeeds { db.links.differs_only_at((old db).links, result) }
+
   ride = access.ride(db, user, now)
   check_is_free(db, user, now, from, to)
   id = tx.new_id()
@@ -63,11 +74,7 @@ export mutation log(
 }
 
 fn check_is_free(db: State, user: User, now: Moment, from: Int, to: Int) {
-  claim succeeds
-    == (from != to
-      and db.stops.row(from)?.is_retired == false
-      and db.stops.row(to)?.is_retired == false
-      and db.links.count_by(it => it.pair, records.pair_key(from, to)) == 0)
+  claim succeeds == db.is_free(from, to)
 
   if from == to { fail calls.invalid("Choose two different stops.") }
   if db.link_between(from, to) is some((_, link)) {
@@ -97,12 +104,24 @@ fn why_taken(db: State, user: User, now: Moment, link: Link) -> Text {
 
 // A link's stops and team never change, so its id says all that the rider is vouching for.
 export mutation confirm(user: User, now: Now, edit db: State, id: Text) {
+  claim succeeds
+    == ((old db).links.row(id) is some(was)
+      and access.confirm_refusal(old db, user, now, was) is none)
+  claim if succeeds { db.links.row(id)?.confirmed?.rider_id == user.id }
+  claim db.links.differs_only_at((old db).links, id)
+
   link = access.link(db, id)
   if access.confirm_refusal(db, user, now, link) is some(reason) { fail calls.forbidden(reason) }
   db.links.put(id, Link { ..link, confirmed: access.ride(db, user, now) })
 }
 
 export mutation take_back(user: User, now: Now, edit db: State, id: Text) {
+  claim succeeds
+    == ((old db).links.row(id) is some(was)
+      and access.take_back_refusal(old db, user, now, was) is none)
+  claim if succeeds { db.links.row(id) is none }
+  claim db.links.differs_only_at((old db).links, id)
+
   link = access.link(db, id)
   if access.take_back_refusal(db, user, now, link) is some(reason) { fail calls.forbidden(reason) }
   db.links.remove(id)

@@ -212,6 +212,14 @@ pub fn State.link_between(self, a: Int, b: Int) -> (Text, Link)? {
   @links.find(it => it.pair, records.pair_key(a, b))
 }
 
+// What the claims mean by two stops that a link can be logged between.
+pub spec fn State.is_free(self, from: Int, to: Int) -> Bool {
+  from != to
+    and @stops.row(from)?.is_retired == false
+    and @stops.row(to)?.is_retired == false
+    and @links.count_by(it => it.pair, records.pair_key(from, to)) == 0
+}
+
 pub fn State.team_of(self, user_id: Str) -> Text? {
   // The rules and the mutations both call this, so only this claim would notice a mistake in it.
   claim result == @riders.row(user_id)?.team_id

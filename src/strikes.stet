@@ -12,6 +12,9 @@ pub type Reason = records.Reason
 pub data Doubt { key id: Text, status: records.Status }
 
 export mutation strike(staff: Staff, now: Now, edit db: State, seen: Seen<Doubt>, reason: Reason) {
+  claim if succeeds { db.links.row(seen.value.id)?.struck?.reason == reason }
+  claim db.links.differs_only_at((old db).links, seen.value.id)
+
   id = seen.value.id
   link = access.link(db, id)
   if link.struck is not none { fail calls.invalid("That link has already been struck.") }
@@ -21,6 +24,12 @@ export mutation strike(staff: Staff, now: Now, edit db: State, seen: Seen<Doubt>
 }
 
 export mutation restore(_: Staff, edit db: State, id: Text) {
+  claim if succeeds {
+    db.links.row(id) is some(restored) and restored.struck is none
+  }
+
+  claim db.links.differs_only_at((old db).links, id)
+
   link = access.link(db, id)
   if link.struck is none { return }
   if db.link_between(link.from, link.to) is not none {

@@ -38,6 +38,14 @@ pub fn tally(links: [Link], team_id: Str) -> Tally {
 
 // The bonus points of each rider who has any, by user id.
 pub fn rider_bonuses(links: [Link]) -> Map<Text, Int> {
+  claim every id: Text {
+    (result.get(id) else 0) == links.count(link => counts(link) and link.confirmed?.rider_id == id)
+  }
+
+  claim every id, _ in result {
+    any link in links { link.confirmed?.rider_id == id }
+  }
+
   var bonuses = Map<Text, Int>()
   for link in links {
     if link.status() is :confirmed and link.confirmed is some(ride) {

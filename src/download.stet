@@ -24,8 +24,7 @@ fn confirmed_links(db: State) -> csv.Writer {
     if link.status() is :confirmed and link.confirmed is some(ride) {
       write_stop(edit sheet, db, link.from)
       write_stop(edit sheet, db, link.to)
-      team = db.teams.get(link.logged.team_id) else panic("a team that has ridden stays")
-      sheet.write_cell(team.name)
+      write_team(edit sheet, db, link.logged.team_id)
       sheet.write_cell("{time.date(ride.at)}")
       sheet.write_cell(link.note)
       sheet.end_row()
@@ -35,7 +34,16 @@ fn confirmed_links(db: State) -> csv.Writer {
   sheet
 }
 
+fn write_team(edit sheet: csv.Writer, db: State, id: Str) {
+  proved require if db.is_valid() { db.teams.row(id) is not none }
+
+  team = db.teams.get(id) else panic("a team that has ridden stays")
+  sheet.write_cell(team.name)
+}
+
 fn write_stop(edit sheet: csv.Writer, db: State, id: Int) {
+  proved require if db.is_valid() { db.stops.row(id) is not none }
+
   stop = db.stops.get(id) else panic("a link's stops are on the list")
   sheet.write_cell(stop.name)
   sheet.write_cell("{stop.position.latitude}")

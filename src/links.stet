@@ -32,6 +32,8 @@ pub data Link {
 pub Link is fields.Fields
 
 pub fn shown(db: State, user: User, now: Moment, id: Str, saved: records.Link) -> Link {
+  claim if db.knows(saved) { succeeds }
+
   Link {
     id,
     from: access.stop(db, saved.from).name,
@@ -53,6 +55,8 @@ fn shown_ride(db: State, ride: records.Ride) -> Ride {
 
 // Gives every link that needs confirming, with those that have waited longest first.
 export query waiting(user: User, now: Now, db: State) -> List<Link> {
+  claim if db.is_valid() { succeeds }
+
   var found = List<Link>()
   for row in db.links.all() {
     saved = row.value()

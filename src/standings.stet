@@ -94,6 +94,7 @@ pub data Overview {
 const shortlist_size = 5
 
 export query overview(user: User, now: Now, db: State) -> Overview {
+  claim if db.is_valid() { succeeds }
   claim if succeeds { result.standings == ranked(db, db.links.all().values()) }
 
   all_links = db.links.all().values()
@@ -110,17 +111,25 @@ fn map_links(all_links: [Link], team: TeamTag) -> List<MapLink> {
 }
 
 fn top_confirmers(db: State, all_links: [Link]) -> List<Confirmer> {
+  proved require every link in all_links {
+    if db.is_valid() { db.knows(link) }
+  }
+
+  claim if db.is_valid() { succeeds }
+
   var confirmers = List<Confirmer>()
   for rider_id, bonus in scoring.rider_bonuses(all_links) {
-    team_id = db.team_of(rider_id) else panic("a rider who has ridden stays on their team")
-    confirmers.push(Confirmer {
-      name: account.name_of(db, rider_id),
-      team: teams.tag(db, team_id),
-      bonus,
-    })
+    confirmers.push(shown_confirmer(db, rider_id, bonus))
   }
 
   confirmers.sort_by(confirmer => -confirmer.bonus)
   confirmers.truncate(shortlist_size)
   confirmers
+}
+
+fn shown_confirmer(db: State, rider_id: Str, bonus: Int) -> Confirmer {
+  proved require if db.is_valid() { db.riders.row(rider_id) is not none }
+
+  team_id = db.team_of(rider_id) else panic("a rider who has ridden stays on their team")
+  Confirmer { name: account.name_of(db, rider_id), team: teams.tag(db, team_id), bonus }
 }

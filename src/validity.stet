@@ -6,6 +6,18 @@ pub spec fn State.is_valid(self) -> Bool {
   @riders_have_teams() and @links_have_stops() and @links_have_riders()
 }
 
+// This link's stops, riders and teams are all saved.
+pub spec fn State.knows(self, link: Link) -> Bool {
+  @stops.row(link.from) is not none
+    and @stops.row(link.to) is not none
+    and @knows_ride(link.logged)
+    and if link.confirmed is some(ride) { @knows_ride(ride) }
+}
+
+spec fn State.knows_ride(self, ride: records.Ride) -> Bool {
+  @riders.row(ride.rider_id) is not none and @teams.row(ride.team_id) is not none
+}
+
 pub proof fn new_state_is_valid() { claim State {}.is_valid() }
 
 spec fn State.riders_have_teams(self) -> Bool {

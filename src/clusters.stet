@@ -1,4 +1,5 @@
 // Sorts stops into clusters, given the links between them. A stop is just its id here.
+part merging
 
 pub data Edge { from: Int, to: Int } where from != to
 
@@ -29,7 +30,7 @@ spec fn is_whole(edges: [Edge], stops: [Int]) -> Bool {
   every edge in edges { stops.has(edge.from) == stops.has(edge.to) }
 }
 
-spec fn is_cluster(edges: [Edge], stops: [Int]) -> Bool {
+pub spec fn is_cluster(edges: [Edge], stops: [Int]) -> Bool {
   stops.size >= 2
     and has_no_repeats(stops)
     and is_connected(edges, stops)
@@ -38,6 +39,7 @@ spec fn is_cluster(edges: [Edge], stops: [Int]) -> Bool {
 
 // Returns every cluster that these links make, in the order of their earliest links.
 pub fn find(edges: [Edge]) -> List<Cluster> {
+  claim never panics
   claim every cluster in result { is_cluster(edges, cluster) }
   claim every edge in edges {
     any cluster in result { cluster.has(edge.from) }
@@ -108,6 +110,7 @@ fn grow(edges: [Edge], neighbors: Neighbors, start: Int, edit placed: Set<Int>) 
   proved require matches(neighbors, edges)
   proved require not placed.has(start) and any edge in edges { edge.from == start }
   proved require every edge in edges { placed.has(edge.from) == placed.has(edge.to) }
+  claim never panics
   claim is_cluster(edges, result) and result.has(start)
   claim every stop in result { not (old placed).has(stop) }
   claim every stop: Int {
@@ -122,6 +125,14 @@ fn grow(edges: [Edge], neighbors: Neighbors, start: Int, edit placed: Set<Int>) 
     invariant every i in 0..next { has_placed_neighbors(edges, found[i], placed) }
 
     stop = found[next]
+    prove every edge in edges {
+      if edge.from == start { lists(neighbors, start, edge.to) }
+    }
+
+    prove every i in 0..next {
+      if are_linked(edges, found[i], stop) { lists(neighbors, stop, found[i]) }
+    }
+
     others = neighbors.get(stop) else panic("a link led to this stop")
     for done, other in others {
       invariant next < found.size and found[0] == start and found[next] == stop

@@ -7,7 +7,7 @@ pub data Edge { from: Int, to: Int } where from != to
 // from any of them to any other.
 pub type Cluster = List<Int>
 
-spec fn are_linked(edges: [Edge], a: Int, b: Int) -> Bool {
+pub spec fn are_linked(edges: [Edge], a: Int, b: Int) -> Bool {
   any edge in edges {
     (edge.from, edge.to) == (a, b) or (edge.from, edge.to) == (b, a)
   }

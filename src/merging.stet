@@ -13,8 +13,34 @@ pub spec fn adds(grown: [Edge], edges: [Edge], added: Edge) -> Bool {
   }
 }
 
-// A link from the largest cluster to another gives a score of just their two sizes.
-pub proof fn merging_adds_sizes(
+// Any link from the first cluster to the second gives a score of just their two sizes.
+pub spec fn merge_to_sum(edges: [Edge], first: [Int], second: [Int]) -> Bool {
+  every added: Edge {
+    every grown: List<Edge> {
+      if first.has(added.from) and second.has(added.to) and adds(grown, edges, added) {
+        if score(grown) returns stops { stops == first.size + second.size }
+      }
+    }
+  }
+}
+
+pub proof fn any_bridge_adds_sizes(edges: [Edge], largest: [Int], other: [Int]) {
+  require is_cluster(edges, largest) and is_cluster(edges, other) and largest.size == score(edges)
+  require every stop in other { not largest.has(stop) }
+  claim merge_to_sum(edges, largest, other)
+
+  prove every added: Edge {
+    every grown: List<Edge> {
+      if largest.has(added.from) and other.has(added.to) and adds(grown, edges, added) {
+        if score(grown) returns stops { stops == largest.size + other.size }
+      }
+    }
+  } by {
+    merging_adds_sizes(edges, largest, other, added, grown)
+  }
+}
+
+proof fn merging_adds_sizes(
   edges: [Edge],
   largest: [Int],
   other: [Int],

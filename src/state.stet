@@ -217,7 +217,13 @@ pub spec fn State.is_free(self, from: Int, to: Int) -> Bool {
   from != to
     and @stops.row(from)?.is_retired == false
     and @stops.row(to)?.is_retired == false
-    and @links.count_by(it => it.pair, records.pair_key(from, to)) == 0
+    and every id: Text {
+      if @links.row(id) is some(link) { not holds_pair(link, from, to) }
+    }
+}
+
+spec fn holds_pair(link: Link, a: Int, b: Int) -> Bool {
+  link.struck is none and ((link.from, link.to) == (a, b) or (link.from, link.to) == (b, a))
 }
 
 pub fn State.team_of(self, user_id: Str) -> Text? {

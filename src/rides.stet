@@ -26,6 +26,22 @@ pub type Outlook =
 pub data Gain { score: Int, score_then: Int, merges_clusters: Bool }
 
 export query outlook(user: User, now: Now, db: State, from: Int, to: Int) -> Outlook {
+  // It says "free" just when `log` would succeed, and "confirmable" only if `confirm` would.
+  claim if succeeds {
+    (result is :free(_)) == (access.ride_refusal(db, user, now) is none and db.is_free(from, to))
+  }
+
+  claim if succeeds and result is :confirmable(offered) {
+    db.links.row(offered.id) is some(saved)
+      and records.pair_key(saved.from, saved.to) == records.pair_key(from, to)
+      and access.confirm_refusal(db, user, now, saved) is none
+  }
+
+  claim if succeeds and result is :free(shown) {
+    db.team_of(user.id) is some(team_id)
+      and shown == gain(scoring.edges_of(db.links.all().values(), team_id), Edge { from, to })
+  }
+
   if db.link_between(from, to) is some((id, link))
       and access.confirm_refusal(db, user, now, link) is none {
     return :confirmable(links.shown(db, user, now, id, link))
@@ -37,11 +53,24 @@ export query outlook(user: User, now: Now, db: State, from: Int, to: Int) -> Out
 }
 
 fn gain(edges: List<Edge>, added: Edge) -> Gain {
-  grown = edges + [added]
+  claim result.score == clusters.score(edges) and result.score_then >= result.score
+  claim every later: List<Edge> {
+    if later == edges + [added] { result.score_then == clusters.score(later) }
+  }
+
+  claim result.merges_clusters == any first in clusters.find(edges) {
+    any second in clusters.find(edges) {
+      first != second and first.has(added.from) and second.has(added.to)
+    }
+  }
+
+  (grown, groups) = (edges + [added], clusters.find(edges))
+  proof clusters.adding_never_loses(edges, added, grown)
   Gain {
     score: clusters.score(edges),
     score_then: clusters.score(grown),
-    merges_clusters: clusters.find(grown).size < clusters.find(edges).size,
+    merges_clusters: groups.any(stops => stops.has(added.from) and not stops.has(added.to))
+      and groups.any(stops => stops.has(added.to)),
   }
 }
 

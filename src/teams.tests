@@ -23,7 +23,7 @@ pub fn team_id(rider: TestClient) -> Text {
   rider.send(Server.teams.mine())?.id else panic("they have no team")
 }
 
-fn code_of(rider: TestClient) -> Text {
+pub fn code_of(rider: TestClient) -> Text {
   rider.send(Server.teams.membership(team_id(rider)))?.join_code else panic("they have no code")
 }
 

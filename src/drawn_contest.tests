@@ -1,0 +1,281 @@
+// Plays drawn contests on the real server and on the plain model, and compares them at every step.
+import calls { ExportCall, Edit, Seen }
+import random
+import time
+import server/scenarios { TestClient, kill, move_clock, start }
+import ../share/position { Degrees, Position }
+import ./account { signed_in }
+import ./contest { Dates }
+import ./links
+import ./main { play }
+import ./model { Model, PlainLink, stop_count, team_count }
+import ./networks { Cluster }
+import ./rides { Gain }
+import ./standings { Standing }
+import ./stops { Details }
+import ./strikes { striking }
+import ./teams { code_of, founder, team_id, teammate }
+
+with scenarios
+
+const rider_names: List<Text> = ["ama", "kofi", "esi", "abena"]
+const team_names: List<Text> = ["Stars", "Lions", "Eagles"]
+
+// The first three riders each start a team. Abena starts on Ama's, and may move.
+data Game {
+  admin: TestClient,
+  riders: List<TestClient>,
+  team_ids: List<Text>,
+  model: Model = Model {},
+}
+
+type Step =
+  | log(rider: Int, from: Int, to: Int)
+  | confirm(rider: Int, link: PlainLink)
+  | take_back(rider: Int, link: PlainLink)
+  | strike(PlainLink)
+  | restore(PlainLink)
+  | retire_or_reopen(stop: Int)
+  | move_abena(team: Int)
+  | end_or_extend
+  | crash
+
+test "a drawn contest agrees with a plain model" (seed: u32) {
+  set_time_limit(2m)
+  play(() => {
+    var game = new_game(), rng = random.new(seed)
+    for _ in 0..80 {
+      game.take_step(draw_step(game.model, edit rng))
+      game.check_standings()
+      game.check_network(rng.below(team_count))
+      game.check_preview(rng.below(4), rng.below(stop_count), rng.below(stop_count))
+    }
+
+    game.check_lists()
+  })
+}
+
+// The server numbers its stops from 1.
+fn id_of(stop: Int) -> Int { stop + 1 }
+fn stop_of(id: Int) -> Int { id - 1 }
+
+fn new_game() -> Game {
+  admin = signed_in("admin")
+  for stop in 0..stop_count {
+    (north, east) = model.grid_place(stop)
+    position = Position {
+      latitude: Degrees.units(560_000 + 1000 * north),
+      longitude: Degrees.units(1000 * east - 2000),
+    }
+
+    admin.send(Server.stops.add(Details { name: "Stop {stop}", position }))
+  }
+
+  founders = List.filled_by(team_count, i => founder(rider_names[i], team_names[i]))
+  Game {
+    admin,
+    riders: founders + [teammate("abena", founders[0])],
+    team_ids: founders.map(team_id),
+  }
+}
+
+// Most steps add links, so that teams get several clusters. A step is often one that's refused.
+fn draw_step(model: Model, edit rng: random.Rng) -> Step {
+  (rider, roll) = (rng.below(4), rng.below(100))
+  if model.is_over and rng.below(4) == 0 { return :end_or_extend }
+  if roll < 35 or model.links.is_empty() {
+    return :log(rider, rng.below(stop_count), rng.below(stop_count))
+  }
+
+  link = model.links[rng.below(model.links.size)]
+  match roll {
+    35..=59 => :confirm(rider, model.links.last_where(it => it.is_waiting()) else link)
+    60..=67 => :confirm(rider, link)
+    68..=73 => :take_back(rider, link)
+    74..=80 => :strike(link)
+    81..=87 => :restore(model.links.first_where(it => it.is_struck) else link)
+    88..=92 => :retire_or_reopen(rng.below(stop_count))
+    93..=96 => :move_abena(rng.below(team_count))
+    97..=98 => :end_or_extend
+    else => :crash
+  }
+}
+
+// A refusal has to be the server's own answer, and not a 500 from a broken rule or a panic.
+fn is_accepted<R: Owned>(client: TestClient, call: ExportCall<R>) -> Bool {
+  status = client.post_call(call).status()
+  expect status == 200 or status == 400 or status == 403
+  status == 200
+}
+
+fn Game.take_step(edit self, step: Step) {
+  match step {
+    :log(rider, from, to) => {
+      logging = Server.rides.log(id_of(from), id_of(to), "")
+      if @model.is_over or not @model.is_free(from, to) {
+        expect not is_accepted(@riders[rider], logging)
+      } else {
+        id = @riders[rider].send(logging)
+        @model.links.push(PlainLink { id, from, to, logged: @model.trip(rider) })
+      }
+    }
+    :confirm(rider, link) => {
+      is_allowed = @model.may_confirm(rider, link)
+      expect is_accepted(@riders[rider], Server.rides.confirm(link.id)) == is_allowed
+      if is_allowed { @put(PlainLink { ..link, confirmed: @model.trip(rider) }) }
+    }
+    :take_back(rider, link) => {
+      is_allowed = @model.may_take_back(rider, link)
+      expect is_accepted(@riders[rider], Server.rides.take_back(link.id)) == is_allowed
+      if is_allowed { @model.links.retain(other => other.id != link.id) }
+    }
+    :strike(link) => {
+      expect is_accepted(@admin, striking(link.id, status_of(link))) == not link.is_struck
+      @put(PlainLink { ..link, is_struck: true })
+    }
+    :restore(link) => {
+      is_allowed = not link.is_struck or not @model.is_taken(link.from, link.to)
+      expect is_accepted(@admin, Server.strikes.restore(link.id)) == is_allowed
+      if is_allowed { @put(PlainLink { ..link, is_struck: false }) }
+    }
+    :retire_or_reopen(stop) => {
+      @model.retired[stop] = not @model.retired[stop]
+      @admin.send(Server.stops.set_retired(id_of(stop), @model.retired[stop]))
+    }
+    :move_abena(team) => @move_abena(team)
+    :end_or_extend => @end_or_extend()
+    :crash => {
+      kill()
+      start([])
+    }
+  }
+}
+
+fn Game.put(edit self, link: PlainLink) {
+  for edit saved in @model.links {
+    if saved.id == link.id { saved = link }
+  }
+}
+
+fn status_of(link: PlainLink) -> links.Status {
+  if link.is_struck { :struck } else if link.is_waiting() { :waiting } else { :confirmed }
+}
+
+fn Game.move_abena(edit self, team: Int) {
+  is_allowed = not @model.has_ridden(3)
+  expect is_accepted(@riders[3], Server.teams.leave(@team_ids[@model.teams[3]])) == is_allowed
+  expect is_accepted(@riders[3], Server.teams.join(code_of(@riders[team]))) == is_allowed
+  if is_allowed { @model.teams[3] = team }
+}
+
+fn Game.end_or_extend(edit self) {
+  @model.is_over = not @model.is_over
+  today = time.date(Moment.from_ms(scenarios.checkpoint().at))
+  dates = Dates { last_day: if @model.is_over { today } else { none } }
+  _ = @admin.send(Server.contest.set_dates(Edit.of(@admin.send(Server.contest.dates()), dates)))
+  if @model.is_over { move_clock(24h) }
+}
+
+// ## What the server shows
+
+fn Game.check_standings(self) {
+  overview = @admin.send(Server.standings.overview())
+  expect overview.standings.map(row => row.team.id).sorted() == @team_ids.sorted()
+  places = overview.standings.map(row => row.place)
+  expect places == places.sorted()
+  for row in overview.standings { @check_standing(row) }
+
+  counted = @model.links.filter(link => link.counts())
+  expect overview.map.map(line => (line.color, stop_of(line.from), stop_of(line.to))).sorted()
+    == counted.map(link => (link.logged.team, link.from, link.to)).sorted()
+
+  bonuses = List.filled_by(
+    4,
+    rider => (counted.count(link => link.confirmed?.rider == rider), copy rider_names[rider]),
+  )
+  shown = overview.top_confirmers.map(row => (row.bonus, copy row.name))
+  expect shown.sorted() == bonuses.filter(it => it.0 > 0).sorted()
+  expect shown.map(it => it.0) == shown.map(it => it.0).sorted().reversed()
+}
+
+fn Game.check_standing(self, row: Standing) {
+  team = @team_ids.find(row.team.id) else panic("that isn't one of the teams")
+  waiting = @model.links.count(link => link.is_waiting() and link.logged.team == team)
+  expect (row.team.name, row.stops, row.bonus, row.place, row.waiting)
+    == (team_names[team], @model.score(team), @model.bonus(team), @model.place(team), waiting)
+}
+
+fn Game.check_network(self, team: Int) {
+  network = @admin.send(Server.networks.of_team(@team_ids[team]))
+  expect network.standing.team.id == @team_ids[team]
+  @check_standing(network.standing)
+  groups = network.clusters.map(cluster => cluster.stops.map(stop_of).sorted())
+  expect groups.sorted() == @model.clusters(team)
+
+  largest = groups.first() else return
+  expect largest.size == @model.score(team) and network.clusters[0].bridge is none
+  for i in 1..groups.size {
+    @check_hint(team, largest, groups[i], network.clusters[i].bridge)
+  }
+}
+
+fn Game.check_hint(self, team: Int, largest: [Int], other: [Int], hint: networks.Bridge?) {
+  pairs = largest.flat_map(from => other.map(to => (from, to)))
+  free = pairs.filter(((from, to)) => @model.is_free(from, to))
+  waiting = pairs.filter(((from, to)) => @model.links.any(link => {
+    link.is_waiting() and link.logged.team == team and link.joins(from, to)
+  }))
+
+  match hint else panic("every cluster but the largest has a hint") {
+    :waiting(edge) => expect waiting.has((stop_of(edge.from), stop_of(edge.to)))
+    :to_ride(edge) => {
+      (from, to) = (stop_of(edge.from), stop_of(edge.to))
+      expect waiting.is_empty() and free.has((from, to))
+      expect free.map(((a, b)) => model.squared_distance(a, b)).min()
+        == model.squared_distance(from, to)
+      expect @model.with_link(team, from, to).score(team) == largest.size + other.size
+    }
+    :roundabout => expect waiting.is_empty() and free.is_empty()
+  }
+}
+
+fn Game.check_preview(self, rider: Int, from: Int, to: Int) {
+  team = @model.teams[rider]
+  is_free = not @model.is_over and @model.is_free(from, to)
+  offered =
+    @model.links.first_where(link => link.joins(from, to) and @model.may_confirm(rider, link))
+  match @riders[rider].send(Server.rides.outlook(id_of(from), id_of(to))) {
+    :free(gain) => {
+      later = @model.with_link(team, from, to)
+      expect is_free
+        and gain == Gain {
+          score: @model.score(team),
+          score_then: later.score(team),
+          merges_clusters: later.clusters(team).size < @model.clusters(team).size,
+        }
+    }
+    :confirmable(link) => expect offered?.id == link.id
+    :refused(_) => expect not is_free and offered is none
+  }
+}
+
+// The queue of links to confirm, as each rider sees it, and the spreadsheet.
+fn Game.check_lists(self) {
+  waiting = @model.links.filter(link => link.is_waiting())
+  for rider, client in @riders {
+    expect client.send(Server.links.waiting())
+        .map(link => (copy link.id, link.may_confirm, link.may_take_back))
+      == waiting.map(
+        link => (copy link.id, @model.may_confirm(rider, link), @model.may_take_back(rider, link))
+      )
+  }
+
+  rows = @admin.get("/links.csv").body.replace("\"", "").lines()[1..].map(line => {
+    cells = line.split(',').list()
+    "{cells[0]} to {cells[3]}, by {cells[6]}"
+  })
+
+  expect rows == @model.links.filter(link => link.counts()).map(link => {
+    "Stop {link.from} to Stop {link.to}, by {team_names[link.logged.team]}"
+  })
+}

@@ -1,0 +1,94 @@
+// A slow, plain model of the contest, written from SPEC.md and NOTES.md. It calls none of the
+// server's code, so that one mistake can't be in both. Stops, teams and riders count from 0.
+
+pub const stop_count = 9
+pub const team_count = 3
+
+// Stops are on a grid, so that many pairs are equally far apart. It's wider than it's tall.
+pub fn grid_place(stop: Int) -> (Int, Int) { (stop / 3, stop % 3 * 2) }
+
+pub fn squared_distance(a: Int, b: Int) -> Int {
+  (start, end) = (grid_place(a), grid_place(b))
+  (start.0 - end.0).pow(2) + (start.1 - end.1).pow(2)
+}
+
+pub data Trip { rider: Int, team: Int }
+
+pub data PlainLink { id: Text, from: Int, to: Int, logged: Trip, confirmed: Trip? = none, is_struck: Bool = false }
+
+pub fn PlainLink.counts(self) -> Bool { @confirmed is not none and not @is_struck }
+pub fn PlainLink.is_waiting(self) -> Bool { @confirmed is none and not @is_struck }
+
+pub fn PlainLink.joins(self, a: Int, b: Int) -> Bool {
+  (@from == a and @to == b) or (@from == b and @to == a)
+}
+
+pub data Model {
+  teams: List<Int> = [0, 1, 2, 0],  // each rider's
+  retired: List<Bool> = List.filled(stop_count, false),
+  links: List<PlainLink> = [],
+  is_over: Bool = false,
+}
+
+// ## What's allowed
+
+pub fn Model.trip(self, rider: Int) -> Trip { Trip { rider, team: @teams[rider] } }
+
+pub fn Model.is_taken(self, a: Int, b: Int) -> Bool {
+  @links.any(link => link.joins(a, b) and not link.is_struck)
+}
+
+pub fn Model.is_free(self, a: Int, b: Int) -> Bool {
+  a != b and not @retired[a] and not @retired[b] and not @is_taken(a, b)
+}
+
+pub fn Model.may_confirm(self, rider: Int, link: PlainLink) -> Bool {
+  not @is_over and link.is_waiting() and link.logged.team != @teams[rider]
+}
+
+pub fn Model.may_take_back(self, rider: Int, link: PlainLink) -> Bool {
+  not @is_over and link.is_waiting() and link.logged.rider == rider
+}
+
+pub fn Model.has_ridden(self, rider: Int) -> Bool {
+  @links.any(link => link.logged.rider == rider or link.confirmed?.rider == rider)
+}
+
+// ## Scores
+
+// Each cluster's stops are in order, and so are the clusters.
+pub fn Model.clusters(self, team: Int) -> List<List<Int>> {
+  var labels = List.filled_by(stop_count, stop => stop)
+  for link in @links {
+    if link.counts() and link.logged.team == team {
+      (kept, lost) = (labels[link.from], labels[link.to])
+      labels = labels.map(label => if label == lost { kept } else { label })
+    }
+  }
+
+  stops = List.filled_by(stop_count, stop => stop)
+  groups = stops.map(label => stops.filter(stop => labels[stop] == label))
+  groups.filter(group => group.size > 1).sorted()
+}
+
+pub fn Model.score(self, team: Int) -> Int { @clusters(team).map(stops => stops.size).max() else 0 }
+
+pub fn Model.bonus(self, team: Int) -> Int {
+  @links.count(link => link.counts() and link.confirmed?.team == team)
+}
+
+pub fn Model.place(self, team: Int) -> Int {
+  var place = 1
+  for other in 0..team_count {
+    is_level = @score(other) == @score(team)
+    if @score(other) > @score(team) or (is_level and @bonus(other) > @bonus(team)) { place += 1 }
+  }
+
+  place
+}
+
+// The contest as it would be if this team had one more confirmed link.
+pub fn Model.with_link(self, team: Int, from: Int, to: Int) -> Model {
+  trip = Trip { rider: -1, team }
+  Model { ..self, links: @links + [PlainLink { id: "", from, to, logged: trip, confirmed: trip }] }
+}

@@ -1,4 +1,5 @@
 import calls { Seen }
+import sim
 import tasks
 import test_tabs { BrowserTab, css }
 import server/scenarios { TestClient, becomes_true, kill, start, wait }
@@ -115,7 +116,9 @@ test "a rider takes back their own waiting link, which frees it" {
   })
 }
 
-test "when four teams race to log a link and then to confirm it, one wins each race" {
+test "when four teams race to log a link and then to confirm it, one wins each race" (
+  _order: sim.Seed,
+) {
   play(() => {
     simulate(only: [], () => {
       (ama, kofi) = two_rivals()

@@ -14,7 +14,14 @@ pub fn squared_distance(a: Int, b: Int) -> Int {
 
 pub data Trip { rider: Int, team: Int }
 
-pub data PlainLink { id: Text, from: Int, to: Int, logged: Trip, confirmed: Trip? = none, is_struck: Bool = false }
+pub data PlainLink {
+  id: Text,
+  from: Int,
+  to: Int,
+  logged: Trip,
+  confirmed: Trip? = none,
+  is_struck: Bool = false,
+}
 
 pub fn PlainLink.counts(self) -> Bool { @confirmed is not none and not @is_struck }
 pub fn PlainLink.is_waiting(self) -> Bool { @confirmed is none and not @is_struck }

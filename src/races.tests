@@ -5,7 +5,6 @@ import sim
 import tasks
 import server/scenarios { TestClient }
 import ./account { joined, signed_in }
-import ./links
 import ./main { play }
 import ./rides
 import ./stops { details, stop_named }

@@ -1,12 +1,14 @@
+import calls { Edit, Seen }
 import server/access_test { Customer }
-import server/scenarios { anonymous }
+import server/scenarios { TestClient, anonymous }
 import server/two_worlds
 import ./account { joined, signed_in }
 import ./main { play }
 import ./people { invited }
 import ./rides { log_ride }
-import ./stops { details }
-import ./teams { founder }
+import ./stops { details, stop_named }
+import ./strikes { striking }
+import ./teams { code_of, founder, team_id }
 import ./tips
 
 // This fails if a user can see or change what's another's, or use what's only for staff. It finds
@@ -35,14 +37,17 @@ test "each route keeps users apart" with scenarios {
 // a secret, and fails if any route then sends an outsider something different.
 test "only coordinators can tell what a rider's email address is" with scenarios {
   set_time_limit(5m)
-  two_worlds.run(play, worlds => {
-    (admin, (bo, _)) = (signed_in("admin"), invited("bo"))
+  two_worlds.run(play_with_stops, worlds => {
+    (admin, ama, (bo, _)) = (signed_in("admin"), founder("ama", "Stars"), invited("bo"))
+    targets = targets_of(ama, ama)
     _ = worlds.secretly_either(
       owner: admin,
       outsiders: [bo, anonymous()],
       () => admin.post_call(Server.people.invite("Ann", "ann@example.com", :rider)),
       () => admin.post_call(Server.people.invite("Ann", "amy@example.com", :rider)),
     )
+
+    for outsider in [anonymous(), bo] { try_writes(outsider, targets) }
   })
 }
 
@@ -51,15 +56,64 @@ test "a team can't tell which of its links was reported, or what was said" with 
   two_worlds.run(play_with_stops, worlds => {
     (admin, ama, kofi) = (signed_in("admin"), founder("ama", "Stars"), founder("kofi", "Lions"))
     ids = [log_ride(ama, "Circle", "Osu"), log_ride(ama, "Circle", "Nima")]
+    (yaw, targets) = (invited("yaw").0, Targets { ..targets_of(ama, kofi), link_id: ids[1] })
     _ = worlds.secretly_either(
       owner: admin,
-      outsiders: [ama, anonymous()],
+      outsiders: [ama, yaw, anonymous()],
       () => kofi.post_call(Server.tips.send(ids[0], "Nothing runs there")),
       () => kofi.post_call(Server.tips.send(ids[1], "You have to change")),
     )
 
     ama.send(Server.rides.take_back(ids[0]))
+    for outsider in [anonymous(), yaw, ama] { try_writes(outsider, targets) }
   })
+}
+
+test "only a team's riders can tell what its code is, and not even an admin" with scenarios {
+  set_time_limit(5m)
+  two_worlds.run(play_with_stops, worlds => {
+    (admin, ama, kofi) = (signed_in("admin"), founder("ama", "Stars"), founder("kofi", "Lions"))
+    (yaw, targets) = (invited("yaw").0, targets_of(ama, kofi))
+    _ = worlds.secretly(
+      owner: ama,
+      outsiders: [kofi, yaw, admin, anonymous()],
+      () => ama.post_call(Server.teams.change_code(targets.team_id)),
+    )
+
+    for outsider in [anonymous(), yaw, kofi, admin] { try_writes(outsider, targets) }
+  })
+}
+
+// What an outsider's writes are aimed at. `code` is one that they've been given.
+data Targets { team_id: Text, link_id: Text, unused_stop: stops.Stop, code: Text }
+
+fn targets_of(rider: TestClient, host: TestClient) -> Targets {
+  signed_in("admin").send(Server.stops.add(details("Tudu")))
+  Targets {
+    team_id: team_id(rider),
+    link_id: log_ride(rider, "Nima", "Osu"),
+    unused_stop: stop_named(rider, "Tudu"),
+    code: code_of(host),
+  }
+}
+
+// `two_worlds` can't make up these calls by itself. It compares the replies, whether or not they're
+// refusals. Someone with no team joins one partway, so that their rides get further.
+fn try_writes(outsider: TestClient, targets: Targets) {
+  Targets { team_id: team, link_id: link, unused_stop, code } = targets
+  _ = outsider.post_call(Server.teams.join("AAAA-AAAA"))
+  _ = outsider.post_call(Server.teams.change_code(team))
+  _ = outsider.post_call(Server.teams.leave(team))
+  _ = outsider.post_call(Server.teams.rename(team, Edit.of("Stars", "Stars")))
+  _ = outsider.post_call(Server.teams.join(code))
+  _ = outsider.post_call(Server.rides.log(1, 3, ""))
+  _ = outsider.post_call(Server.rides.confirm(link))
+  _ = outsider.post_call(Server.rides.take_back(link))
+  _ = outsider.post_call(Server.tips.send(link, "It's doubtful"))
+  _ = outsider.post_call(striking(link, :confirmed))
+  _ = outsider.post_call(Server.strikes.restore(link))
+  _ = outsider.post_call(Server.stops.update(1, Edit.of(details("Circle"), details("La"))))
+  _ = outsider.post_call(Server.stops.delete(Seen.of(unused_stop)))
 }
 
 // These tests try every id and word that they see, so they're quicker with few stops.

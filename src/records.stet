@@ -14,7 +14,33 @@ pub type Name = Text
 pub fn tidy(name: Name) -> Name { Name.of(Text(name.trim())) else copy name }
 
 // Names that differ only in case or spacing, as "Korle Bu" and "korlebu" do, have the same key.
-pub fn name_key(name: Str) -> Text { unicode.name_key(name).words().list().join("") }
+// Spacing includes a no-break space, and characters that can't be seen.
+pub fn name_key(name: Str) -> Text {
+  var bare = ""
+  for c in name.chars {
+    if not c.is_space() and not unicode.is_default_ignorable(c) { bare.push_char(c) }
+  }
+
+  unicode.name_key(bare)
+}
+
+test "case and spacing don't make a name different" {
+  gap = each(
+    "",
+    " ",
+    "  ",
+    "\t",
+    "\u{a0}",
+    "\u{2003}",
+    "\u{202f}",
+    "\u{3000}",
+    "\u{200b}",
+    "\u{ad}",
+  )
+  expect name_key("{gap}KORLE{gap}bu{gap}") == name_key("Korle Bu")
+}
+
+expect name_key("ƆSU") == name_key("ɔsu") and name_key("Ɔsu") != name_key("Osu")
 
 // ## Stops
 

@@ -62,7 +62,9 @@ test "no two stops share a name, however it's typed" {
     admin = signed_in("admin")
     for name in ["Korle Bu", "Tudu"] { admin.send(Server.stops.add(details(name))) }
     taken = "There's already a stop with that name."
-    expect admin.send(Server.stops.add(details(" korle  BU"))) fails e and e.message == taken
+    for name in [" korle  BU", "Korle\u{a0}Bu"] {
+      expect admin.send(Server.stops.add(details(name))) fails e and e.message == taken
+    }
 
     id = stop_named(admin, "Tudu").id
     renaming = Server.stops.update(id, Edit.of(details("Tudu"), details("KORLE BU")))

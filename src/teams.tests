@@ -77,7 +77,11 @@ test "nobody is on two teams, a coordinator is on none, and no two teams share a
     }
 
     taken = "Another team has that name."
-    expect joined("yaw").send(Server.teams.start("STARS ")) fails e and e.message == taken
+    yaw = joined("yaw")
+    for name in ["STARS ", "Sta\u{a0}rs", "Sta\u{200b}rs"] {
+      expect yaw.send(Server.teams.start(name)) fails e and e.message == taken
+    }
+
     expect admin.send(Server.teams.rename(team_id(kofi), Edit.of("Lions", "stars"))) fails e
       and e.message == taken
   })

@@ -63,10 +63,11 @@ pub State is saved_state.Stored {
       last_day: _,
     } = after
 
-    tx.guard_rule(
+    kept_names = tx.keeps_rule(
       "only a coordinator sets someone else's name",
       rules.may_set_names(before, after, tx),
     )
+    proved require kept_names
 
     kept_stops = tx.keeps_rule(
       "only a coordinator changes the stops",

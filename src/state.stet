@@ -164,21 +164,24 @@ pub State is saved_state.Stored {
     )
     proved require kept_pairs
 
-    kept_stops =
-      checks.keeps_rule("a link's stops are on the list", rules.stops_are_listed(before, after))
+    has_stops = rules.stops_are_listed(before, after)
+    kept_stops = checks.keeps_rule("a link's stops are on the list", has_stops)
     proved require kept_stops
+    prove if checks.have_passed() { has_stops }
 
-    kept_teams = checks.keeps_rule("a rider's team exists", rules.teams_exist(before, after))
+    has_teams = rules.teams_exist(before, after)
+    kept_teams = checks.keeps_rule("a rider's team exists", has_teams)
     proved require kept_teams
+    prove if checks.have_passed() { has_stops and has_teams }
+
+    has_riders = rules.rides_match_teams(before, after)
+    kept_rides =
+      checks.keeps_rule("whoever has ridden is on the team that they rode for", has_riders)
+    proved require kept_rides
+    prove if checks.have_passed() { has_stops and has_teams and has_riders }
 
     kept_riders = checks.keeps_rule("a team has a rider", rules.teams_have_riders(before, after))
     proved require kept_riders
-
-    kept_rides = checks.keeps_rule(
-      "whoever has ridden is on the team that they rode for",
-      rules.rides_match_teams(before, after),
-    )
-    proved require kept_rides
 
     kept_codes = checks.keeps_rule(
       "each team has a join code of its own, and each code has a team",
@@ -187,8 +190,19 @@ pub State is saved_state.Stored {
     proved require kept_codes
 
     // Those rules only look at the rows that changed. This says that they leave nothing out.
-    prove if before.is_valid() and checks.have_passed() { after.riders_have_teams() }
-    prove if before.is_valid() and checks.have_passed() { after.links_have_riders() }
+    prove if checks.have_passed() { has_stops and has_teams and has_riders }
+    prove if checks.have_passed() and has_stops and before.links_have_stops() {
+      after.links_have_stops()
+    }
+
+    prove if checks.have_passed() and has_teams and before.riders_have_teams() {
+      after.riders_have_teams()
+    }
+
+    prove if checks.have_passed() and has_riders and before.links_have_riders() {
+      after.links_have_riders()
+    }
+
     proved require if before.is_valid() and checks.have_passed() { after.is_valid() }
   }
 }

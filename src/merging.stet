@@ -40,6 +40,7 @@ pub proof fn any_bridge_adds_sizes(edges: [Edge], largest: [Int], other: [Int]) 
   }
 }
 
+// The cluster that has the new link is the two together, and no other has grown.
 proof fn merging_adds_sizes(
   edges: [Edge],
   largest: [Int],
@@ -54,7 +55,6 @@ proof fn merging_adds_sizes(
 
   prove are_linked(grown, added.from, added.to)
 
-  has_a_cluster(grown, added.from, added.to)
   prove every cluster in find(grown) {
     if cluster.has(added.from) { cluster.size == largest.size + other.size }
   } by {
@@ -75,17 +75,16 @@ pub proof fn adding_never_loses(edges: [Edge], added: Edge, grown: [Edge]) {
 
   prove every cluster in find(edges) { cluster.size <= score(grown) } by {
     prove are_linked(edges, cluster[0], cluster[1])
-    has_a_cluster(grown, cluster[0], cluster[1])
     prove every larger in find(grown) {
       if larger.has(cluster[0]) { cluster.size <= larger.size }
     } by {
-      whole_is_closed(grown, larger)
       stays_inside(edges, cluster, larger, cluster[0])
       is_no_larger(cluster, larger)
     }
   }
 }
 
+// `merged` holds both clusters, which share no stop, and no link leads out of the two.
 proof fn merged_size(
   edges: [Edge],
   first: [Int],
@@ -99,11 +98,8 @@ proof fn merged_size(
   require adds(grown, edges, added) and merged.has(added.from)
   claim merged.size == first.size + second.size
 
-  whole_is_closed(edges, first)
   whole_is_closed(edges, second)
   whole_is_closed(grown, merged)
-  prove is_closed(edges, merged)
-  prove are_linked(grown, added.from, added.to)
   stays_inside(edges, first, merged, added.from)
   stays_inside(edges, second, merged, added.to)
   prove every stop in second { not first.has(stop) } by {
@@ -111,31 +107,21 @@ proof fn merged_size(
   }
 
   both = first + second
-  prove every stop: Int { both.has(stop) == (first.has(stop) or second.has(stop)) }
-  prove is_closed(grown, both)
   stays_inside(grown, merged, both, added.from)
-  prove has_no_repeats(both)
   is_no_larger(both, merged)
   is_no_larger(merged, both)
 }
 
+// A cluster that the new link doesn't touch is inside one that was there before.
 proof fn untouched_size(edges: [Edge], added: Edge, grown: [Edge], cluster: [Int]) {
   require adds(grown, edges, added) and is_cluster(grown, cluster) and not cluster.has(added.from)
   claim cluster.size <= score(edges)
 
-  whole_is_closed(grown, cluster)
-  prove is_closed(edges, cluster)
-  prove are_linked(grown, added.from, added.to)
-  prove not cluster.has(added.to)
-  prove are_linked(grown, cluster[0], cluster[1])
   prove are_linked(edges, cluster[0], cluster[1])
-  has_a_cluster(edges, cluster[0], cluster[1])
   prove every earlier in find(edges) {
     if earlier.has(cluster[0]) { cluster.size <= earlier.size }
   } by {
-    whole_is_closed(edges, earlier)
     stays_inside(edges, earlier, cluster, cluster[0])
-    prove is_closed(grown, earlier)
     stays_inside(grown, cluster, earlier, cluster[0])
     is_no_larger(cluster, earlier)
   }
@@ -153,11 +139,6 @@ spec fn is_closed(edges: [Edge], stops: [Int]) -> Bool {
 proof fn whole_is_closed(edges: [Edge], stops: [Int]) {
   require is_whole(edges, stops)
   claim is_closed(edges, stops)
-}
-
-proof fn has_a_cluster(edges: [Edge], a: Int, b: Int) {
-  require are_linked(edges, a, b)
-  claim any cluster in find(edges) { cluster.has(a) }
 }
 
 // Connected stops are all inside a group that no link leads out of, or all outside it.

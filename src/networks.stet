@@ -67,16 +67,10 @@ export query of_team(_user: User, db: State, id: Text) -> Network {
   (confirmed, waiting) = (scoring.edges_of(all_links, id), waiting_edges(all_links, id))
   groups = clusters.find(confirmed).sorted_by(stops => -stops.size)
   var found = List<Cluster>()
-  proof permutation_all_pairs(
-    groups,
-    clusters.find(confirmed),
-    (a, b) => a.all(stop => not b.has(stop)),
-  )
   prove every i in 1..groups.size {
     every stop in groups[i] { not groups[0].has(stop) }
   }
 
-  prove every i in 0..groups.size { groups[i].size <= groups[0].size }
   prove standing.stops == clusters.score(confirmed)
   prove standing.stops == (groups.first()?.size else 0)
   prove every i in 1..groups.size { clusters.merge_to_sum(confirmed, groups[0], groups[i]) } by {
@@ -85,9 +79,6 @@ export query of_team(_user: User, db: State, id: Text) -> Network {
 
   for i, stops in groups {
     invariant found.size == i and every j in 0..i { found[j].stops == groups[j] }
-    invariant every j in 1..i {
-      found[j].bridge is some(best) and is_best(db, waiting, groups[0], groups[j], best)
-    }
 
     bridge: Bridge? = if i == 0 { none } else { best_bridge(db, waiting, groups[0], stops) }
     found.push(Cluster { stops, bridge })

@@ -70,7 +70,6 @@ pub fn ranked(db: State, all_links: [Link]) -> List<Standing> {
     })
   }
 
-  prove team_ids.all_distinct(id => id)
   prove rows.all_distinct(row => row.team.id)
   prove every id: Text { (db.teams.row(id) is not none) == team_ids.has(id) }
   prove lists_every_team(db, all_links, rows)

@@ -189,7 +189,8 @@ pub State is saved_state.Stored {
     )
     proved require kept_codes
 
-    // Those rules only look at the rows that changed. This says that they leave nothing out.
+    // Those rules only look at the rows that changed. The last line here says that they leave
+    // nothing out. Without the steps that lead to it, the proof for a start is too long to find.
     prove if checks.have_passed() { has_stops and has_teams and has_riders }
     prove if checks.have_passed() and has_stops and before.links_have_stops() {
       after.links_have_stops()

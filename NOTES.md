@@ -5,6 +5,7 @@
 - **Does a struck link stay taken?** We free it. The next team to ride between those two stops can log it.
 - **When is the contest won?** The brief gives no end, so a coordinator sets the last day. Until they do, it runs on.
 - **May a coordinator compete?** We say no, since they can strike a rival's links. A rider who is made a coordinator stays on their team's list, and their earlier rides still count.
+- **May a rider confirm a link of a team that they've left?** Today they may. Someone who hasn't ridden can leave, join or start another team, and confirm their old teammates' links.
 
 ## Rules that must always hold
 Who may see and do what:
@@ -12,7 +13,7 @@ Who may see and do what:
 - Everyone who is signed in sees the standings, the maps, the stops, the links and the riders' names.
 - A rider can start or join one team, log links for it, confirm other teams' links, and send the coordinators a tip.
 - Only a coordinator changes the stop list, strikes or restores a link, or sets the last day. An admin is a coordinator who also gives out roles.
-- Only a team's own riders see its join code, and nobody joins without it.
+- Only a team's own riders see or change its join code, and nobody joins without it.
 - Only coordinators see tips and email addresses.
 
 Links:
@@ -22,7 +23,7 @@ Links:
 - No team confirms its own link, and no rider confirms a link that they logged.
 - A link is confirmed once, and that's never undone or given to someone else. A struck link can't be confirmed.
 - Nobody logs or confirms in another rider's name, or for another team.
-- A rider who has logged or confirmed a link stays on their team.
+- A rider who has logged or confirmed a link, even a struck one, stays on their team. So a team that has a link is never removed.
 - Only its rider can take a link back, and only while it's waiting.
 - Nothing is logged, confirmed or taken back after the last day, or by a coordinator.
 
@@ -32,7 +33,7 @@ Scores:
 - A team with more stops always ranks above one with fewer.
 
 Stops:
-- No two stops have the same name, and nor do two teams. Case and spacing don't make a name different.
+- No two stops have the same name, and nor do two teams. Case, spacing and invisible characters don't make a name different.
 - A stop that any link uses, even a struck one, is never deleted.
 
 ## Other rules
@@ -42,5 +43,6 @@ Stops:
 - A strike needs a reason, which everyone can read. A struck link can be restored unless its two stops have been logged again.
 - A retired stop takes no new links. The links that it has still count, and can still be confirmed.
 - A stop has to be in or near Greater Accra: latitude 5.2 to 6.3, and longitude -0.8 to 0.8.
-- A team is removed when its last rider leaves. Its riders, or a coordinator, can rename it. Its riders can change its join code.
+- A team is removed when its last rider leaves. Its riders, or a coordinator, can rename it.
+- A link that's taken back no longer keeps its rider on their team.
 - A tip reports a link or asks for a missing stop. A rider can have ten waiting. A link's tips go when it's struck or taken back.

@@ -14,30 +14,43 @@ It needs Node 22.15 or later.
 Admins give out roles on People, and can demote or disable each other. Coordinators can invite riders and disable them.
 
 ## What's proved, and what's tested
-`stet prove --thorough` checks the proofs, which take the store's own code on trust. `stet test --thorough --scripts` runs the tests.
+`stet prove --thorough` checks the proofs, which take the store's own code on trust. They're about calls that return, so they don't rule out running out of time or memory. `stet test --thorough --scripts` runs the tests.
 
 Proved for every mutation, and checked again on every save (src/rules.stet):
-- No two links that stand join the same two stops, in either direction. A link never changes its stops or its team, and its stops stay on the list.
-- A rider logs and confirms only as themselves, for their own team, and then stays on that team. A coordinator does neither.
-- A confirmation is never undone or replaced, and a struck link can't be confirmed. Only its rider takes a link back, and only while it's waiting.
-- Only a coordinator changes the stops, strikes or restores a link, or sets the last day.
-- Nothing is logged, confirmed or taken back once the contest is over. That it's over at midnight after the last day is only tested.
+- No two links that stand join the same two stops, in either direction. A link never changes its stops or its team, and its stops stay on the list. A retired stop takes no new links.
+- A rider logs and confirms only as themselves, for their own team, and stays on that team while the link is on record. A coordinator doesn't log, confirm or take back a link.
+- A confirmation is never undone or replaced, and a struck link can't be confirmed. Only its rider takes a link back, and only while it's waiting. A link's tips go when it's struck or taken back.
+- Every rider's team exists, and so do the teams of every link. Every team has a rider and a join code, and only its own riders change that code.
+- Only a coordinator changes the stops, strikes or restores a link, sets the last day, or changes someone else's name or team.
+- Nothing is logged, confirmed or taken back from midnight after the last day, by the server's clock. The last day is never set to one that has passed.
 
-Proved for the functions that decide:
-- A rider may confirm a link exactly when the contest is on, they have a team, the link is waiting, and neither they nor their team logged it. That no saved link is confirmed by its own team is also checked on every save.
-- A team's network is just its own links that are confirmed and not struck. Its clusters are connected, have no link between them, leave out no link, and have each stop once. Its score is the size of the largest.
-- A team's bonus is the number of links that it has confirmed and that aren't struck. More stops always place higher, and the bonus settles a tie.
+Proved, but not checked on saving:
+- Nobody joins a team without its code. Only `State.add_rider` can put someone on a team, and each caller has to prove that it holds the code. That a code is hard to guess is only tested.
+- A log, a confirmation or a taking back is accepted exactly when the rules in NOTES.md allow it, and changes just that link. That the other mutations accept a fair request is only tested.
+
+Proved of what the queries answer:
+- A team's network is just its own links that are confirmed and not struck. Its clusters are connected, have no link between them, leave out no link, and have each stop once. Its score is the size of the largest, and its bonus is the number of links that it has confirmed and that aren't struck.
+- The standings list every team once, the best first, with its score and bonus from all the saved links. Its place is one more than the number of teams ahead of it. More stops always place higher, and the bonus settles a tie.
+- A team's screen is sent its row of the standings and its clusters, starting with the largest. Each other cluster's hint is a waiting link of theirs that joins it to the largest. Failing that it's the shortest link between the two that's free to log, or else there really is none. With any link between the two, the score would be their sizes added up.
+- A link's preview calls it free exactly when logging it would succeed, and then gives the score now, the score with that link, and whether it merges two clusters. It only offers to confirm a link that the rider may confirm.
+- The standings, the queue of waiting links and the spreadsheet never meet a missing team, rider or stop.
+- No query's answer to a rider, or its refusal, depends on any tip or on another team's join code. This covers the queries that are listed in src/privacy.stet, which today is all that a rider can read the store with. It doesn't cover mutations, the spreadsheet or timing.
+
+Checked on every save, and not proved:
+- No saved link is confirmed by its own team or rider, whichever mutation saves it.
+- No two stops or teams share a name. That case and spacing make no difference to a name is only tested.
 
 Only tested:
-- That the queries pass the right rows to those functions, and all that the screens show, including the maps, the merge hints and each rider's bonus. Nothing about the page is proved.
-- That join codes, tips and email addresses stay private, and that joining a team takes its code. The compiler checks that only three functions in src/access.stet can read a saved code or tip.
-- That names are unique, and what happens in races, lost replies and crashes.
+- All that the screens show. Nothing about the page is proved, and it's the page that adds up a hint's two sizes.
+- The counts of waiting links, the city map's lines, the top confirmers, the rosters, the search and the spreadsheet's cells. src/drawn_contest.tests plays drawn contests against a plain model, and compares the standings, the map, the confirmers, the hints and the previews after every step.
+- That no mutation gives away a join code or a tip, and that no route gives away an email address (src/access.tests). The compiler checks that only two functions in src/access.stet can read a saved code or tip.
+- Accounts and roles, and what happens in races (src/races.tests), lost replies and crashes.
 - That a contest of 600 stops and 4,000 links is scored correctly by the built server (test/large_contest.mjs).
 
 The app can't tell whether someone really rode a link, or has a second account on another team. Riders can report a link, and a coordinator can strike it and disable the account.
 
 ## Where things are
-- src/ is the server. Start with records.stet for the data, rules.stet and access.stet for the rules, and clusters.stet and scoring.stet for the score.
+- src/ is the server. Start with records.stet for the data, rules.stet and access.stet for the rules, and clusters.stet and scoring.stet for the score. validity.stet, merging.stet and privacy.stet are only proof.
 - site/ is the page, which starts in site/src/app.stet. share/ has what both sides use.
 - The page uses Stet's data table, zoomable, combobox, dialog, toasts, tooltips, avatar and icons. The leaderboard and the short feeds are lists and not data tables, since their order is fixed and they have no columns. The maps are drawn by hand in SVG, since Stet has no part for that.
 - After changing a saved type, run `stet accept`, and commit what it writes.

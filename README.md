@@ -26,12 +26,12 @@ Proved for every mutation, and checked again on every save (src/rules.stet):
 
 Proved, but not checked on saving:
 - Nobody joins a team without its code. Only `State.add_rider` can put someone on a team, and each caller has to prove that it holds the code. That a code is hard to guess is only tested.
-- A log, a confirmation or a taking back is accepted exactly when the rules in NOTES.md allow it, and changes just that link. That the other mutations accept a fair request is only tested.
+- A log, a confirmation or a taking back is accepted exactly when the rules in NOTES.md allow it, and changes no other link. That the other mutations accept a fair request is only tested.
 
 Proved of what the queries answer:
 - A team's network is just its own links that are confirmed and not struck. Its clusters are connected, have no link between them, leave out no link, and have each stop once. Its score is the size of the largest, and its bonus is the number of links that it has confirmed and that aren't struck.
 - The standings list every team once, the best first, with its score and bonus from all the saved links. Its place is one more than the number of teams ahead of it. More stops always place higher, and the bonus settles a tie.
-- A team's screen is sent its row of the standings and its clusters, starting with the largest. Each other cluster's hint is a waiting link of theirs that joins it to the largest. Failing that it's the shortest link between the two that's free to log, or else there really is none. With any link between the two, the score would be their sizes added up.
+- A team's screen is sent its row of the standings and its clusters, starting with the largest. Each other cluster's hint is a waiting link of theirs that joins it to the largest. Failing that it's the shortest link between the two, in a straight line, that's free to log, or else there really is none. With any link between the two, the score would be their sizes added up.
 - A link's preview calls it free exactly when logging it would succeed, and then gives the score now, the score with that link, and whether it merges two clusters. It only offers to confirm a link that the rider may confirm.
 - The standings, the queue of waiting links and the spreadsheet never meet a missing team, rider or stop.
 - No query's answer to a rider, or its refusal, depends on any tip or on another team's join code. This covers the queries that are listed in src/privacy.stet, which today is all that a rider can read the store with. It doesn't cover mutations, the spreadsheet or timing.

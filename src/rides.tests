@@ -8,7 +8,7 @@ import ./links
 import ./main { play }
 import ./people { invited }
 import ./standings { contest_under_way }
-import ./stops { stop_named }
+import ./stops { details, stop_named }
 import ./teams { founder, team_id, teammate }
 
 with scenarios
@@ -191,6 +191,18 @@ test "a stop that isn't listed is explained, and what was typed stays" with test
     tab.click("Log the link")
     expect tab.is_visible("Choose both stops from the list.")
       and tab.value("Got off at") == "Kumasi"
+  })
+}
+
+test "a stop whose name was pasted from elsewhere can be typed as it looks" with test_tabs {
+  play(() => {
+    tab = two_rivals().0.open_tab("/ride")
+    pasted: records.Name = each("Old\u{a0}Barrier", "Old  Barrier", "\u{200e}Old Barrier")
+    signed_in("admin").send(Server.stops.add(details(pasted)))
+    tab.reload()
+    fill_in(tab, "Circle", "Old Barrier")
+    tab.click("Log the link")
+    expect tab.texts(css("#ours-waiting strong")) == ["Circle – Old Barrier"]
   })
 }
 

@@ -111,3 +111,24 @@ test "a team changes its code, and the old one stops working" with test_tabs {
     expect yaw.send(Server.teams.join(tab.texts(css(".join-code"))[0])) == id
   })
 }
+
+test "a name that would be shown as another team's isn't saved as it is" {
+  play(() => {
+    (ama, yaw) = (founder("ama", "Stars"), joined("yaw"))
+    for name in ["Stars\u{2800}", "Stars\u{fffc}"] {
+      expect yaw.send(Server.teams.start(name)) fails e
+        and e.message == "Another team has that name."
+    }
+
+    // This mark would have the name, and the rest of its line, shown from right to left.
+    id = yaw.send(Server.teams.start("\u{202e}sratS"))
+    expect ama.send(Server.teams.roster(id)).team.name == "sratS"
+  })
+}
+
+test "a team needs a name that can be seen" {
+  play(() => {
+    expect joined("yaw").send(Server.teams.start("\u{3164}")) fails e
+      and e.message == "Enter a name that can be seen."
+  })
+}

@@ -1,11 +1,20 @@
 // The rules that every change has to follow. Each function says whether one change keeps one rule.
-// state.stet names them, runs them and has them proved.
+// state.stet names them, runs them and has all but the first proved.
 import server/saved_state { Tx }
+import ./names
 import ./records { Link, Ride }
 import ./roles { Role }
 import ./state { State }
 
 fn is_coordinator(tx: Tx) -> Bool { tx.role >= Role.coordinator.rank() }
+
+// ## Names
+
+pub fn new_names_are_plain(before: State, after: State) -> Bool {
+  after.names.all_new_values(before.names, name => Text(name), name => names.is_plain(name))
+    and after.stops.all_new_values(before.stops, stop => stop.name, name => names.is_plain(name))
+    and after.teams.all_new_values(before.teams, team => team.name, name => names.is_plain(name))
+}
 
 // ## What coordinators keep
 

@@ -154,6 +154,8 @@ pub State is saved_state.Stored {
       rules.tips_go_with_links(before, after),
     )
     proved require kept_reports
+
+    tx.guard_rule("a new name has nothing hidden in it", rules.new_names_are_plain(before, after))
   }
 
   // These are true of all the rows, and a release tests them on the rows that it starts with.

@@ -61,6 +61,20 @@ test "only a coordinator sets someone else's name" {
     == "only a coordinator sets someone else's name"
 }
 
+test "a new name has nothing hidden in it" {
+  rule = "a new name has nothing hidden in it"
+  name: records.Name = each("\u{202e}sratS", "Stars\u{2800}", "\u{3164}", "La\u{a0}Paz", "La  Paz")
+  expect broken_by("ama", db => db.names.put("ama", Text(name))) == rule
+  expect broken_by("ama", db => db.teams.put("red", team_named(name))) == rule
+  expect broken_by("efua", db => db.stops.put(each(1, 9), stop_named(name))) == rule
+
+  // A name that an earlier release saved doesn't hold up other changes to its row.
+  var sample = sample_state()
+  sample.stops.put(1, stop_named(name))
+  retired = Stop { ..stop_named(name), is_retired: true }
+  expect broken_in(sample, "efua", :coordinator, db => db.stops.put(1, retired)) is none
+}
+
 test "only a coordinator changes the stops" {
   rule = "only a coordinator changes the stops"
   expect broken_by("efua", db => db.stops.put(each(1, 9), stop_named("Tudu"))) is none

@@ -37,6 +37,7 @@ Stops:
 - A stop that any link uses, even a struck one, is never deleted.
 
 ## Other rules
+- The name of a person, a team or a stop is saved with single spaces, and without the characters that can't be seen. It's refused if that leaves nothing.
 - Teams that are level on stops and on bonus share a place, and can share the win. Nobody wins with no stops.
 - The last day runs to midnight in Accra, which keeps UTC all year. It can't be set to a day that has passed. A coordinator can move it or clear it, even after the end, which reopens the contest.
 - A coordinator can still strike and restore links after the end, so the result can change.

@@ -38,6 +38,7 @@ Proved of what the queries answer:
 
 Checked on every save, and not proved:
 - No saved link is confirmed by its own team or rider, whichever mutation saves it.
+- No new name has a hidden character in it.
 - No two stops or teams share a name. That case and spacing make no difference to a name is only tested.
 
 Only tested:

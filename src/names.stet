@@ -1,6 +1,19 @@
 // The names of people, teams and stops are saved with nothing hidden in them. A hidden character
 // could make one name pass for another, turn its line around, or keep anyone from typing it.
+import calls
 import unicode
+
+// Returns what can be seen of a name, which is never longer. It fails if there's nothing.
+pub fn tidy(typed: Str) -> Text {
+  words = unicode.split_where(typed, is_gap)
+    .map(word => shown_characters(word).filter(is_seen).join(""))
+    .filter(word => not word.is_empty())
+  if words.is_empty() {
+    fail calls.invalid("Enter a name that can be seen.", field: "name")
+  }
+
+  words.join(" ")
+}
 
 // It's words with one space between them, and every character of theirs can be seen. An emoji may
 // still have the joiners that it's made with.

@@ -48,3 +48,31 @@ test "wherever a name is entered, what's saved is just what could be seen of it"
     expect admin.send(Server.stops.list())[0].name == "Old Black Stars"
   })
 }
+
+test "a name that's all there to be seen is kept as it is" {
+  name = each(
+    "37 Station",
+    "Ɔdɔ Nnipa",
+    "Kwame\u{301}",
+    "نجوم نيما",
+    "Black \u{2b50}\u{fe0f}",
+    "\u{1f1ec}\u{1f1ed} \u{1f469}\u{1f3ff}\u{200d}\u{1f527}",
+  )
+  expect tidy(name) == name
+}
+
+// Otherwise a mutation would meet a guard or the store's rule, and the user would get a 500.
+test "whatever is typed is refused, or gives a name that can be saved" (
+  pieces: List<(Char, Hidden, Gap, Bool)>,
+) {
+  typed = pieces
+    .map(((c, mark, gap, has_gap)) => "{hidden[mark]}{c}{if has_gap { gaps[gap][..] } else { "" }}")
+    .join("")
+  name = tidy(typed) catch _ {
+    expect not typed.bytes.any(byte => byte.is_digit())
+    return
+  }
+
+  expect is_plain(name) and not name.is_blank() and name.char_count() <= typed.char_count()
+  expect tidy(name) == name
+}

@@ -10,9 +10,6 @@ pub type UserName = Text
 pub type Name = Text
   where not it.is_blank() and it.char_count() <= 40, "Enter a name of up to 40 characters."
 
-// Drops the spaces that a phone's keyboard leaves around a name.
-pub fn tidy(name: Name) -> Name { Name.of(Text(name.trim())) else copy name }
-
 // Names that differ only in case or spacing, as "Korle Bu" and "korlebu" do, have the same key.
 // Spacing includes a no-break space, and characters that can't be seen.
 pub fn name_key(name: Str) -> Text {

@@ -5,6 +5,7 @@ import extra/text_order
 import server/backend { Staff, User }
 import ../share/position { Position }
 import ./access
+import ./names
 import ./records { Name }
 import ./state { State }
 import ./well_known_stops { well_known_stops }
@@ -27,8 +28,9 @@ fn shown(id: Int, saved: records.Stop) -> Stop {
 }
 
 export mutation add(_: Staff, edit db: State, details: Details) {
-  check_name_is_free(db, details.name)
-  insert(edit db, records.Stop { name: records.tidy(details.name), position: details.position })
+  name: Name = names.tidy(details.name)
+  check_name_is_free(db, name)
+  insert(edit db, records.Stop { name, position: details.position })
 }
 
 // Adds whichever of Accra's best-known stops aren't listed yet.
@@ -45,8 +47,8 @@ export mutation add_well_known(_: Staff, edit db: State) {
 export mutation update(_: Staff, edit db: State, id: Int, change: Edit<Details>) -> Details {
   saved = access.stop(db, id)
   typed = change.over(Details { name: saved.name, position: saved.position })
-  check_name_is_free(db, typed.name, own_id: id)
-  name = records.tidy(typed.name)
+  name: Name = names.tidy(typed.name)
+  check_name_is_free(db, name, own_id: id)
   db.stops.put(id, records.Stop { ..saved, name, position: typed.position })
   Details { name, position: typed.position }
 }

@@ -5,6 +5,7 @@ import server/private_rows { Private }
 import ./access
 import ./account
 import ./join_codes
+import ./names
 import ./records { Team }
 import ./scoring
 import ./state { State }
@@ -54,7 +55,7 @@ export query membership(user: User, db: State, id: Text) -> Membership? {
 
 // Returns the new team's id. A transaction can't draw a random code, so that's done first.
 export mutation start(_user: User, name: TeamName) -> After<NewTeam, Text> {
-  After(NewTeam { name, code: join_codes.random_code() })
+  After(NewTeam { name: names.tidy(name), code: join_codes.random_code() })
 }
 
 data NewTeam { name: TeamName, code: Text }
@@ -65,7 +66,7 @@ NewTeam is backend.Change {
     check_name_is_free(db, @name)
     id = tx.new_id()
     color = (db.teams.all().values().map(team => team.color).max() else -1) + 1
-    db.teams.insert(id, Team { name: records.tidy(@name), color })
+    db.teams.insert(id, Team { name: @name, color })
     db.join_codes.insert(id, Private(id, @code))
     db.add_rider(user.id, id, @code)
     id
@@ -113,7 +114,7 @@ export mutation leave(user: User, edit db: State, id: Text) {
 
 export mutation rename(user: User, edit db: State, id: Text, change: Edit<TeamName>) -> TeamName {
   saved = access.team_to_rename(db, user, id)
-  name = records.tidy(change.over(saved.name))
+  name: TeamName = names.tidy(change.over(saved.name))
   check_name_is_free(db, name, own_id: Text(id))
   db.teams.put(id, Team { ..saved, name })
   name

@@ -26,3 +26,16 @@ test "the table lists links newest first, and searches, filters, sorts and pages
     expect tab.texts(names) == ["Nima – 37 Station", "Circle – Nima", "Lapaz – Achimota"]
   })
 }
+
+test "a link is found by its name as it's shown, and by the way that a rider went" with test_tabs {
+  play(() => {
+    tab = contest_under_way().esi.open_tab("/links")
+    tab.type(css("input[type=search]"), "Osu – La")
+    wait(2s)
+    on_links = tab.texts(css("td strong"))
+
+    tab.visit("/ride")
+    tab.type("Near which stop?", "La – Osu")
+    expect (on_links, tab.texts(css("#to-confirm strong"))) == (["Osu – La"], ["Osu – La"])
+  })
+}

@@ -1,6 +1,7 @@
 import test_tabs { css }
 import server/scenarios { wait }
 import ./main { play }
+import ./rides { log_ride, two_rivals }
 import ./standings { contest_under_way }
 
 with scenarios
@@ -37,5 +38,25 @@ test "a link is found by its name as it's shown, and by the way that a rider wen
     tab.visit("/ride")
     tab.type("Near which stop?", "La – Osu")
     expect (on_links, tab.texts(css("#to-confirm strong"))) == (["Osu – La"], ["Osu – La"])
+  })
+}
+
+test "both searches find a link from either end, whatever is typed between its stops"
+    with test_tabs {
+  play(() => {
+    (ama, kofi) = two_rivals()
+    pairs = [("37 Station", "Korle Bu"), ("Korle Bu", "Nima"), ("Nima", "37 Station")]
+    for (from, to) in pairs { _ = log_ride(ama, from, to) }
+    tab = kofi.open_tab("/ride")
+    for (from, to) in pairs {
+      for between in [" ", " – ", "–", " — ", " - ", "-", ", ", "/", "\u{a0}"] {
+        for search in ["{from}{between}{to}", "{to.upper_ascii()}{between}{from} "] {
+          found = kofi.send(Server.links.search(Query { search })).rows
+          expect found.map(link => (link.from[..], link.to[..])) == [(from, to)]
+          tab.type("Near which stop?", search)
+          expect tab.texts(css("#to-confirm strong")) == ["{from} – {to}"]
+        }
+      }
+    }
   })
 }

@@ -46,4 +46,5 @@ Stops:
 - A stop has to be in or near Greater Accra: latitude 5.2 to 6.3, and longitude -0.8 to 0.8.
 - A team is removed when its last rider leaves. Its riders, or a coordinator, can rename it.
 - A link that's taken back no longer keeps its rider on their team.
+- A search for a link takes its words in any order, and ignores punctuation.
 - A tip reports a link or asks for a missing stop. A rider can have ten waiting. A link's tips go when it's struck or taken back.

@@ -1,9 +1,9 @@
 // Links, as the page shows them.
 import fields
-import text_search
 import extra/data_table { Query, ServerPage }
 import extra/text_order
 import server/backend { Now, User }
+import ../share/searching
 import ./access
 import ./account
 import ./records
@@ -68,13 +68,13 @@ export query waiting(user: User, now: Now, db: State) -> List<Link> {
 
 // Gives one page of all the links, searched, filtered and sorted as the table asks.
 export query search(user: User, now: Now, db: State, query: Query) -> ServerPage<Link> {
-  (words, statuses) = (query.search_words(), query.filter_values("status"))
+  (words, statuses) = (searching.words_in(query.search), query.filter_values("status"))
   var found = List<Link>()
   for row in db.links.all() {
     saved = row.value()
     if not statuses.is_empty() and not statuses.has(saved.status().name) { continue }
     link = shown(db, user, now, row.key(), saved)
-    if words.all(word => mentions(link, word)) { found.push(link) }
+    if mentions(link, words) { found.push(link) }
   }
 
   // The table is kept in the order that links were logged, so a sort by time has nothing to do.
@@ -90,7 +90,7 @@ export query search(user: User, now: Now, db: State, query: Query) -> ServerPage
   query.page_of(found)
 }
 
-fn mentions(link: Link, word: Str) -> Bool {
+fn mentions(link: Link, words: [Text]) -> Bool {
   names: [Str] = [
     link.from,
     link.to,
@@ -98,5 +98,5 @@ fn mentions(link: Link, word: Str) -> Bool {
     link.logged.rider,
     link.confirmed?.rider else "",
   ]
-  names.any(name => text_search.contains(name, word))
+  searching.has_all(names, words)
 }

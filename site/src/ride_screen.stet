@@ -1,12 +1,12 @@
 // Where a rider logs a link, or confirms another team's.
 import icons { Icon }
-import text_search
+import ../../share/searching
 import ../../src/links { Link }
 import ../../src/rides
 import ../../src/stops
 import ../../src/teams
 import ./layout { Shell }
-import ./link_parts { LinkRow, link_name }
+import ./link_parts { LinkRow }
 import ./ride_form { RideForm }
 
 // A hint on the team's screen passes the ids of two stops to fill in.
@@ -44,7 +44,8 @@ const most_shown = 15
 
 view ToConfirm(links: List<Link>) {
   var search = ""
-  live found = links.filter(link => text_search.contains(link_name(link), @search.trim()))
+  live words = searching.words_in(@search)
+  live found = links.filter(link => searching.has_all([link.from, link.to], @words))
 
   <section id="to-confirm" class="stack">
     <h2>"For you to confirm " <span class="badge">"{links.size}"</span></h2>

@@ -149,6 +149,8 @@ test "a link is logged once, even if the server crashes or its disk fails" {
 
 // ## Through the page
 
+const ride_fields: List<Text> = ["Got on at", "Got off at", "Note (optional)"]
+
 fn fill_in(tab: BrowserTab, from: Str, to: Str) {
   tab.type("Got on at", from)
   tab.type("Got off at", to)
@@ -267,6 +269,26 @@ test "a rider who enters a rival's waiting link can confirm it from the form" wi
     tab.click("Confirm their link")
     tab.click("Yes, I rode it")
     expect kofi.send(Server.links.waiting()).is_empty() and tab.value("Got on at") == "Circle"
+  })
+}
+
+test "the next leg isn't lost if it's typed while a slow confirmation is being sent"
+    with test_tabs {
+  play(() => {
+    (ama, kofi) = two_rivals()
+    _ = log_ride(ama, "Circle", "La")
+    tab = kofi.open_tab("/ride")
+    fill_in(tab, "Circle", "La")
+    tab.press("escape")
+    tab.click("Confirm their link")
+    tab.set_network(:late_request(5s), only: "/_calls/rides/confirm")
+    tab.click("Yes, I rode it")
+
+    fill_in(tab, "La", "Teshie")
+    tab.type("Note (optional)", "5 cedis")
+    wait(20s)
+    expect kofi.send(Server.links.waiting()).is_empty()
+    expect ride_fields.map(field => tab.value(field)) == ["La", "Teshie", "5 cedis"]
   })
 }
 

@@ -272,23 +272,39 @@ test "a rider who enters a rival's waiting link can confirm it from the form" wi
   })
 }
 
+// Returns the tab of a rider who has just confirmed Circle – La from the form, on a slow network.
+fn confirming_from_form() -> BrowserTab {
+  (ama, kofi) = two_rivals()
+  _ = log_ride(ama, "Circle", "La")
+  tab = kofi.open_tab("/ride")
+  fill_in(tab, "Circle", "La")
+  tab.press("escape")
+  tab.click("Confirm their link")
+  tab.set_network(:late_request(5s), only: "/_calls/rides/confirm")
+  tab.click("Yes, I rode it")
+  tab
+}
+
 test "the next leg isn't lost if it's typed while a slow confirmation is being sent"
     with test_tabs {
   play(() => {
-    (ama, kofi) = two_rivals()
-    _ = log_ride(ama, "Circle", "La")
-    tab = kofi.open_tab("/ride")
-    fill_in(tab, "Circle", "La")
-    tab.press("escape")
-    tab.click("Confirm their link")
-    tab.set_network(:late_request(5s), only: "/_calls/rides/confirm")
-    tab.click("Yes, I rode it")
-
+    tab = confirming_from_form()
     fill_in(tab, "La", "Teshie")
     tab.type("Note (optional)", "5 cedis")
     wait(20s)
-    expect kofi.send(Server.links.waiting()).is_empty()
+    expect tab.is_visible("No other team has a link waiting.")
     expect ride_fields.map(field => tab.value(field)) == ["La", "Teshie", "5 cedis"]
+  })
+}
+
+test "a late reply changes none of the form once the rider has changed any of it" with test_tabs {
+  play(() => {
+    tab = confirming_from_form()
+    tab.type(ride_fields[each(0..3)], "Osu")
+    typed = ride_fields.map(field => tab.value(field))
+    wait(20s)
+    expect tab.is_visible("No other team has a link waiting.")
+    expect ride_fields.map(field => tab.value(field)) == typed
   })
 }
 

@@ -3,6 +3,7 @@ import calls
 import text_search
 import widgets/combobox { Combobox }
 import widgets/toasts
+import ../../src/links { Link }
 import ../../src/rides { Gain }
 import ../../src/stops { Stop }
 import ./layout { Field }
@@ -28,6 +29,13 @@ pub view RideForm(all_stops: List<Stop>, first_from: Int?, first_to: Int?) {
     start_next_leg()
   }
 
+  // This doesn't submit the form, so the rider can go on typing while it's sent.
+  fn confirm(link: Link) {
+    typed = (copy @from_name, copy @to_name, copy @note)
+    is_confirmed = await link_parts.confirm(link)
+    if is_confirmed and typed == (@from_name, @to_name, @note) { start_next_leg() }
+  }
+
   fn start_next_leg() { (@from_name, @to_name, @note) = (copy @to_name, "", "") }
 
   <form class="card" on.submit={await log()}>
@@ -41,14 +49,14 @@ pub view RideForm(all_stops: List<Stop>, first_from: Int?, first_to: Int?) {
       placeholder="The fare, or where to board"
     />
     if @from is some(from) and @to is some(to) {
-      <OutlookNote from={from.id} to={to.id} on.confirm={start_next_leg()}/>
+      <OutlookNote from={from.id} to={to.id} on.confirm={await confirm(value)}/>
     }
     <button class="primary">"Log the link"</button>
   </form>
 }
 
 // Says what logging the link would do, before the rider presses.
-view OutlookNote(from: Int, to: Int, on.confirm) {
+view OutlookNote(from: Int, to: Int, on.confirm: Link) {
   live outlook = Server.rides.outlook(from, to)
 
   <div role="status" class="outlook">
@@ -60,7 +68,7 @@ view OutlookNote(from: Int, to: Int, on.confirm) {
         <p class="alert warning">
           "{link.logged.team.name} got there first, but you can earn a bonus point."
         </p>
-        <button type="button" on.click={if await link_parts.confirm(link) { await on.confirm() }}>
+        <button type="button" on.click={await on.confirm(link)}>
           "Confirm their link"
         </button>
       }

@@ -77,6 +77,21 @@ test "a hint skips retired stops, and links that another team holds" with test_t
   })
 }
 
+test "a team isn't sent looking for a way into a cluster whose stops are all retired"
+    with test_tabs {
+  play(() => {
+    ((ama, kofi), admin) = (two_rivals(), signed_in("admin"))
+    map_route(ama, kofi, ["Tudu", "Circle", "Nima"])
+    map_route(ama, kofi, ["Osu", "La"])
+    for name in ["Osu", "La"] {
+      admin.send(Server.stops.set_retired(stop_named(ama, name).id, true))
+    }
+
+    expect ama.open_tab("/teams/{team_id(ama)}").texts(css(".hint p"))[1]
+      == "But all the stops in one of the two are retired, and take no new links."
+  })
+}
+
 test "a waiting link is the bridge, whichever way it was ridden" {
   play(() => {
     (ama, kofi) = two_rivals()

@@ -109,8 +109,15 @@ spec fn is_best(db: State, waiting: [Edge], largest: [Int], other: [Int], bridge
       and clusters.are_linked(waiting, edge.from, edge.to)
     :to_ride(edge) =>
       none_joins(waiting, largest, other) and is_nearest_free(db, largest, other, edge)
-    :roundabout => none_joins(waiting, largest, other) and none_is_free(db, largest, other)
+    :roundabout => none_joins(waiting, largest, other)
+      and none_is_free(db, largest, other)
+      and has_open_stop(db, largest)
+      and has_open_stop(db, other)
   }
+}
+
+spec fn has_open_stop(db: State, stops: [Int]) -> Bool {
+  any id in stops { db.stops.row(id)?.is_retired == false }
 }
 
 spec fn none_joins(edges: [Edge], these: [Int], those: [Int]) -> Bool {

@@ -68,9 +68,7 @@ view OutlookNote(from: Int, to: Int, on.confirm: Link) {
         <p class="alert warning">
           "{link.logged.team.name} got there first, but you can earn a bonus point."
         </p>
-        <button type="button" on.click={await on.confirm(link)}>
-          "Confirm their link"
-        </button>
+        <button type="button" on.click={await on.confirm(link)}>"Confirm their link"</button>
       }
     }
   </div>

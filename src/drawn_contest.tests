@@ -226,6 +226,7 @@ fn Game.check_hint(self, team: Int, largest: [Int], other: [Int], hint: networks
     link.is_waiting() and link.logged.team == team and link.joins(from, to)
   }))
 
+  is_shut = largest.all(stop => @model.retired[stop]) or other.all(stop => @model.retired[stop])
   match hint else panic("every cluster but the largest has a hint") {
     :waiting(edge) => expect waiting.has((stop_of(edge.from), stop_of(edge.to)))
     :to_ride(edge) => {
@@ -235,7 +236,8 @@ fn Game.check_hint(self, team: Int, largest: [Int], other: [Int], hint: networks
         == model.squared_distance(from, to)
       expect @model.with_link(team, from, to).score(team) == largest.size + other.size
     }
-    :roundabout => expect waiting.is_empty() and free.is_empty()
+    :roundabout => expect waiting.is_empty() and free.is_empty() and not is_shut
+    :all_retired => expect waiting.is_empty() and is_shut
   }
 }
 

@@ -13,6 +13,7 @@ pub type Bridge =
   | waiting(Edge)  // The team has logged a link that will do it, once it's confirmed.
   | to_ride(Edge)  // These are the nearest two stops that are free to link.
   | roundabout     // Every direct link is another team's, or ends at a retired stop.
+  | all_retired    // Every stop in one of the two clusters is retired.
 
 // `stops` are ids. `bridge` is none for the largest cluster.
 pub data Cluster { stops: List<Int>, bridge: Bridge? }
@@ -113,6 +114,8 @@ spec fn is_best(db: State, waiting: [Edge], largest: [Int], other: [Int], bridge
       and none_is_free(db, largest, other)
       and has_open_stop(db, largest)
       and has_open_stop(db, other)
+    :all_retired => none_joins(waiting, largest, other)
+      and not (has_open_stop(db, largest) and has_open_stop(db, other))
   }
 }
 
@@ -164,8 +167,11 @@ fn best_bridge(db: State, waiting: [Edge], largest: [Int], other: [Int]) -> Brid
     }
   }
 
+  if is_all_retired(db, largest) or is_all_retired(db, other) { return :all_retired }
   if nearest_free_pair(db, largest, other) is some(edge) { :to_ride(edge) } else { :roundabout }
 }
+
+fn is_all_retired(db: State, stops: [Int]) -> Bool { in_play(db, stops).is_empty() }
 
 fn nearest_free_pair(db: State, these: [Int], those: [Int]) -> Edge? {
   proved require every stop in those { not these.has(stop) }

@@ -69,7 +69,7 @@ test "a hint skips retired stops, and links that another team holds" with test_t
     _ = log_ride(kofi, "Circle", "Osu")
     signed_in("admin").send(Server.stops.set_retired(stop_named(ama, "La").id, true))
     tab.reload()
-    expect tab.is_visible("No direct link can be claimed, so the way is through another stop.")
+    expect tab.is_visible("No direct link can be claimed, so look for a way through another stop.")
 
     _ = log_ride(ama, "Nima", "Circle")
     tab.reload()

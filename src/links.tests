@@ -1,5 +1,6 @@
 import test_tabs { css }
 import server/scenarios { wait }
+import ./account { joined }
 import ./main { play }
 import ./rides { log_ride, two_rivals }
 import ./standings { contest_under_way }
@@ -58,5 +59,13 @@ test "both searches find a link from either end, whatever is typed between its s
         }
       }
     }
+  })
+}
+
+// Reading a filter takes time by the square of its length.
+test "a search that's far too long to have been typed is refused unread" {
+  play(() => {
+    filter = List.filled_by(6000, i => "status:{i}").join(",")
+    expect joined("yaw").post_call(Server.links.search(Query { filter })).status() == 413
   })
 }

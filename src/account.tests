@@ -71,6 +71,16 @@ test "signing in takes the right password, which its owner can change" with scen
   })
 }
 
+test "the longest password that's allowed fits in a call, even beside another" with scenarios {
+  play(() => {
+    (ann, longest) = (joined("ann"), "\"".repeat(4095))
+    ann.send(Server.account.change_password("a-password", "{longest}1"))
+    signing_in = Server.account.sign_in("ann@example.com", "{longest}1")
+    again = as_user("ann").with_login(anonymous().post_call(signing_in))
+    again.send(Server.account.change_password("{longest}1", "{longest}2"))
+  })
+}
+
 test "nobody joins without the code that was mailed to their address" with scenarios {
   play(() => {
     since = checkpoint()

@@ -26,6 +26,8 @@ pub type Outlook =
 pub data Gain { score: Int, score_then: Int, merges_clusters: Bool }
 
 export query outlook(user: User, now: Now, db: State, from: Int, to: Int) -> Outlook {
+  claim if db.is_valid() { succeeds }
+
   // It says "free" just when `log` would succeed, and "confirmable" only if `confirm` would.
   claim if succeeds {
     (result is :free(_)) == (access.ride_refusal(db, user, now) is none and db.is_free(from, to))

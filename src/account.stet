@@ -33,7 +33,7 @@ export mutation join(
 
   if not anyone_may_join { fail calls.forbidden("You need an invitation to join.") }
   account_mail.check_can_send()
-  shown_name: UserName = names.tidy(name)
+  shown_name = names.tidy_person(name)
   backend.sign_up_with_code(edit session, email, password, code, database, (draft, user) => {
     draft.state.names.insert(user.id, shown_name)
   })

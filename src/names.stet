@@ -2,17 +2,25 @@
 // could make one name pass for another, turn its line around, or keep anyone from typing it.
 import calls
 import unicode
+import ./records { Name, UserName }
 
-// Returns what can be seen of a name, which is never longer. It fails if there's nothing.
-pub fn tidy(typed: Str) -> Text {
-  words = unicode.split_where(typed, is_gap)
+// For a team or a stop.
+pub fn tidy(typed: Name) -> Name { Name.of(seen_part(typed)) else fail nothing_seen() }
+
+pub fn tidy_person(typed: UserName) -> UserName {
+  UserName.of(seen_part(typed)) else fail nothing_seen()
+}
+
+fn nothing_seen() -> calls.CallError {
+  calls.invalid("Enter a name that can be seen.", field: "name")
+}
+
+// It's never longer than what was typed, but may be empty.
+fn seen_part(typed: Str) -> Text {
+  unicode.split_where(typed, is_gap)
     .map(word => shown_characters(word).filter(is_seen).join(""))
     .filter(word => not word.is_empty())
-  if words.is_empty() {
-    fail calls.invalid("Enter a name that can be seen.", field: "name")
-  }
-
-  words.join(" ")
+    .join(" ")
 }
 
 // It's words with one space between them, and every character of theirs can be seen. An emoji may

@@ -29,8 +29,7 @@ test "wherever a name is entered, what's saved is just what could be seen of it"
     "{hidden[first]}{gaps[edge]}Bla{hidden[second]}ck{gaps[gap]}Stars{hidden[third]}{gaps[edge]}"
   play(() => {
     (admin, since) = (signed_in("admin"), checkpoint())
-    joining = Server.account.join(typed, "bo@example.com", "a-password", none)
-    anonymous().send(joining)
+    anonymous().send(Server.account.join(typed, "bo@example.com", "a-password", none))
     code = mailed_code("bo", since)
     anonymous().send(Server.account.join(typed, "bo@example.com", "a-password", code))
     admin.send(Server.people.invite(typed, "cy@example.com", :rider))
@@ -50,7 +49,7 @@ test "wherever a name is entered, what's saved is just what could be seen of it"
 }
 
 test "a name that's all there to be seen is kept as it is" {
-  name = each(
+  name: Name = each(
     "37 Station",
     "Ɔdɔ Nnipa",
     "Kwame\u{301}",
@@ -61,18 +60,19 @@ test "a name that's all there to be seen is kept as it is" {
   expect tidy(name) == name
 }
 
-// Otherwise a mutation would meet a guard or the store's rule, and the user would get a 500.
-test "whatever is typed is refused, or gives a name that can be saved" (
+// Otherwise a fair name could be refused, or break the store's rule and get a 500.
+test "what's left of any text is nothing, or a name that can be saved" (
   pieces: List<(Char, Hidden, Gap, Bool)>,
 ) {
   typed = pieces
     .map(((c, mark, gap, has_gap)) => "{hidden[mark]}{c}{if has_gap { gaps[gap][..] } else { "" }}")
     .join("")
-  name = tidy(typed) catch _ {
+  name = seen_part(typed)
+  if name.is_empty() {
     expect not typed.bytes.any(byte => byte.is_digit())
     return
   }
 
   expect is_plain(name) and not name.is_blank() and name.char_count() <= typed.char_count()
-  expect tidy(name) == name
+  expect seen_part(name) == name
 }

@@ -28,7 +28,7 @@ fn shown(id: Int, saved: records.Stop) -> Stop {
 }
 
 export mutation add(_: Staff, edit db: State, details: Details) {
-  name: Name = names.tidy(details.name)
+  name = names.tidy(details.name)
   check_name_is_free(db, name)
   insert(edit db, records.Stop { name, position: details.position })
 }
@@ -47,7 +47,7 @@ export mutation add_well_known(_: Staff, edit db: State) {
 export mutation update(_: Staff, edit db: State, id: Int, change: Edit<Details>) -> Details {
   saved = access.stop(db, id)
   typed = change.over(Details { name: saved.name, position: saved.position })
-  name: Name = names.tidy(typed.name)
+  name = names.tidy(typed.name)
   check_name_is_free(db, name, own_id: id)
   db.stops.put(id, records.Stop { ..saved, name, position: typed.position })
   Details { name, position: typed.position }

@@ -114,7 +114,7 @@ export mutation leave(user: User, edit db: State, id: Text) {
 
 export mutation rename(user: User, edit db: State, id: Text, change: Edit<TeamName>) -> TeamName {
   saved = access.team_to_rename(db, user, id)
-  name: TeamName = names.tidy(change.over(saved.name))
+  name = names.tidy(change.over(saved.name))
   check_name_is_free(db, name, own_id: Text(id))
   db.teams.put(id, Team { ..saved, name })
   name

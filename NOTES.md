@@ -4,8 +4,13 @@
 - **What is the bonus worth?** The brief says that the most stops win, and also that confirming earns a small bonus. So each confirmation is one bonus point, and bonus points only settle a tie on stops. They never lift a smaller network over a larger one.
 - **Does a struck link stay taken?** We free it. The next team to ride between those two stops can log it.
 - **When is the contest won?** The brief gives no end, so a coordinator sets the last day. Until they do, it runs on.
-- **May a coordinator compete?** We say no, since they can strike a rival's links. A rider who is made a coordinator stays on their team's list, and their earlier rides still count.
-- **May a rider confirm a link of a team that they've left?** Today they may. Someone who hasn't ridden can leave, join or start another team, and confirm their old teammates' links.
+- **May a coordinator compete?** We say no, since they can strike a rival's links. A rider who is made a coordinator stays on their team's list, and their earlier rides still count. So they can strike that team's rivals, and read the tips about it.
+- **May a rider confirm a link of a team that they've left?** Today they may. Someone who hasn't ridden, or has taken their links back, can leave, join or start another team, and confirm their old teammates' links. Refusing that wouldn't stop a friend who never joined.
+- **Should there be a limit on a team's waiting links?** There's none, so one rider can log every free pair of stops and shut the other teams out. Disabling them frees nothing, and a coordinator has to strike each link by itself. A limit would also stop a keen team whose rivals are slow to confirm.
+- **Should a report outlast a link that's taken back?** Today it goes with the link. So a rider can wipe the reports on a waiting link by taking it back and logging it again.
+- **May a team, or a coordinator, take a rider off a team?** Today nobody may. Someone who joined with a leaked code stays, sees each new code, and can rename the team, until a coordinator disables their account.
+- **Should two riders be allowed the same name?** They are, and People doesn't show anyone's team. So a coordinator may not be able to tell whose account logged a bad link.
+- **Should letters that look alike count as the same?** They don't, so "Stars" with a Cyrillic "а" is another team's name to take. A coordinator can rename it.
 
 ## Rules that must always hold
 Who may see and do what:
@@ -44,6 +49,8 @@ Stops:
 - A strike needs a reason, which everyone can read. A struck link can be restored unless its two stops have been logged again.
 - A retired stop takes no new links. The links that it has still count, and can still be confirmed.
 - A stop has to be in or near Greater Accra: latitude 5.2 to 6.3, and longitude -0.8 to 0.8.
+- There are eight colors, given out in turn, so two teams can have the same one on the map.
+- Teams can still be started, joined and renamed after the end.
 - A team is removed when its last rider leaves. Its riders, or a coordinator, can rename it.
 - A link that's taken back no longer keeps its rider on their team.
 - A search for a link takes its words in any order, and ignores punctuation.

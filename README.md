@@ -21,7 +21,7 @@ Proved for every mutation, and checked again on every save (src/rules.stet):
 - A rider logs and confirms only as themselves, for their own team, and stays on that team while the link is on record. A coordinator doesn't log, confirm or take back a link.
 - A confirmation is never undone or replaced, and a struck link can't be confirmed. Only its rider takes a link back, and only while it's waiting. A link's tips go when it's struck or taken back.
 - Every rider's team exists, and so do the teams of every link. Every team has a rider and a join code, and only its own riders change that code.
-- Only a coordinator changes the stops, strikes or restores a link, sets the last day, or changes someone else's name or team.
+- Only a coordinator changes the stops, strikes or restores a link, sets the last day, or changes someone else's name. Nobody puts someone else on a team, or takes them off one.
 - Nothing is logged, confirmed or taken back from midnight after the last day, by the server's clock. The last day is never set to one that has passed.
 
 Proved, but not checked on saving:
@@ -31,20 +31,20 @@ Proved, but not checked on saving:
 Proved of what the queries answer:
 - A team's network is just its own links that are confirmed and not struck. Its clusters are connected, have no link between them, leave out no link, and have each stop once. Its score is the size of the largest, and its bonus is the number of links that it has confirmed and that aren't struck.
 - The standings list every team once, the best first, with its score and bonus from all the saved links. Its place is one more than the number of teams ahead of it. More stops always place higher, and the bonus settles a tie.
-- A team's screen is sent its row of the standings and its clusters, starting with the largest. Each other cluster's hint is a waiting link of theirs that joins it to the largest. Failing that it's the shortest link between the two, in a straight line, that's free to log, or else there really is none. With any link between the two, the score would be their sizes added up.
-- A link's preview calls it free exactly when logging it would succeed, and then gives the score now, the score with that link, and whether it merges two clusters. It only offers to confirm a link that the rider may confirm.
+- A team's screen is sent its row of the standings and its clusters, starting with the largest. Each other cluster's hint is a waiting link of theirs that joins it to the largest. Failing that it's the shortest link between the two, in a straight line, that's free to log, or else there really is none. In that case it says whether all of one cluster's stops are retired. It doesn't look for a way through other stops. With any link between the two, the score would be their sizes added up.
+- A link's preview always answers. It calls the link free exactly when logging it would succeed, and then gives the score now, the score with that link, and whether it merges two clusters. It only offers to confirm a link that the rider may confirm. That it always offers one is only tested.
 - The standings, the queue of waiting links and the spreadsheet never meet a missing team, rider or stop.
 - No query's answer to a rider, or its refusal, depends on any tip or on another team's join code. This covers the queries that are listed in src/privacy.stet, which today is all that a rider can read the store with. It doesn't cover mutations, the spreadsheet or timing.
 
 Checked on every save, and not proved:
 - No saved link is confirmed by its own team or rider, whichever mutation saves it.
-- No new name has a hidden character in it.
+- No new name has a hidden character in it. Which characters count as hidden is only tested.
 - No two stops or teams share a name. That case and spacing make no difference to a name is only tested.
 
 Only tested:
 - All that the screens show. Nothing about the page is proved, and it's the page that adds up a hint's two sizes.
 - The counts of waiting links, the city map's lines, the top confirmers, the rosters, the search and the spreadsheet's cells. src/drawn_contest.tests plays drawn contests against a plain model, and compares the standings, the map, the confirmers, the hints and the previews after every step.
-- That no mutation gives away a join code or a tip, and that no route gives away an email address (src/access.tests). The compiler checks that only two functions in src/access.stet can read a saved code or tip.
+- That no mutation gives away a join code or a tip, and that no route gives away an email address (src/access.tests). The compiler checks that only two functions in src/access.stet can read a saved code or a tip's text. Other code can still test a guess at a code, and find who sent a tip and about which link.
 - Accounts and roles, and what happens in races (src/races.tests), lost replies and crashes.
 - That a contest of 600 stops and 4,000 links is scored correctly by the built server (test/large_contest.mjs).
 

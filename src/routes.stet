@@ -20,7 +20,7 @@ import ./tips
 // To keep one user from filling the server, add `calls_per_tenant` (`stet doc OVERLOAD`).
 pub fn config() -> http.Config {
   http.Config {
-    max_body: 32_768,  // The longest fair call has two passwords of 4,096 bytes.
+    max_body: 32_768,       // The longest fair call has two passwords of 4,096 bytes.
     logged_params: ["id"],  // The log shows each mutation's id, so it mustn't be a secret.
   }
 }

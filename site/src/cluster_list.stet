@@ -62,8 +62,9 @@ view MergeHint(bridge: Bridge, merged: Int, dots: Map<Int, Dot>, may_ride: Bool)
         <ShortestGap line={line} may_ride={may_ride}/>
       }
       :roundabout => <p>"No direct link can be claimed, so look for a way through another stop."</p>
-      :all_retired =>
-        <p>"But all the stops in one of the two are retired, and take no new links."</p>
+      :all_retired => <p>
+        "But all the stops in one of the two are retired, and take no new links."
+      </p>
     }
   </div>
 }

@@ -1,16 +1,9 @@
 # Notes
 
 ## Open questions
-- **What is the bonus worth?** The brief says that the most stops win, and also that confirming earns a small bonus. So each confirmation is one bonus point, and bonus points only settle a tie on stops. They never lift a smaller network over a larger one.
-- **Does a struck link stay taken?** We free it. The next team to ride between those two stops can log it.
-- **When is the contest won?** The brief gives no end, so a coordinator sets the last day. Until they do, it runs on.
-- **May a coordinator compete?** We say no, since they can strike a rival's links. A rider who is made a coordinator stays on their team's list, and their earlier rides still count. So they can strike that team's rivals, and read the tips about it.
 - **May a rider confirm a link of a team that they've left?** Today they may. Someone who hasn't ridden, or has taken their links back, can leave, join or start another team, and confirm their old teammates' links. Refusing that wouldn't stop a friend who never joined.
 - **Should there be a limit on a team's waiting links?** There's none, so one rider can log every free pair of stops and shut the other teams out. Disabling them frees nothing, and a coordinator has to strike each link by itself. A limit would also stop a keen team whose rivals are slow to confirm.
 - **Should a report outlast a link that's taken back?** Today it goes with the link. So a rider can wipe the reports on a waiting link by taking it back and logging it again.
-- **May a team, or a coordinator, take a rider off a team?** Today nobody may. Someone who joined with a leaked code stays, sees each new code, and can rename the team, until a coordinator disables their account.
-- **Should two riders be allowed the same name?** They are, and People doesn't show anyone's team. So a coordinator may not be able to tell whose account logged a bad link.
-- **Should letters that look alike count as the same?** They don't, so "Stars" with a Cyrillic "а" is another team's name to take. A coordinator can rename it.
 
 ## Rules that must always hold
 Who may see and do what:
@@ -18,12 +11,15 @@ Who may see and do what:
 - Everyone who is signed in sees the standings, the maps, the stops, the links and the riders' names.
 - A rider can start or join one team, log links for it, confirm other teams' links, and send the coordinators a tip.
 - Only a coordinator changes the stop list, strikes or restores a link, or sets the last day. An admin is a coordinator who also gives out roles.
+- Coordinators don't compete. It's for the admin to judge whether a team's rider should become one.
+- Nobody takes someone else off a team. An intruder is dealt with by disabling their account.
 - Only a team's own riders see or change its join code, and nobody joins without it.
 - Only coordinators see tips and email addresses.
 
 Links:
 - A link joins two different stops from the list.
 - A link belongs to the first team to log it, in either direction. No two links that stand join the same two stops.
+- A struck link is free again, for any team to log.
 - A link never changes its stops or its team.
 - No team confirms its own link, and no rider confirms a link that they logged.
 - A link is confirmed once, and that's never undone or given to someone else. A struck link can't be confirmed.
@@ -35,7 +31,7 @@ Links:
 Scores:
 - Only confirmed links connect stops, and only for the team that they belong to. A struck link connects nothing, and earns no bonus.
 - A team's score is the number of stops in its largest cluster. Each stop counts once, however many links reach it.
-- A team with more stops always ranks above one with fewer.
+- A team with more stops always ranks above one with fewer. Each confirmation is one bonus point, and the bonus only settles ties.
 
 Stops:
 - No two stops have the same name, and nor do two teams. Case, spacing and invisible characters don't make a name different.
@@ -43,7 +39,10 @@ Stops:
 
 ## Other rules
 - The name of a person, a team or a stop is saved with single spaces, and without the characters that can't be seen. It's refused if that leaves nothing.
+- Riders may share a name. Letters that only look alike, such as a Cyrillic "а" in "Stars", make a different name.
+- A rider who is made a coordinator stays on their team's list, and their earlier rides still count.
 - Teams that are level on stops and on bonus share a place, and can share the win. Nobody wins with no stops.
+- A coordinator sets the end, and until they do, the contest runs on.
 - The last day runs to midnight in Accra, which keeps UTC all year. It can't be set to a day that has passed. A coordinator can move it or clear it, even after the end, which reopens the contest.
 - A coordinator can still strike and restore links after the end, so the result can change.
 - A strike needs a reason, which everyone can read. A struck link can be restored unless its two stops have been logged again.
@@ -55,3 +54,4 @@ Stops:
 - A link that's taken back no longer keeps its rider on their team.
 - A search for a link takes its words in any order, and ignores punctuation.
 - A tip reports a link or asks for a missing stop. A rider can have ten waiting. A link's tips go when it's struck or taken back.
+- Data from before commit 4507dee needs no migration. If it has two names that now count as the same, the server won't start on it.

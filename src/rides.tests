@@ -19,6 +19,13 @@ pub fn two_rivals() -> (TestClient, TestClient) {
   (founder("ama", "Stars"), founder("kofi", "Lions"))
 }
 
+// Loads the stops. Returns Ama and Kofi of the Stars, and Esi of the Lions.
+pub fn two_stars_and_a_lion() -> (TestClient, TestClient, TestClient) {
+  signed_in("admin").send(Server.stops.add_well_known())
+  ama = founder("ama", "Stars")
+  (ama, teammate("kofi", ama), founder("esi", "Lions"))
+}
+
 pub fn logging(rider: TestClient, from: Str, to: Str) -> calls.ExportCall<Text> {
   Server.rides.log(stop_named(rider, from).id, stop_named(rider, to).id, "")
 }

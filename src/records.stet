@@ -114,6 +114,7 @@ pub data LinkIndexes {
   pair: store.Index<(Int, Int)>,  // A struck link gives up its pair.
   stop: store.Index<Int>,
   rider: store.Index<Text>,  // whoever logged it, and whoever confirmed it
+  waiting: store.Index<Text>,  // whoever logged it, while it's waiting
 }
 
 pub LinkIndexes is store.Indexes<Text, Link> {
@@ -122,12 +123,17 @@ pub LinkIndexes is store.Indexes<Text, Link> {
     claim if link.struck is none { @pair.has(pair_key(link.from, link.to)) }
     claim @stop.has(link.from) and @stop.has(link.to) and @rider.has(link.logged.rider_id)
     claim if link.confirmed is some(ride) { @rider.has(ride.rider_id) }
+    claim every id: Text {
+      @waiting.has(id) == ((old @waiting).has(id)
+        or (id == link.logged.rider_id and link.confirmed is none and link.struck is none))
+    }
 
     if link.struck is none { @pair.add_unique(pair_key(link.from, link.to)) }
     @stop.add(link.from)
     @stop.add(link.to)
     @rider.add(link.logged.rider_id)
     if link.confirmed is some(ride) { @rider.add(ride.rider_id) }
+    if link.status() is :waiting { @waiting.add(link.logged.rider_id) }
   }
 }
 

@@ -162,6 +162,14 @@ pub fn new_links_are_in_play(before: State, after: State) -> Bool {
   })
 }
 
+// Only a new link is tested, since restoring one may take its rider over the limit.
+pub fn logs_are_within_limit(before: State, after: State) -> Bool {
+  after.links.all_changes(before.links, (_, was, new_link) => {
+    (none, some(link)) = (was, new_link) else return true
+    after.waiting_count(link.logged.rider_id) <= 30
+  })
+}
+
 pub fn one_link_per_pair(before: State, after: State) -> Bool {
   after.links.all_new_values(
     before.links,

@@ -143,6 +143,12 @@ pub State is saved_state.Stored {
       tx.keeps_rule("a retired stop takes no new links", rules.new_links_are_in_play(before, after))
     proved require kept_retired
 
+    kept_limit = tx.keeps_rule(
+      "logging leaves a rider with at most 30 links waiting",
+      rules.logs_are_within_limit(before, after),
+    )
+    proved require kept_limit
+
     kept_tips = tx.keeps_rule(
       "nobody sends a tip in someone else's name",
       rules.tips_are_own(before, after, tx),
@@ -224,6 +230,9 @@ pub fn State.is_over(self, now: Moment) -> Bool {
 }
 
 pub fn State.has_ridden(self, user_id: Str) -> Bool { @links.count_by(it => it.rider, user_id) > 0 }
+
+// The number of links that this rider has logged, and that are neither confirmed nor struck.
+pub fn State.waiting_count(self, user_id: Str) -> Int { @links.count_by(it => it.waiting, user_id) }
 
 // Returns the link that stands between two stops, whichever way it was ridden, and its id.
 pub fn State.link_between(self, a: Int, b: Int) -> (Text, Link)? {

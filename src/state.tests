@@ -162,6 +162,25 @@ test "a retired stop takes no new links" {
     == "a retired stop takes no new links"
 }
 
+test "logging leaves a rider with at most 30 links waiting" {
+  // Ama has one waiting already. Her confirmed link and her struck one don't count.
+  var sample = sample_state()
+  for id in 6..=33 {
+    sample.stops.insert(id, stop_named("Stop {id}"))
+    sample.links.insert("to {id}", link_by("ama", "red", 1, id))
+  }
+
+  (thirtieth, another) = (link_by("ama", "red", 3, 4), link_by("ama", "red", 3, 5))
+  expect broken_in(sample, "ama", :rider, db => db.links.put("30th", thirtieth)) is none
+  sample.links.insert("30th", thirtieth)
+  expect broken_in(sample, "ama", :rider, db => db.links.put("new", another))
+    == "logging leaves a rider with at most 30 links waiting"
+
+  (abenas, restored) = (link_by("abena", "red", 3, 5), link_by("ama", "red", 1, 4))
+  expect broken_in(sample, "abena", :rider, db => db.links.put("new", abenas)) is none
+  expect broken_in(sample, "efua", :coordinator, db => db.links.put("struck", restored)) is none
+}
+
 test "a link keeps its stops, its team and its confirmation" {
   rule = "a link keeps its stops, its team and its confirmation"
   expect broken_by("kofi", db => db.links.put("waiting", link_by("kofi", "blue", 1, 2))) == rule

@@ -2,7 +2,6 @@
 
 ## Open questions
 - **May a rider confirm a link of a team that they've left?** Today they may. Someone who hasn't ridden, or has taken their links back, can leave, join or start another team, and confirm their old teammates' links. Refusing that wouldn't stop a friend who never joined.
-- **Should there be a limit on a team's waiting links?** There's none, so one rider can log every free pair of stops and shut the other teams out. Disabling them frees nothing, and a coordinator has to strike each link by itself. A limit would also stop a keen team whose rivals are slow to confirm.
 - **Should a report outlast a link that's taken back?** Today it goes with the link. So a rider can wipe the reports on a waiting link by taking it back and logging it again.
 
 ## Rules that must always hold
@@ -20,6 +19,7 @@ Links:
 - A link joins two different stops from the list.
 - A link belongs to the first team to log it, in either direction. No two links that stand join the same two stops.
 - A struck link is free again, for any team to log.
+- Logging never leaves a rider with more than 30 links waiting, even when two requests race. Those are the links that they logged, and that are neither confirmed nor struck.
 - A link never changes its stops or its team.
 - No team confirms its own link, and no rider confirms a link that they logged.
 - A link is confirmed once, and that's never undone or given to someone else. A struck link can't be confirmed.
@@ -46,6 +46,8 @@ Stops:
 - The last day runs to midnight in Accra, which keeps UTC all year. It can't be set to a day that has passed. A coordinator can move it or clear it, even after the end, which reopens the contest.
 - A coordinator can still strike and restore links after the end, so the result can change.
 - A strike needs a reason, which everyone can read. A struck link can be restored unless its two stops have been logged again.
+- Each rider has their own 30 waiting links, and the Ride screen shows their count. At the limit they can still confirm. A log or a preview gives any other reason for refusing before this one.
+- A restored link, or a contest that was saved before the limit, can leave a rider with more than 30. They then log nothing until they're below 30.
 - A retired stop takes no new links. The links that it has still count, and can still be confirmed.
 - A stop has to be in or near Greater Accra: latitude 5.2 to 6.3, and longitude -0.8 to 0.8.
 - There are eight colors, given out in turn, so two teams can have the same one on the map.

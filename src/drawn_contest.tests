@@ -42,10 +42,19 @@ type Step =
 
 test "a drawn contest agrees with a plain model" (seed: u32) {
   set_time_limit(2m)
+  play_drawn(seed, 80, draw_step)
+}
+
+test "so does one in which a rider logs all that they can" (seed: u32) {
+  set_time_limit(2m)
+  play_drawn(seed, 60, draw_greedy_step)
+}
+
+fn play_drawn(seed: u32, step_count: Int, draw: fn(Model, edit random.Rng) -> Step) {
   play(() => {
     var game = new_game(), rng = random.new(seed)
-    for _ in 0..80 {
-      game.take_step(draw_step(game.model, edit rng))
+    for _ in 0..step_count {
+      game.take_step(draw(game.model, edit rng))
       game.check_standings()
       game.check_network(rng.below(team_count))
       game.check_preview(rng.below(4), rng.below(stop_count), rng.below(stop_count))
@@ -101,6 +110,18 @@ fn draw_step(model: Model, edit rng: random.Rng) -> Step {
   }
 }
 
+// Ama logs free pairs until she has 30, and then goes on trying between the other steps.
+fn draw_greedy_step(model: Model, edit rng: random.Rng) -> Step {
+  stops = List.filled_by(stop_count, stop => stop)
+  free = stops.flat_map(a => stops.filter(b => model.is_free(a, b)).map(b => (a, b)))
+  if free.is_empty() or (model.links.size >= 30 and rng.below(3) > 0) {
+    return draw_step(model, edit rng)
+  }
+
+  (from, to) = free[rng.below(free.size)]
+  :log(0, from, to)
+}
+
 // A refusal has to be the server's own answer, and not a 500 from a broken rule or a panic.
 fn is_accepted<R: Owned>(client: TestClient, call: ExportCall<R>) -> Bool {
   status = client.post_call(call).status()
@@ -112,7 +133,7 @@ fn Game.take_step(edit self, step: Step) {
   match step {
     :log(rider, from, to) => {
       logging = Server.rides.log(id_of(from), id_of(to), "")
-      if @model.is_over or not @model.is_free(from, to) {
+      if not @model.may_log(rider, from, to) {
         expect not is_accepted(@riders[rider], logging)
       } else {
         id = @riders[rider].send(logging)
@@ -243,7 +264,7 @@ fn Game.check_hint(self, team: Int, largest: [Int], other: [Int], hint: networks
 
 fn Game.check_preview(self, rider: Int, from: Int, to: Int) {
   team = @model.teams[rider]
-  is_free = not @model.is_over and @model.is_free(from, to)
+  is_free = @model.may_log(rider, from, to)
   offered =
     @model.links.first_where(link => link.joins(from, to) and @model.may_confirm(rider, link))
   match @riders[rider].send(Server.rides.outlook(id_of(from), id_of(to))) {

@@ -49,6 +49,11 @@ pub fn Model.is_free(self, a: Int, b: Int) -> Bool {
   a != b and not @retired[a] and not @retired[b] and not @is_taken(a, b)
 }
 
+pub fn Model.may_log(self, rider: Int, a: Int, b: Int) -> Bool {
+  waiting = @links.count(link => link.is_waiting() and link.logged.rider == rider)
+  not @is_over and @is_free(a, b) and waiting < 30
+}
+
 pub fn Model.may_confirm(self, rider: Int, link: PlainLink) -> Bool {
   not @is_over and link.is_waiting() and link.logged.team != @teams[rider]
 }

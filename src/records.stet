@@ -113,7 +113,7 @@ pub fn pair_key(a: Int, b: Int) -> (Int, Int) {
 pub data LinkIndexes {
   pair: store.Index<(Int, Int)>,  // A struck link gives up its pair.
   stop: store.Index<Int>,
-  rider: store.Index<Text>,  // whoever logged it, and whoever confirmed it
+  rider: store.Index<Text>,    // whoever logged it, and whoever confirmed it
   waiting: store.Index<Text>,  // whoever logged it, while it's waiting
 }
 
@@ -124,8 +124,9 @@ pub LinkIndexes is store.Indexes<Text, Link> {
     claim @stop.has(link.from) and @stop.has(link.to) and @rider.has(link.logged.rider_id)
     claim if link.confirmed is some(ride) { @rider.has(ride.rider_id) }
     claim every id: Text {
-      @waiting.has(id) == ((old @waiting).has(id)
-        or (id == link.logged.rider_id and link.confirmed is none and link.struck is none))
+      @waiting.has(id)
+        == ((old @waiting).has(id)
+          or (id == link.logged.rider_id and link.confirmed is none and link.struck is none))
     }
 
     if link.struck is none { @pair.add_unique(pair_key(link.from, link.to)) }

@@ -1,6 +1,7 @@
 // What a rider does after a trip: log a new link, or confirm another team's.
 import calls
 import server/backend { Now, Tx, User }
+import ../share/waiting_limit { most_links_waiting }
 import ./access
 import ./clusters { Edge }
 import ./links
@@ -29,10 +30,7 @@ export query outlook(user: User, now: Now, db: State, from: Int, to: Int) -> Out
   claim if db.is_valid() { succeeds }
 
   // It says "free" just when `log` would succeed, and "confirmable" only if `confirm` would.
-  claim if succeeds {
-    (result is :free(_)) == (access.ride_refusal(db, user, now) is none and db.is_free(from, to))
-  }
-
+  claim if succeeds { (result is :free(_)) == may_log(db, user, now, from, to) }
   claim if succeeds and result is :confirmable(offered) {
     db.links.row(offered.id) is some(saved)
       and records.pair_key(saved.from, saved.to) == records.pair_key(from, to)
@@ -51,6 +49,7 @@ export query outlook(user: User, now: Now, db: State, from: Int, to: Int) -> Out
 
   ride = access.ride(db, user, now) catch e { return :refused(e.message) }
   check_is_free(db, user, now, from, to) catch e { return :refused(e.message) }
+  check_has_room(db, user) catch e { return :refused(e.message) }
   :free(gain(scoring.edges_of(db.links.all().values(), ride.team_id), Edge { from, to }))
 }
 
@@ -87,7 +86,7 @@ export mutation log(
   note: Note,
 ) -> Text {
   // The store's rules would all hold if this refused everything, or saved some other link.
-  claim succeeds == (access.ride_refusal(old db, user, now) is none and (old db).is_free(from, to))
+  claim succeeds == may_log(old db, user, now, from, to)
   claim if succeeds {
     db.links.row(result) is some(link)
       and (link.from, link.to, link.note) == (from, to, note)
@@ -99,9 +98,25 @@ export mutation log(
 
   ride = access.ride(db, user, now)
   check_is_free(db, user, now, from, to)
+  check_has_room(db, user)
   id = tx.new_id()
   db.links.insert(id, Link { from, to, note, logged: ride })
   id
+}
+
+spec fn may_log(db: State, user: User, now: Moment, from: Int, to: Int) -> Bool {
+  access.ride_refusal(db, user, now) is none
+    and db.is_free(from, to)
+    and db.waiting_count(user.id) < 30
+}
+
+// This is checked last, since making room wouldn't help with any other refusal.
+fn check_has_room(db: State, user: User) {
+  if db.waiting_count(user.id) >= most_links_waiting {
+    fail calls.invalid(
+      "You have too many links waiting. Wait for a rival to confirm one, or take one back."
+    )
+  }
 }
 
 fn check_is_free(db: State, user: User, now: Moment, from: Int, to: Int) {

@@ -2,6 +2,7 @@
 import calls
 import sim
 import tasks
+import test_tabs { css }
 import server/scenarios { TestClient, kill, start }
 import ./account { signed_in }
 import ./main { play }
@@ -89,5 +90,27 @@ test "a restored link can take a rider over the limit, and they log nothing unti
     expect log_ride(ama, "Circle", "Nima") fails e and e.message == too_many
     ama.send(Server.rides.take_back(ids[2]))
     _ = log_ride(ama, "Circle", "Nima")
+  })
+}
+
+test "the Ride screen counts the rider's own waiting links, and says when there are too many"
+    with test_tabs {
+  play(() => {
+    ((ama, kofi, esi), admin) = (two_stars_and_a_lion(), signed_in("admin"))
+    expect ama.open_tab("/ride").is_visible("0 of your 30 are waiting")
+    ids = log_thirty(ama)
+    _ = (log_ride(kofi, "Nima", "La"), log_ride(kofi, "La", "Osu"), log_ride(esi, "La", "Tudu"))
+    expect kofi.open_tab("/ride").is_visible("2 of your 30 are waiting")
+
+    tab = ama.open_tab("/ride")
+    expect tab.is_visible("30 of your 30 are waiting")
+    tab.type("Got on at", "Circle")
+    tab.type("Got off at", "Osu")
+    expect tab.texts(css(".outlook p")) == [too_many]
+
+    esi.send(Server.rides.confirm(ids[0]))
+    admin.send(striking(ids[1]))
+    tab.reload()
+    expect tab.is_visible("28 of your 30 are waiting")
   })
 }

@@ -6,7 +6,7 @@ import { spawn } from "node:child_process";
 import { randomUUID } from "node:crypto";
 import { setTimeout as sleep } from "node:timers/promises";
 
-const [stopCount, teamCount, linkCount] = [600, 8, 4000];
+const [stopCount, teamCount, teamSize, linkCount] = [600, 8, 4, 4000];
 const [url, password] = [process.env.URL, "a-long-password"];
 
 // The server prints its mail, which has the codes for joining.
@@ -37,13 +37,23 @@ function newClient() {
   };
 }
 
-async function newTeam(number) {
+async function newRider(number) {
   const [call, since] = [newClient(), output.length];
   const account = { name: `Rider ${number}`, email: `rider${number}@example.com`, password };
   await call("account/join", { ...account, code: null });
   const code = await eventually(() => output.slice(since).match(/^mail: +(\w{4}-\w{4}-\w{4})$/m)?.[1]);
   await call("account/join", { ...account, code });
-  return { call, id: await call("teams/start", { name: `Team ${number}` }), confirmed: [] };
+  return call;
+}
+
+async function newTeam(number) {
+  const riders = [];
+  for (let i = 0; i < teamSize; i++) riders.push(await newRider(number * teamSize + i));
+  const [call, ...others] = riders;
+  const id = await call("teams/start", { name: `Team ${number}` });
+  const { join_code } = await call("teams/membership", { id });
+  for (const other of others) await other("teams/join", { code: join_code });
+  return { call, riders, id, confirmed: [] };
 }
 
 let seed = 1;
@@ -76,12 +86,14 @@ async function addStops() {
   }
 }
 
-// The teams all ride at once, and a fifth of their links are left waiting.
+// The teams all ride at once, and a fifth of their links are left waiting. Riders take turns, so that
+// each ends with 25 of those, which is within the limit.
 async function ride(teams) {
   const pairs = randomPairs();
   await Promise.all(teams.map(async (team, number) => {
     for (let i = number; i < pairs.length; i += teamCount) {
-      const id = await team.call("rides/log", { ...pairs[i], note: "" });
+      const rider = team.riders[Math.floor(i / teamCount) % teamSize];
+      const id = await rider("rides/log", { ...pairs[i], note: "" });
       if (i % 5 === 0) continue;
       await teams[(number + 1) % teamCount].call("rides/confirm", { id });
       team.confirmed.push(pairs[i]);

@@ -1,6 +1,7 @@
 // Where a rider logs a link, or confirms another team's.
 import icons { Icon }
 import ../../share/searching
+import ../../share/waiting_limit { most_links_waiting }
 import ../../src/links { Link }
 import ../../src/rides
 import ../../src/stops
@@ -72,8 +73,14 @@ view ToConfirm(links: List<Link>) {
 }
 
 view OursWaiting(links: List<Link>) {
+  // A rider who can ride may take back just the waiting links that they logged.
+  live own_count = links.count(link => link.may_take_back)
+
   <section id="ours-waiting" class="stack">
     <h2>"Your team is waiting on " <span class="badge">"{links.size}"</span></h2>
+    <p class={if @own_count >= most_links_waiting { "alert warning" } else { "muted" }}>
+      "{@own_count} of your {most_links_waiting} are waiting"
+    </p>
     if links.is_empty() {
       <p class="muted">"Links that you log wait here until a rival confirms them."</p>
     }

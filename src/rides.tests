@@ -35,6 +35,10 @@ pub fn log_ride(rider: TestClient, from: Str, to: Str) -> Text {
   rider.send(logging(rider, from, to))
 }
 
+pub fn preview(rider: TestClient, from: Str, to: Str) -> Outlook {
+  rider.send(Server.rides.outlook(stop_named(rider, from).id, stop_named(rider, to).id))
+}
+
 test "a link belongs to the first team to log it, in either direction" {
   play(() => {
     (ama, kofi) = two_rivals()

@@ -6,7 +6,7 @@ import test_tabs { css }
 import server/scenarios { TestClient, kill, start }
 import ./account { signed_in }
 import ./main { play }
-import ./rides { log_ride, logging, two_stars_and_a_lion }
+import ./rides { log_ride, logging, preview, two_stars_and_a_lion }
 import ./stops { stop_named }
 import ./strikes { striking }
 import ./links
@@ -19,10 +19,6 @@ const too_many =
 // Logs links from 37 Station, which is the first stop, to each of the next 30. Returns their ids.
 fn log_thirty(rider: TestClient) -> List<Text> {
   List.filled_by(30, i => rider.send(Server.rides.log(1, i + 2, "")))
-}
-
-fn preview(rider: TestClient, from: Str, to: Str) -> rides.Outlook {
-  rider.send(Server.rides.outlook(stop_named(rider, from).id, stop_named(rider, to).id))
 }
 
 fn own_waiting(rider: TestClient) -> Int {

@@ -70,6 +70,9 @@ pub RiderIndexes is store.Indexes<Text, Rider> {
   fn add_keys(edit self, _user_id: Text, rider: Rider) { @team.add(rider.team_id) }
 }
 
+// Someone who has left a team. They may have joined it again since.
+pub data Leaver {}
+
 // ## Links
 
 pub type Note = Text where it.char_count() <= 200, "Keep the note to 200 characters."

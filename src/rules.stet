@@ -68,6 +68,19 @@ pub fn riders_stay(before: State, after: State) -> Bool {
   after.riders.all_changes(before.riders, (id, was, _) => was is none or not before.has_ridden(id))
 }
 
+// Only leaving a team makes someone a leaver, since that bars them from confirming its links.
+pub fn leavers_are_remembered(before: State, after: State, tx: Tx) -> Bool {
+  State { leavers, riders, teams, .. } = after
+  riders.all_changes(before.riders, (id, old_rider, _) => {
+    was = old_rider else return true
+    after.has_left(id, was.team_id) or not teams.has(was.team_id)
+  })
+    and leavers.all_changes(before.leavers, ((team_id, id), _, leaver) => {
+      if leaver is none { return not teams.has(team_id) }
+      id == tx.user_id and before.team_of(id) == team_id and after.team_of(id) != team_id
+    })
+}
+
 // This can be broken by saving a rider, or by removing a team.
 pub fn teams_exist(before: State, after: State) -> Bool {
   State { riders, teams, .. } = after
@@ -113,6 +126,16 @@ fn is_own_ride(before: State, tx: Tx, ride: Ride) -> Bool {
     and ride.at == tx.now
     and before.team_of(tx.user_id) == ride.team_id
     and not is_coordinator(tx)
+}
+
+pub fn confirmers_are_outsiders(before: State, after: State) -> Bool {
+  after.links.all_changes(before.links, (_, was, new_link) => {
+    link = new_link else return true
+    ride = link.confirmed else return true
+    was?.confirmed == ride
+      or (before.team_of(ride.rider_id) != link.logged.team_id
+        and not before.has_left(ride.rider_id, link.logged.team_id))
+  })
 }
 
 // This can be broken by saving a ride, or by moving its rider. With `teams_exist`, it means that a

@@ -8,8 +8,8 @@ import server/private_rows { Private }
 import server/saved_state
 import server/store
 import ./records {
-  Link, LinkIndexes, Rider, RiderIndexes, Stop, StopIndexes, Team, TeamIndexes, Tip, TipIndexes,
-  UserName,
+  Leaver, Link, LinkIndexes, Rider, RiderIndexes, Stop, StopIndexes, Team, TeamIndexes, Tip,
+  TipIndexes, UserName,
 }
 import ./roles { Role }
 import ./rules
@@ -27,6 +27,9 @@ pub type State {
   pub links: store.Table<Text, Link, store.InMemory, LinkIndexes> = store.Table(),  // oldest first
   pub tips: store.Table<Text, Private<Tip>, store.InMemory, TipIndexes> = store.Table(),
   pub last_day: time.Date? = none,
+
+  // By team id and user id. Those who left before this table was added aren't known.
+  pub leavers: store.Table<(Text, Text), Leaver> = store.Table(),
 }
 
 pub State is store.Tables
@@ -61,6 +64,7 @@ pub State is saved_state.Stored {
       links: _,
       tips: _,
       last_day: _,
+      leavers: _,
     } = after
 
     kept_names = tx.keeps_rule(
@@ -103,6 +107,12 @@ pub State is saved_state.Stored {
     )
     proved require kept_choices
 
+    kept_leavers = tx.keeps_rule(
+      "whoever leaves a team is remembered for as long as it lasts",
+      rules.leavers_are_remembered(before, after, tx),
+    )
+    proved require kept_leavers
+
     kept_teams = tx.keeps_rule(
       "only its riders or a coordinator change a team",
       rules.may_change_teams(before, after, tx),
@@ -126,6 +136,12 @@ pub State is saved_state.Stored {
       rules.rides_are_own(before, after, tx),
     )
     proved require kept_rides
+
+    kept_rivals = tx.keeps_rule(
+      "nobody confirms a link of a team that they've been on",
+      rules.confirmers_are_outsiders(before, after),
+    )
+    proved require kept_rivals
 
     kept_links = tx.keeps_rule(
       "a link keeps its stops, its team and its confirmation",
@@ -230,6 +246,13 @@ pub fn State.is_over(self, now: Moment) -> Bool {
 }
 
 pub fn State.has_ridden(self, user_id: Str) -> Bool { @links.count_by(it => it.rider, user_id) > 0 }
+
+pub fn State.has_left(self, user_id: Str, team_id: Str) -> Bool {
+  // The rules and the mutations both call this, so only this claim would notice a mistake in it.
+  claim result == (@leavers.row((Text(team_id), Text(user_id))) is not none)
+
+  @leavers.has((team_id, user_id))
+}
 
 // The number of links that this rider has logged, and that are neither confirmed nor struck.
 pub fn State.waiting_count(self, user_id: Str) -> Int { @links.count_by(it => it.waiting, user_id) }

@@ -110,9 +110,44 @@ test "only its riders change a team's code" {
   }) == rule
 }
 
+fn leave(edit db: State, user_id: Str, team_id: Str) {
+  db.riders.remove(user_id)
+  db.leavers.put((team_id, user_id), Leaver {})
+}
+
+test "whoever leaves a team is remembered for as long as it lasts" {
+  rule = "whoever leaves a team is remembered for as long as it lasts"
+  expect broken_by("abena", db => db.riders.remove("abena")) == rule
+  expect broken_by(each("ama", "kofi"), db => db.leavers.put(("red", "kofi"), Leaver {})) == rule
+
+  var sample = sample_state()
+  sample.leavers.insert(("gold", "kofi"), Leaver {})
+  expect broken_in(sample, "kofi", :rider, db => db.leavers.remove(("gold", "kofi"))) == rule
+  expect broken_in(sample, "esi", :rider, db => {
+    db.riders.remove("esi")
+    remove_team(edit db, "gold")
+    db.leavers.remove(("gold", "kofi"))
+  }) is none
+}
+
+test "nobody confirms a link of a team that they've been on" {
+  var sample = sample_state()
+  sample.leavers.insert(("red", "kofi"), Leaver {})
+  sample.leavers.insert(("blue", "esi"), Leaver {})
+  waiting = link_by("ama", "red", 1, 2)
+  (by_kofi, by_esi) = (confirmed_by("kofi", "blue", waiting), confirmed_by("esi", "gold", waiting))
+  expect broken_in(sample, "esi", :rider, db => db.links.put("waiting", by_esi)) is none
+  expect broken_in(sample, "kofi", :rider, db => db.links.put("waiting", by_kofi))
+    == "nobody confirms a link of a team that they've been on"
+
+  // A confirmation that's already saved doesn't hold up other changes to its link.
+  link = struck(confirmed_by("kofi", "blue", link_by("ama", "red", 2, 3)))
+  expect broken_in(sample, "efua", :coordinator, db => db.links.put("confirmed", link)) is none
+}
+
 test "a rider who has ridden stays on their team" {
   rule = "a rider who has ridden stays on their team"
-  expect broken_by("abena", db => db.riders.remove("abena")) is none
+  expect broken_by("abena", db => leave(edit db, "abena", "red")) is none
   rider = each("ama", "kofi")
   expect broken_by(rider, db => db.riders.remove(rider)) == rule
   expect broken_by(rider, db => db.riders.put(rider, Rider { team_id: "gold" })) == rule
@@ -303,7 +338,7 @@ test "a rider's team exists" {
 
 test "a team has a rider" {
   rule = "a team has a rider"
-  expect broken_by("esi", db => db.riders.remove("esi")) == rule
+  expect broken_by("esi", db => leave(edit db, "esi", "gold")) == rule
   expect broken_by("efua", db => db.teams.put("green", team_named("Greens"))) == rule
   expect broken_by("yaw", db => {
     db.teams.put("green", team_named("Greens"))

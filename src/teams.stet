@@ -6,7 +6,7 @@ import ./access
 import ./account
 import ./join_codes
 import ./names
-import ./records { Team }
+import ./records { Leaver, Team }
 import ./scoring
 import ./state { State }
 
@@ -106,9 +106,11 @@ export mutation join(user: User, edit db: State, code: Text) -> Text {
 export mutation leave(user: User, edit db: State, id: Text) {
   if access.leave_refusal(db, user, id) is some(reason) { fail calls.forbidden(reason) }
   db.remove_rider(user.id)
+  db.leavers.put((id, user.id), Leaver {})
   if db.riders.count_by(it => it.team, id) == 0 {
     db.teams.remove(id)
     db.join_codes.remove(id)
+    _ = db.leavers.remove_range(:under(id))
   }
 }
 

@@ -1,7 +1,6 @@
 # Notes
 
 ## Open questions
-- **May a rider confirm a link of a team that they've left?** Today they may. Someone who hasn't ridden, or has taken their links back, can leave, join or start another team, and confirm their old teammates' links. Refusing that wouldn't stop a friend who never joined.
 - **Should a report outlast a link that's taken back?** Today it goes with the link. So a rider can wipe the reports on a waiting link by taking it back and logging it again.
 
 ## Rules that must always hold
@@ -22,6 +21,7 @@ Links:
 - Logging never leaves a rider with more than 30 links waiting, even when two requests race. Those are the links that they logged, and that are neither confirmed nor struck.
 - A link never changes its stops or its team.
 - No team confirms its own link, and no rider confirms a link that they logged.
+- Nobody confirms a link of a team that they're on, or are known to have been on, whenever it was logged.
 - A link is confirmed once, and that's never undone or given to someone else. A struck link can't be confirmed.
 - Nobody logs or confirms in another rider's name, or for another team.
 - A rider who has logged or confirmed a link, even a struck one, stays on their team. So a team that has a link is never removed.
@@ -53,6 +53,7 @@ Stops:
 - There are eight colors, given out in turn, so two teams can have the same one on the map.
 - Teams can still be started, joined and renamed after the end.
 - A team is removed when its last rider leaves. Its riders, or a coordinator, can rename it.
+- A rider is warned before they leave a team that they can never confirm its links, and no screen offers them one. Those who left before leavers were saved aren't known, and aren't barred. Saved confirmations stand.
 - A link that's taken back no longer keeps its rider on their team.
 - A search for a link takes its words in any order, and ignores punctuation.
 - A tip reports a link or asks for a missing stop. A rider can have ten waiting. A link's tips go when it's struck or taken back.

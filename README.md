@@ -20,6 +20,7 @@ Proved for every mutation, and checked again on every save (src/rules.stet):
 - No two links that stand join the same two stops, in either direction. A link never changes its stops or its team, and its stops stay on the list. A retired stop takes no new links.
 - A new link never leaves its rider with more than 30 waiting.
 - A rider logs and confirms only as themselves, for their own team, and stays on that team while the link is on record. A coordinator doesn't log, confirm or take back a link.
+- Nobody confirms a link of a team that they're on, or are known to have left. Whoever leaves a team is remembered for as long as it lasts.
 - A confirmation is never undone or replaced, and a struck link can't be confirmed. Only its rider takes a link back, and only while it's waiting. A link's tips go when it's struck or taken back.
 - Every rider's team exists, and so do the teams of every link. Every team has a rider and a join code, and only its own riders change that code.
 - Only a coordinator changes the stops, strikes or restores a link, sets the last day, or changes someone else's name. Nobody puts someone else on a team, or takes them off one.

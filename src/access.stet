@@ -99,6 +99,7 @@ pub fn confirm_refusal(db: State, user: User, now: Moment, saved: Link) -> Str? 
   claim (result is none)
     == (ride_refusal(db, user, now) is none
       and db.riders.row(user.id)?.team_id != saved.logged.team_id
+      and not db.has_left(user.id, saved.logged.team_id)
       and user.id != saved.logged.rider_id
       and saved.confirmed is none
       and saved.struck is none)
@@ -106,6 +107,10 @@ pub fn confirm_refusal(db: State, user: User, now: Moment, saved: Link) -> Str? 
   if ride_refusal(db, user, now) is some(reason) { return reason }
   if db.team_of(user.id) == saved.logged.team_id or user.id == saved.logged.rider_id {
     return "That's your own team's link. A rider from another team has to confirm it."
+  }
+
+  if db.has_left(user.id, saved.logged.team_id) {
+    return "That's your old team's link. A rider from another team has to confirm it."
   }
 
   match saved.status() {

@@ -50,6 +50,11 @@ test "so does one in which a rider logs all that they can" (seed: u32) {
   play_drawn(seed, 60, draw_greedy_step)
 }
 
+test "so does one in which a rider moves from team to team" (seed: u32) {
+  set_time_limit(2m)
+  play_drawn(seed, 40, draw_roaming_step)
+}
+
 fn play_drawn(seed: u32, step_count: Int, draw: fn(Model, edit random.Rng) -> Step) {
   play(() => {
     var game = new_game(), rng = random.new(seed)
@@ -122,6 +127,16 @@ fn draw_greedy_step(model: Model, edit rng: random.Rng) -> Step {
   :log(0, from, to)
 }
 
+// Abena often moves, or tries to confirm a link. She logs none, which would keep her on her team.
+fn draw_roaming_step(model: Model, edit rng: random.Rng) -> Step {
+  if rng.below(5) == 0 { return :move_abena(rng.below(team_count)) }
+  match draw_step(model, edit rng) {
+    :log(rider, from, to) => :log(rider % 3, from, to)
+    :confirm(_, link) => :confirm(3, link)
+    step => step
+  }
+}
+
 // A refusal has to be the server's own answer, and not a 500 from a broken rule or a panic.
 fn is_accepted<R: Owned>(client: TestClient, call: ExportCall<R>) -> Bool {
   status = client.post_call(call).status()
@@ -186,7 +201,9 @@ fn Game.move_abena(edit self, team: Int) {
   is_allowed = not @model.has_ridden(3)
   expect is_accepted(@riders[3], Server.teams.leave(@team_ids[@model.teams[3]])) == is_allowed
   expect is_accepted(@riders[3], Server.teams.join(code_of(@riders[team]))) == is_allowed
-  if is_allowed { @model.teams[3] = team }
+  if not is_allowed { return }
+  @model.past_teams[3].push(@model.teams[3])
+  @model.teams[3] = team
 }
 
 fn Game.end_or_extend(edit self) {

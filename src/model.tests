@@ -32,6 +32,7 @@ pub fn PlainLink.joins(self, a: Int, b: Int) -> Bool {
 
 pub data Model {
   teams: List<Int> = [0, 1, 2, 0],  // each rider's
+  past_teams: List<List<Int>> = [[], [], [], []],  // those that each rider has left
   retired: List<Bool> = List.filled(stop_count, false),
   links: List<PlainLink> = [],
   is_over: Bool = false,
@@ -55,7 +56,8 @@ pub fn Model.may_log(self, rider: Int, a: Int, b: Int) -> Bool {
 }
 
 pub fn Model.may_confirm(self, rider: Int, link: PlainLink) -> Bool {
-  not @is_over and link.is_waiting() and link.logged.team != @teams[rider]
+  ever_on = @past_teams[rider] + [@teams[rider]]
+  not @is_over and link.is_waiting() and not ever_on.has(link.logged.team)
 }
 
 pub fn Model.may_take_back(self, rider: Int, link: PlainLink) -> Bool {

@@ -71,3 +71,25 @@ test "a rider can go back to a team and leave again, and it's their own team mea
     expect kofi.send(confirming) fails e and e.message == old_team
   })
 }
+
+test "a rider is warned before they leave, and is told later why they have nothing to confirm"
+    with test_tabs {
+  play(() => {
+    (ama, kofi, esi) = two_stars_and_a_lion()
+    _ = log_ride(ama, "Circle", "Osu")
+    tab = kofi.open_tab("/teams/{team_id(kofi)}")
+    tab.click("Leave the team")
+    expect tab.is_visible(
+      "You'll never be able to confirm this team's links, even those that it logs later."
+    )
+    tab.click("Leave")
+    tab.type("Team name", "Comets")
+    tab.click("Start the team")
+    tab.visit("/ride")
+    expect tab.is_visible("You can't confirm an old team's links, and no others are waiting.")
+
+    _ = log_ride(esi, "Nima", "La")
+    tab.reload()
+    expect tab.texts(css("#to-confirm strong")) == ["Nima – La"]
+  })
+}

@@ -34,7 +34,10 @@ view RideScreen(from: Int? = none, to: Int? = none) at "/ride" in Shell {
     <div class="ride">
       <RideForm all_stops={@all_stops} first_from={from} first_to={to}/>
       <div class="stack">
-        <ToConfirm links={@waiting.filter(link => link.may_confirm)}/>
+        <ToConfirm
+          links={@waiting.filter(link => link.may_confirm)}
+          others_are_waiting={@waiting.any(link => @team?.id != link.logged.team.id)}
+        />
         <OursWaiting links={@waiting.filter(link => @team?.id == link.logged.team.id)}/>
       </div>
     </div>
@@ -43,14 +46,16 @@ view RideScreen(from: Int? = none, to: Int? = none) at "/ride" in Shell {
 
 const most_shown = 15
 
-view ToConfirm(links: List<Link>) {
+view ToConfirm(links: List<Link>, others_are_waiting: Bool) {
   var search = ""
   live words = searching.words_in(@search)
   live found = links.filter(link => searching.has_all([link.from, link.to], @words))
 
   <section id="to-confirm" class="stack">
     <h2>"For you to confirm " <span class="badge">"{links.size}"</span></h2>
-    if links.is_empty() {
+    if links.is_empty() and others_are_waiting {
+      <p class="muted">"You can't confirm an old team's links, and no others are waiting."</p>
+    } else if links.is_empty() {
       <p class="muted">"No other team has a link waiting."</p>
     } else {
       <input

@@ -40,7 +40,9 @@ pub view MembershipCard(team: TeamTag, membership: Membership) {
   }
 
   fn leave() {
-    if await dialog.confirm("Leave {team.name}?", accept: "Leave", is_destructive: true) {
+    question: Text = "Leave {team.name}?"
+    detail = "You'll never be able to confirm this team's links, even those that it logs later."
+    if await dialog.confirm(question, detail: detail, accept: "Leave", is_destructive: true) {
       await Server.teams.leave(team.id)
       router.push("/join")
     }

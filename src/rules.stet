@@ -221,9 +221,12 @@ pub fn tips_are_own(before: State, after: State, tx: Tx) -> Bool {
   after.tips.all_changes(before.tips, (_, _, tip) => tip is none or tip?.owner == tx.user_id)
 }
 
-// The coordinators' list of tips shows each one's link, so it couldn't be read if one were missing.
-pub fn tips_go_with_links(before: State, after: State) -> Bool {
+pub fn may_remove_tips(before: State, after: State, tx: Tx) -> Bool {
+  is_coordinator(tx) or after.tips.all_old_rows(before.tips, _ => false)
+}
+
+pub fn tips_go_with_strikes(before: State, after: State) -> Bool {
   after.links.all_changes(before.links, (id, _, link) => {
-    (link is not none and link?.struck is none) or after.tips.count_by(it => it.link, id) == 0
+    link?.struck is none or after.tips.count_by(it => it.link, id) == 0
   })
 }

@@ -171,10 +171,14 @@ pub State is saved_state.Stored {
     )
     proved require kept_tips
 
-    kept_reports = tx.keeps_rule(
-      "a link's tips go when it's struck or taken back",
-      rules.tips_go_with_links(before, after),
+    kept_waiting_tips = tx.keeps_rule(
+      "only a coordinator removes or changes a tip",
+      rules.may_remove_tips(before, after, tx),
     )
+    proved require kept_waiting_tips
+
+    kept_reports =
+      tx.keeps_rule("a link's tips go when it's struck", rules.tips_go_with_strikes(before, after))
     proved require kept_reports
 
     tx.guard_rule("a new name has nothing hidden in it", rules.new_names_are_plain(before, after))

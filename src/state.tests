@@ -300,20 +300,34 @@ test "nobody sends a tip in someone else's name" {
     == "nobody sends a tip in someone else's name"
 }
 
-test "a link's tips go when it's struck or taken back" {
-  rule = "a link's tips go when it's struck or taken back"
-  var sample = sample_state()
-  sample.tips.insert("1", Private("kofi", Tip {
-    link_id: "waiting",
-    text: "No",
-    at: Moment.epoch(),
-  }))
+fn report(sender_id: Str, text: records.TipText) -> Private<Tip> {
+  Private(sender_id, Tip { link_id: "waiting", text, at: Moment.epoch() })
+}
 
-  link = struck(link_by("ama", "red", 1, 2))
-  expect broken_in(sample, "efua", :coordinator, db => db.links.put("waiting", link)) == rule
-  expect broken_in(sample, "ama", :rider, db => db.links.remove("waiting")) == rule
+// Kofi has reported Ama's waiting link.
+fn reported_state() -> State {
+  var sample = sample_state()
+  sample.tips.insert("1", report("kofi", "No"))
+  sample
+}
+
+test "only a coordinator removes or changes a tip" {
+  (rule, sample) = ("only a coordinator removes or changes a tip", reported_state())
+  expect broken_in(sample, "efua", :coordinator, db => db.tips.remove("1")) is none
+  expect broken_in(sample, "kofi", :rider, db => db.tips.remove("1")) == rule
+  expect broken_in(sample, "ama", :rider, db => db.tips.put("1", report("ama", "Yes"))) == rule
   expect broken_in(sample, "ama", :rider, db => {
     db.links.remove("waiting")
+    db.tips.remove("1")
+  }) == rule
+}
+
+test "a link's tips go when it's struck" {
+  (sample, link) = (reported_state(), struck(link_by("ama", "red", 1, 2)))
+  expect broken_in(sample, "efua", :coordinator, db => db.links.put("waiting", link))
+    == "a link's tips go when it's struck"
+  expect broken_in(sample, "efua", :coordinator, db => {
+    db.links.put("waiting", link)
     db.tips.remove("1")
   }) is none
 }

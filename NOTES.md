@@ -1,7 +1,7 @@
 # Notes
 
 ## Open questions
-- **Should a report outlast a link that's taken back?** Today it goes with the link. So a rider can wipe the reports on a waiting link by taking it back and logging it again.
+None.
 
 ## Rules that must always hold
 Who may see and do what:
@@ -12,7 +12,8 @@ Who may see and do what:
 - Coordinators don't compete. It's for the admin to judge whether a team's rider should become one.
 - Nobody takes someone else off a team. An intruder is dealt with by disabling their account.
 - Only a team's own riders see or change its join code, and nobody joins without it.
-- Only coordinators see tips and email addresses.
+- Only coordinators see tips and email addresses. Nothing that a rider sees or is refused shows whether a link was reported.
+- Only a coordinator removes a tip, by dismissing it or by striking the link that it was sent about.
 
 Links:
 - A link joins two different stops from the list.
@@ -56,5 +57,7 @@ Stops:
 - A rider is warned before they leave a team that they can never confirm its links, and no screen offers them one. Those who left before leavers were saved aren't known, and aren't barred. Saved confirmations stand.
 - A link that's taken back no longer keeps its rider on their team.
 - A search for a link takes its words in any order, and ignores punctuation.
-- A tip reports a link or asks for a missing stop. A rider can have ten waiting. A link's tips go when it's struck or taken back.
+- A tip reports a link or asks for a missing stop. A rider can have ten waiting.
+- When a link is taken back, its reports stay on the Desk, marked "Taken back", with its stops, team and rider as they were named at that moment. Each goes only when it's dismissed, and counts toward its sender's ten until then. It never keeps a stop from being deleted, a rider from leaving or a team from being removed.
+- Such a report also shows any link that stands between the same two stops, whichever team's it is, with its Strike button. A stop that's deleted and added again is a different stop.
 - Data from before commit 4507dee needs no migration. If it has two names that now count as the same, the server won't start on it.

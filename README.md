@@ -21,7 +21,8 @@ Proved for every mutation, and checked again on every save (src/rules.stet):
 - A new link never leaves its rider with more than 30 waiting.
 - A rider logs and confirms only as themselves, for their own team, and stays on that team while the link is on record. A coordinator doesn't log, confirm or take back a link.
 - Nobody confirms a link of a team that they're on, or are known to have left. Whoever leaves a team is remembered for as long as it lasts.
-- A confirmation is never undone or replaced, and a struck link can't be confirmed. Only its rider takes a link back, and only while it's waiting. A link's tips go when it's struck or taken back.
+- A confirmation is never undone or replaced, and a struck link can't be confirmed. Only its rider takes a link back, and only while it's waiting.
+- Only a coordinator removes or changes a tip. A link's tips go when it's struck. If it's taken back, a record of it is kept for as long as it has any. What that record says is only tested.
 - Every rider's team exists, and so do the teams of every link. Every team has a rider and a join code, and only its own riders change that code.
 - Only a coordinator changes the stops, strikes or restores a link, sets the last day, or changes someone else's name. Nobody puts someone else on a team, or takes them off one.
 - Nothing is logged, confirmed or taken back from midnight after the last day, by the server's clock. The last day is never set to one that has passed.
@@ -36,7 +37,7 @@ Proved of what the queries answer:
 - A team's screen is sent its row of the standings and its clusters, starting with the largest. Each other cluster's hint is a waiting link of theirs that joins it to the largest. Failing that it's the shortest link between the two, in a straight line, that's free to log, or else there really is none. In that case it says whether all of one cluster's stops are retired. It doesn't look for a way through other stops. With any link between the two, the score would be their sizes added up.
 - A link's preview always answers. It calls the link free exactly when logging it would succeed, and then gives the score now, the score with that link, and whether it merges two clusters. It only offers to confirm a link that the rider may confirm. That it always offers one is only tested.
 - The standings, the queue of waiting links and the spreadsheet never meet a missing team, rider or stop.
-- No query's answer to a rider, or its refusal, depends on any tip or on another team's join code. This covers the queries that are listed in src/privacy.stet, which today is all that a rider can read the store with. It doesn't cover mutations, the spreadsheet or timing.
+- No query's answer to a rider, or its refusal, depends on any tip, on the record of a reported link that was taken back, or on another team's join code. This covers the queries that are listed in src/privacy.stet, which today is all that a rider can read the store with. It doesn't cover mutations, the spreadsheet or timing.
 
 Checked on every save, and not proved:
 - No saved link is confirmed by its own team or rider, whichever mutation saves it.

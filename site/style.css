@@ -135,3 +135,4 @@ dialog { text-align: start; white-space: normal }
 .cluster h2 { display: flex; justify-content: space-between; align-items: center; font-size: 1rem }
 .hint { display: grid; gap: 0.25rem; justify-items: start; padding-top: 0.5rem; border-top: 1px solid var(--border) }
 .note { display: block; font-style: italic; white-space: normal; overflow-wrap: anywhere }
+.logged-again { margin-top: 0.5rem; padding-inline-start: 0.75rem; border-inline-start: 2px solid var(--border) }

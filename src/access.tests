@@ -65,6 +65,9 @@ test "a team can't tell which of its links was reported, or what was said" with 
     )
 
     ama.send(Server.rides.take_back(ids[0]))
+    _ = ama.post_call(Server.rides.take_back(ids[0]))
+    _ = ama.post_call(Server.tips.send(ids[0], "Was it reported?"))
+    _ = log_ride(ama, "Osu", "Circle")
     for outsider in [anonymous(), yaw, ama] { try_writes(outsider, targets) }
   })
 }

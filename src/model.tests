@@ -31,7 +31,7 @@ pub fn PlainLink.joins(self, a: Int, b: Int) -> Bool {
 }
 
 pub data Model {
-  teams: List<Int> = [0, 1, 2, 0],  // each rider's
+  teams: List<Int> = [0, 1, 2, 0],                 // each rider's
   past_teams: List<List<Int>> = [[], [], [], []],  // those that each rider has left
   retired: List<Bool> = List.filled(stop_count, false),
   links: List<PlainLink> = [],

@@ -7,7 +7,7 @@ import ./account
 import ./contest
 import ./links
 import ./networks
-import ./records { Tip }
+import ./records { TakenBack, Tip }
 import ./rides
 import ./standings
 import ./state { State }
@@ -59,6 +59,22 @@ pub fn tip_stays_hidden(
 
   before = copy db
   if other_tip is some(tip) { db.tips.put(id, tip) } else { db.tips.remove(id) }
+  look_alike(before, db, user, now, query)
+}
+
+// Nor does whether a link that was taken back is remembered, as it is if it was reported.
+pub fn taken_back_stays_hidden(
+  edit db: State,
+  user: User,
+  now: Now,
+  query: Query,
+  link_id: Text,
+  other: TakenBack?,
+) -> ProofOnly<Bool> fails nothing {
+  claim result
+
+  before = copy db
+  if other is some(kept) { db.taken_back.put(link_id, kept) } else { db.taken_back.remove(link_id) }
   look_alike(before, db, user, now, query)
 }
 

@@ -157,3 +157,15 @@ pub TipIndexes is store.Indexes<Text, Private<Tip>> {
     if copy stored.read_for_index(@link).link_id is some(id) { @link.add(id) }
   }
 }
+
+// What's kept of a reported link once it's taken back. Its stops and its team may be renamed or
+// removed after that, so it has the names that they had then.
+pub data TakenBack {
+  from: Int,
+  to: Int,
+  from_name: Name,
+  to_name: Name,
+  team_name: Name,
+  rider_id: Text,
+  rider_name: Text,
+}

@@ -170,6 +170,6 @@ export mutation take_back(user: User, now: Now, edit db: State, id: Text) {
 
   link = access.link(db, id)
   if access.take_back_refusal(db, user, now, link) is some(reason) { fail calls.forbidden(reason) }
+  tips.remember_if_reported(edit db, id, link)
   db.links.remove(id)
-  tips.remove_those_about(edit db, id)
 }

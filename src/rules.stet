@@ -230,3 +230,18 @@ pub fn tips_go_with_strikes(before: State, after: State) -> Bool {
     link?.struck is none or after.tips.count_by(it => it.link, id) == 0
   })
 }
+
+// The coordinators' list of tips shows each one's link, so it couldn't be read if one were missing.
+pub fn reported_links_are_remembered(before: State, after: State) -> Bool {
+  State { links, taken_back, .. } = after
+  links.all_changes(before.links, (id, _, _) => {
+    links.has(id) or taken_back.has(id) or not after.is_reported(id)
+  })
+    and taken_back.all_changes(before.taken_back, (id, _, kept) => {
+      if kept is none {
+        not after.is_reported(id)
+      } else {
+        before.links.has(id) and not links.has(id)
+      }
+    })
+}

@@ -8,8 +8,8 @@ import server/private_rows { Private }
 import server/saved_state
 import server/store
 import ./records {
-  Leaver, Link, LinkIndexes, Rider, RiderIndexes, Stop, StopIndexes, Team, TeamIndexes, Tip,
-  TipIndexes, UserName,
+  Leaver, Link, LinkIndexes, Rider, RiderIndexes, Stop, StopIndexes, TakenBack, Team, TeamIndexes,
+  Tip, TipIndexes, UserName,
 }
 import ./roles { Role }
 import ./rules
@@ -30,6 +30,9 @@ pub type State {
 
   // By team id and user id. Those who left before this table was added aren't known.
   pub leavers: store.Table<(Text, Text), Leaver> = store.Table(),
+
+  // By link id. A row gives away that its link was reported, so it's as secret as a tip.
+  pub taken_back: store.Table<Text, TakenBack> = store.Table(),
 }
 
 pub State is store.Tables
@@ -65,6 +68,7 @@ pub State is saved_state.Stored {
       tips: _,
       last_day: _,
       leavers: _,
+      taken_back: _,
     } = after
 
     kept_names = tx.keeps_rule(
@@ -181,6 +185,12 @@ pub State is saved_state.Stored {
       tx.keeps_rule("a link's tips go when it's struck", rules.tips_go_with_strikes(before, after))
     proved require kept_reports
 
+    kept_reported_links = tx.keeps_rule(
+      "a link that's taken back is remembered for as long as it has reports",
+      rules.reported_links_are_remembered(before, after),
+    )
+    proved require kept_reported_links
+
     tx.guard_rule("a new name has nothing hidden in it", rules.new_names_are_plain(before, after))
   }
 
@@ -260,6 +270,8 @@ pub fn State.has_left(self, user_id: Str, team_id: Str) -> Bool {
 
 // The number of links that this rider has logged, and that are neither confirmed nor struck.
 pub fn State.waiting_count(self, user_id: Str) -> Int { @links.count_by(it => it.waiting, user_id) }
+
+pub fn State.is_reported(self, link_id: Str) -> Bool { @tips.count_by(it => it.link, link_id) > 0 }
 
 // Returns the link that stands between two stops, whichever way it was ridden, and its id.
 pub fn State.link_between(self, a: Int, b: Int) -> (Text, Link)? {

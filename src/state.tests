@@ -332,6 +332,37 @@ test "a link's tips go when it's struck" {
   }) is none
 }
 
+test "a link that's taken back is remembered for as long as it has reports" {
+  rule = "a link that's taken back is remembered for as long as it has reports"
+  kept = TakenBack {
+    from: 1,
+    to: 2,
+    from_name: "Stop 1",
+    to_name: "Stop 2",
+    team_name: "red",
+    rider_id: "ama",
+    rider_name: "Ama",
+  }
+
+  var sample = reported_state()
+  expect broken_in(sample, "ama", :rider, db => db.links.remove("waiting")) == rule
+  expect broken_in(sample, "ama", :rider, db => db.taken_back.put("waiting", kept)) == rule
+  expect broken_in(sample, "ama", :rider, db => {
+    db.links.remove("waiting")
+    db.taken_back.put("waiting", kept)
+  }) is none
+
+  sample.links.remove("waiting")
+  sample.taken_back.insert("waiting", kept)
+  framed = TakenBack { ..kept, rider_id: "abena" }
+  expect broken_in(sample, "ama", :rider, db => db.taken_back.put("waiting", framed)) == rule
+  expect broken_in(sample, "efua", :coordinator, db => db.taken_back.remove("waiting")) == rule
+  expect broken_in(sample, "efua", :coordinator, db => {
+    db.tips.remove("1")
+    db.taken_back.remove("waiting")
+  }) is none
+}
+
 // ## How rows refer to each other
 
 fn remove_team(edit db: State, id: Str) {

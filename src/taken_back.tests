@@ -1,7 +1,7 @@
 // A link's reports stay on the Desk when it's taken back.
 import calls { Edit, Seen }
 import test_tabs { BrowserTab, css }
-import server/scenarios { kill, start }
+import server/scenarios { becomes_true, kill, start }
 import ./account { signed_in }
 import ./main { play }
 import ./rides { log_ride, two_stars_and_a_lion }
@@ -78,5 +78,21 @@ test "such a report counts toward its sender's ten until it's dismissed" {
     admin.send(Server.tips.dismiss(admin.send(Server.tips.list())[0].id))
     esi.send(asking)
     expect admin.send(Server.tips.list()).size == 10
+  })
+}
+
+test "a strike that's being written isn't aimed at a link that's logged meanwhile" with test_tabs {
+  play(() => {
+    (ama, _, esi) = two_stars_and_a_lion()
+    id = log_ride(ama, "Circle", "Osu")
+    esi.send(Server.tips.send(id, "No trotro runs there"))
+    desk = signed_in("admin").open_tab("/desk")
+    desk.click("Strike Circle – Osu")
+    desk.set_network(:offline)
+    ama.send(Server.rides.take_back(id))
+    _ = log_ride(esi, "Circle", "Osu")
+    desk.set_network(:ok)
+    expect becomes_true(1m, () => desk.has_text(css("#tips"), "Lions"))
+    expect desk.count(css("dialog")) == 0
   })
 }

@@ -33,14 +33,14 @@ test "a rider reports a link and asks for a stop, and a coordinator deals with b
   })
 }
 
-test "a link's tips go with it, and other tips stay" {
+test "a link's tips go when it's struck, and other tips stay" {
   play(() => {
     ((ama, kofi), admin) = (two_rivals(), signed_in("admin"))
     ids = ["Osu", "La", "Nima"].map(stop => log_ride(ama, "Circle", stop))
     for i, id in ids { kofi.send(Server.tips.send(id, "Tip {i}")) }
     ama.send(Server.rides.take_back(ids[0]))
     admin.send(striking(ids[1]))
-    expect admin.send(Server.tips.list()).map(tip => tip.text) == ["Tip 2"]
+    expect admin.send(Server.tips.list()).map(tip => tip.text) == ["Tip 0", "Tip 2"]
     expect kofi.send(Server.tips.send(ids[0], "Late")) fails e
       and e.message == "That link has been taken back."
     expect kofi.send(Server.tips.send(ids[1], "Late")) fails e

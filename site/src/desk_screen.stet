@@ -4,7 +4,8 @@ import icons { Icon }
 import widgets/relative_time { RelativeTime }
 import widgets/toasts
 import ../../src/contest { Dates }
-import ../../src/tips { Tip }
+import ../../src/links { Link }
+import ../../src/tips { TakenBack, Tip }
 import ./layout { Field, Shell }
 import ./link_parts { StatusBadge, link_name }
 import ./strike_button { StrikeButton }
@@ -33,22 +34,27 @@ view DeskScreen() at "/desk" in Shell {
 view TipRow(tip: Tip) {
   <li tabindex="-1">
     <div>
-      if tip.link is some(link) {
-        <div class="row">
-          <strong>{link_name(link)}</strong>
-          <TeamLink team={link.logged.team}/>
-          <StatusBadge status={link.status}/>
-        </div>
+      if tip.taken_back is some(link) {
+        <TakenBackLink link={link}/>
+      } else if tip.link is some(link) {
+        <StandingLink link={link}/>
       } else {
         <strong>"A missing stop"</strong>
       }
       <q class="note">{tip.text}</q>
       <small>"From {tip.sender}, " <RelativeTime at={tip.at} is_past={true}/></small>
+      if tip.taken_back is not none and tip.link is some(link) {
+        <div class="logged-again">
+          <small>"Logged again since"</small>
+          <StandingLink link={link}/>
+        </div>
+      }
     </div>
     <div class="row-buttons">
       if tip.link is some(link) {
-        <StrikeButton link={link}/>
-      } else {
+        // The key closes its dialog if another link takes this one's place.
+        <StrikeButton link={link} key={link.id}/>
+      } else if tip.taken_back is none {
         <a class="button ghost small" href="/stops">"Go to the stops"</a>
       }
       <button
@@ -60,6 +66,24 @@ view TipRow(tip: Tip) {
       </button>
     </div>
   </li>
+}
+
+view StandingLink(link: Link) {
+  <div class="row">
+    <strong>{link_name(link)}</strong>
+    <TeamLink team={link.logged.team}/>
+    <StatusBadge status={link.status}/>
+  </div>
+}
+
+// Its team may be gone, so that's only named.
+view TakenBackLink(link: TakenBack) {
+  <div class="row">
+    <strong>"{link.from} – {link.to}"</strong>
+    <span>{link.team}</span>
+    <span class="badge">"Taken back"</span>
+  </div>
+  <small>"Logged by {link.rider}"</small>
 }
 
 view LastDayForm(dates: Dates) {

@@ -12,7 +12,8 @@ import ./teams { TeamTag }
 
 pub type Status = records.Status
 
-pub data Ride { rider: Text, team: TeamTag, at: Moment }
+// Riders may share a name, so a coordinator is also told whose account it was.
+pub data Ride { rider: Text, account_id: Text? = none, team: TeamTag, at: Moment }
 
 // `from` and `to` are the stops' names.
 pub data Link {
@@ -33,6 +34,14 @@ pub Link is fields.Fields
 
 pub fn shown(db: State, user: User, now: Moment, id: Str, saved: records.Link) -> Link {
   claim if db.knows(saved) { succeeds }
+  claim if succeeds {
+    (result.logged.account_id, result.confirmed?.account_id)
+      == if access.is_coordinator(user) {
+        (some(saved.logged.rider_id), saved.confirmed?.rider_id)
+      } else {
+        (none, none)
+      }
+  }
 
   Link {
     id,

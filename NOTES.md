@@ -57,6 +57,7 @@ Stops:
 - A rider is warned before they leave a team that they can never confirm its links, and no screen offers them one. Those who left before leavers were saved aren't known, and aren't barred. Saved confirmations stand.
 - A link that's taken back no longer keeps its rider on their team.
 - A search for a link takes its words in any order, and ignores punctuation.
+- On Links and on the Desk, a coordinator sees the email address of whoever logged or confirmed each link. A link that was taken back is only shown on the Desk, with its reports. People shows each person's team. Searches and the spreadsheet leave addresses out.
 - A tip reports a link or asks for a missing stop. A rider can have ten waiting.
 - When a link is taken back, its reports stay on the Desk, marked "Taken back", with its stops, team and rider as they were named at that moment. Each goes only when it's dismissed, and counts toward its sender's ten until then. It never keeps a stop from being deleted, a rider from leaving or a team from being removed.
 - Such a report also shows any link that stands between the same two stops, whichever team's it is, with its Strike button. A stop that's deleted and added again is a different stop.

@@ -27,7 +27,7 @@ fieldset[name=code] { display: contents }
   .beside.flipped { grid-template-columns: 23rem minmax(0, 1fr) }
   .side-column { grid-row: span 2 }
 }
-@media (max-width: 40rem) { .people li > div { flex-basis: 100% } }
+@media (max-width: 40rem) { :is(.people, #tips) li > div { flex-basis: 100% } }
 @media screen { .stop-table { max-height: 27rem } }
 .pair { display: grid; grid-template-columns: 1fr 1fr; gap: 1rem; align-items: start }
 .row-buttons { display: flex; gap: 0.25rem; justify-content: end }
@@ -136,3 +136,6 @@ dialog { text-align: start; white-space: normal }
 .hint { display: grid; gap: 0.25rem; justify-items: start; padding-top: 0.5rem; border-top: 1px solid var(--border) }
 .note { display: block; font-style: italic; white-space: normal; overflow-wrap: anywhere }
 .logged-again { margin-top: 0.5rem; padding-inline-start: 0.75rem; border-inline-start: 2px solid var(--border) }
+
+/* It has a line to itself, so that it's never cut short, or read as part of a name. */
+.email { display: block; font: 0.8rem/1.4 ui-monospace, monospace; color: var(--muted-foreground); white-space: normal; overflow-wrap: anywhere }

@@ -51,6 +51,32 @@ test "only coordinators can tell what a rider's email address is" with scenarios
   })
 }
 
+test "nor what the address is of someone who has logged and confirmed a link" with scenarios {
+  set_time_limit(5m)
+  two_worlds.run(play_with_stops, worlds => {
+    (admin, ama, (bo, _)) = (signed_in("admin"), founder("ama", "Stars"), invited("bo"))
+    targets = targets_of(ama, ama)
+    _ = worlds.secretly_either(
+      owner: admin,
+      outsiders: [ama, bo, anonymous()],
+      () => ride_as_yaw("yaw1", targets.link_id),
+      () => ride_as_yaw("yaw2", targets.link_id),
+    )
+
+    for outsider in [anonymous(), bo, ama] { try_writes(outsider, targets) }
+  })
+}
+
+fn ride_as_yaw(mailbox: Str, rivals_link: Str) -> scenarios.Reply {
+  (yaw, _) = invited(mailbox, shown_name: "Yaw")
+  _ = yaw.send(Server.teams.start("Solo"))
+  _ = log_ride(yaw, "Circle", "Nima")
+  yaw.send(Server.rides.confirm(rivals_link))
+
+  // The outsiders know the usual password, and would simply sign in with it.
+  yaw.post_call(Server.account.change_password("a-password", "not-the-usual-one"))
+}
+
 test "a team can't tell which of its links was reported, or what was said" with scenarios {
   set_time_limit(5m)
   two_worlds.run(play_with_stops, worlds => {

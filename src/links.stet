@@ -13,7 +13,7 @@ import ./teams { TeamTag }
 pub type Status = records.Status
 
 // Riders may share a name, so a coordinator is also told whose account it was.
-pub data Ride { rider: Text, account_id: Text? = none, team: TeamTag, at: Moment }
+pub data Ride { rider: Text, account_id: Text?, team: TeamTag, at: Moment }
 
 // `from` and `to` are the stops' names.
 pub data Link {
@@ -49,8 +49,8 @@ pub fn shown(db: State, user: User, now: Moment, id: Str, saved: records.Link) -
     to: access.stop(db, saved.to).name,
     note: saved.note,
     status: saved.status(),
-    logged: shown_ride(db, saved.logged),
-    confirmed: saved.confirmed.map(ride => shown_ride(db, ride)),
+    logged: shown_ride(db, user, saved.logged),
+    confirmed: saved.confirmed.map(ride => shown_ride(db, user, ride)),
     strike_reason: saved.struck?.reason,
     may_confirm: access.confirm_refusal(db, user, now, saved) is none,
     may_take_back: access.take_back_refusal(db, user, now, saved) is none,
@@ -58,8 +58,13 @@ pub fn shown(db: State, user: User, now: Moment, id: Str, saved: records.Link) -
   }
 }
 
-fn shown_ride(db: State, ride: records.Ride) -> Ride {
-  Ride { rider: account.name_of(db, ride.rider_id), team: teams.tag(db, ride.team_id), at: ride.at }
+fn shown_ride(db: State, user: User, ride: records.Ride) -> Ride {
+  Ride {
+    rider: account.name_of(db, ride.rider_id),
+    account_id: if access.is_coordinator(user) { ride.rider_id } else { none },
+    team: teams.tag(db, ride.team_id),
+    at: ride.at,
+  }
 }
 
 // Gives every link that needs confirming, with those that have waited longest first.

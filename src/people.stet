@@ -14,6 +14,7 @@ import ./names
 import ./roles
 import ./roles { Role }
 import ./state { database, State }
+import ./teams { TeamTag }
 
 // If the role went to whoever joined first, a stranger could take over a new server. If no admin
 // can sign in, a new ADMIN_EMAIL adds another, who can then disable the old ones.
@@ -32,17 +33,20 @@ pub data Person {
   name: Text,
   email: Text,
   role: Role,
+  team: TeamTag?,
   is_invited: Bool,
   is_disabled: Bool,
   may_change: Bool,
 }
 
 export query list(staff: Staff) -> List<Person> {
+  db = database.state()
   database.members().list().items.map(member => Person {
     id: member.id,
-    name: account.name_of(database.state(), member.id),
+    name: account.name_of(db, member.id),
     email: member.name,
     role: roles.with_rank(member.role),
+    team: db.team_of(member.id).map(id => teams.tag(db, id)),
     is_invited: member.invited,
     is_disabled: member.disabled,
     may_change: member.role < staff.role

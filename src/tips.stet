@@ -36,7 +36,7 @@ export mutation send(
 }
 
 // A reported link that has been taken back. `from`, `to`, `team` and `rider` are names.
-pub data TakenBack { from: Text, to: Text, team: Text, rider: Text }
+pub data TakenBack { from: Text, to: Text, team: Text, rider: Text, account_id: Text }
 
 // If the reported link was taken back, `link` is any that stands between its stops now.
 pub data Tip {
@@ -80,6 +80,7 @@ fn shown_taken_back(saved: records.TakenBack) -> TakenBack {
     to: saved.to_name,
     team: saved.team_name,
     rider: saved.rider_name,
+    account_id: saved.rider_id,
   }
 }
 

@@ -5,7 +5,9 @@ import widgets/relative_time { RelativeTime }
 import widgets/toasts
 import ../../src/contest { Dates }
 import ../../src/links { Link }
+import ../../src/people
 import ../../src/tips { TakenBack, Tip }
+import ./emails { Email, Emails, emails_of }
 import ./layout { Field, Shell }
 import ./link_parts { StatusBadge, link_name }
 import ./strike_button { StrikeButton }
@@ -14,6 +16,8 @@ import ./team_link { TeamLink }
 view DeskScreen() at "/desk" in Shell {
   live dates = await Server.contest.dates()
   live waiting_tips = await Server.tips.list()
+  live everyone = await Server.people.list()
+  live addresses = emails_of(@everyone)
 
   <title>"Desk"</title>
   <h1>"Coordinator's desk"</h1>
@@ -24,20 +28,20 @@ view DeskScreen() at "/desk" in Shell {
         <div class="empty"><Icon name={icons.inbox}/><p>"No tips are waiting."</p></div>
       }
       <ul class="list" tabindex="-1">
-        for tip in @waiting_tips { <TipRow tip={tip}/> }
+        for tip in @waiting_tips { <TipRow tip={tip} addresses={@addresses}/> }
       </ul>
     </section>
     <LastDayForm dates={@dates}/>
   </div>
 }
 
-view TipRow(tip: Tip) {
+view TipRow(tip: Tip, addresses: Emails) {
   <li tabindex="-1">
     <div>
       if tip.taken_back is some(link) {
-        <TakenBackLink link={link}/>
+        <TakenBackLink link={link} addresses={addresses}/>
       } else if tip.link is some(link) {
-        <StandingLink link={link}/>
+        <StandingLink link={link} addresses={addresses}/>
       } else {
         <strong>"A missing stop"</strong>
       }
@@ -46,7 +50,7 @@ view TipRow(tip: Tip) {
       if tip.taken_back is not none and tip.link is some(link) {
         <div class="logged-again">
           <small>"Logged again since"</small>
-          <StandingLink link={link}/>
+          <StandingLink link={link} addresses={addresses}/>
         </div>
       }
     </div>
@@ -68,22 +72,31 @@ view TipRow(tip: Tip) {
   </li>
 }
 
-view StandingLink(link: Link) {
+view StandingLink(link: Link, addresses: Emails) {
   <div class="row">
     <strong>{link_name(link)}</strong>
     <TeamLink team={link.logged.team}/>
     <StatusBadge status={link.status}/>
   </div>
+  <small>
+    "Logged by {link.logged.rider}" <Email account_id={link.logged.account_id} emails={addresses}/>
+  </small>
+  if link.confirmed is some(ride) {
+    <small>
+      "Confirmed by {ride.rider} ({ride.team.name})"
+      <Email account_id={ride.account_id} emails={addresses}/>
+    </small>
+  }
 }
 
 // Its team may be gone, so that's only named.
-view TakenBackLink(link: TakenBack) {
+view TakenBackLink(link: TakenBack, addresses: Emails) {
   <div class="row">
     <strong>"{link.from} – {link.to}"</strong>
     <span>{link.team}</span>
     <span class="badge">"Taken back"</span>
   </div>
-  <small>"Logged by {link.rider}"</small>
+  <small>"Logged by {link.rider}" <Email account_id={link.account_id} emails={addresses}/></small>
 }
 
 view LastDayForm(dates: Dates) {

@@ -2,7 +2,10 @@
 import icons { Icon }
 import extra/data_table { DataTable, Query }
 import widgets/relative_time { RelativeTime }
+import ../../src/account
 import ../../src/links { Link }
+import ../../src/people
+import ./emails { Email, Emails, emails_of }
 import ./layout { Shell }
 import ./link_parts { LinkButtons, LinkNote, StatusBadge, link_name }
 import ./team_link { TeamLink }
@@ -22,6 +25,7 @@ view LinksScreen(
     page: @page,
     page_size: @page_size,
   })
+  live is_coordinator = await Server.account.is_coordinator()
 
   live query = Query {
     search: @search,
@@ -60,21 +64,42 @@ view LinksScreen(
       <Icon name={icons.download}/>"Download confirmed links"
     </a>
   </header>
-  <DataTable table={@table} label="Links" empty="Nobody has logged a link yet.">
-    view cell(link, field) { <LinkCell link={link} field={field}/> }
+  if @is_coordinator {
+    <TableWithEmails table={@table}/>
+  } else {
+    <LinksTable table={@table} addresses={Emails()}/>
+  }
+}
+
+// A rider would be refused this query, so it has a view of its own.
+view TableWithEmails(table: data_table.table<Link>) {
+  live everyone = Server.people.list()
+  live addresses = emails_of(@everyone else [])
+
+  <LinksTable table={table} addresses={@addresses}/>
+}
+
+view LinksTable(table: data_table.table<Link>, addresses: Emails) {
+  <DataTable table={table} label="Links" empty="Nobody has logged a link yet.">
+    view cell(link, field) { <LinkCell link={link} field={field} addresses={addresses}/> }
   </DataTable>
 }
 
-view LinkCell(link: Link, field: Str) {
+view LinkCell(link: Link, field: Str, addresses: Emails) {
   match field {
     "from" => <div><strong>{link_name(link)}</strong><LinkNote link={link}/></div>
     "status" => <StatusBadge status={link.status}/>
     "logged.team.name" => <TeamLink team={link.logged.team}/>
     "logged.at" => <span>
       "{link.logged.rider}, " <RelativeTime at={link.logged.at} is_past={true}/>
+      <Email account_id={link.logged.account_id} emails={addresses}/>
     </span>
     "confirmed.rider" => {
-      if link.confirmed is some(ride) { "{ride.rider} ({ride.team.name})" }
+      if link.confirmed is some(ride) {
+        <span>
+          "{ride.rider} ({ride.team.name})" <Email account_id={ride.account_id} emails={addresses}/>
+        </span>
+      }
     }
     else => <div class="row-buttons">
       <LinkButtons link={link}/>

@@ -4,6 +4,7 @@ import ../../src/account
 import ../../src/people { Person }
 import ../../src/roles { Role }
 import ./layout { Field, Shell }
+import ./team_link { TeamLink }
 
 view PeopleScreen() at "/people" in Shell {
   live everyone = await Server.people.list()
@@ -48,6 +49,7 @@ view PersonRow(person: Person, is_admin: Bool) {
       <small>
         {person.role.name}
         if person.is_invited { ", invited" }
+        if person.team is some(team) { " · " <TeamLink team={team}/> }
       </small>
     </div>
     if person.may_change {

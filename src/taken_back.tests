@@ -31,6 +31,7 @@ test "a report outlasts its link, shows the one that's logged in its place, and 
     desk.reload()
     expect desk.texts(css("#tips strong")) == ["Circle – Osu", "Osu – Circle"]
     expect desk.texts(css("#tips .badge")) == ["Taken back", "Waiting"]
+    expect desk.texts(css(".logged-again button")) == ["Strike"] and strike_buttons(desk) == 1
     desk.click("Strike Osu – Circle")
     desk.type("Reason, which everyone can read", "There's no direct trotro")
     desk.click("Strike the link")
@@ -84,8 +85,13 @@ test "such a report counts toward its sender's ten until it's dismissed" {
 test "a strike that's being written isn't aimed at a link that's logged meanwhile" with test_tabs {
   play(() => {
     (ama, _, esi) = two_stars_and_a_lion()
-    id = log_ride(ama, "Circle", "Osu")
+    var id = log_ride(ama, "Circle", "Osu")
     esi.send(Server.tips.send(id, "No trotro runs there"))
+    if each(false, true) {
+      ama.send(Server.rides.take_back(id))
+      id = log_ride(ama, "Circle", "Osu")
+    }
+
     desk = signed_in("admin").open_tab("/desk")
     desk.click("Strike Circle – Osu")
     desk.set_network(:offline)

@@ -51,15 +51,17 @@ view TipRow(tip: Tip, addresses: Emails) {
         <div class="logged-again">
           <small>"Logged again since"</small>
           <StandingLink link={link} addresses={addresses}/>
+
+          // The key closes its dialog if another link takes this one's place.
+          <StrikeButton link={link} key={link.id}/>
         </div>
       }
     </div>
     <div class="row-buttons">
-      if tip.link is some(link) {
-        // The key closes its dialog if another link takes this one's place.
-        <StrikeButton link={link} key={link.id}/>
-      } else if tip.taken_back is none {
-        <a class="button ghost small" href="/stops">"Go to the stops"</a>
+      match (tip.taken_back, tip.link) {
+        (none, some(link)) => <StrikeButton link={link}/>
+        (none, none) => <a class="button ghost small" href="/stops">"Go to the stops"</a>
+        (some(_), _) => {}
       }
       <button
         class="ghost small"

@@ -8,13 +8,14 @@ import ./account { signed_in }
 import ./contest { Dates }
 import ./links
 import ./main { play }
-import ./model { Model, PlainLink, stop_count, team_count }
+import ./model { Model, PlainLink, PlainReport, stop_count, team_count }
 import ./networks { Cluster }
 import ./rides { Gain }
 import ./standings { Standing }
 import ./stops { Details }
 import ./strikes { striking }
 import ./teams { code_of, founder, team_id, teammate }
+import ./tips
 
 with scenarios
 
@@ -35,6 +36,8 @@ type Step =
   | take_back(rider: Int, link: PlainLink)
   | strike(PlainLink)
   | restore(PlainLink)
+  | report(rider: Int, link: PlainLink)
+  | dismiss(position: Int)
   | retire_or_reopen(stop: Int)
   | move_abena(team: Int)
   | end_or_extend
@@ -55,12 +58,18 @@ test "so does one in which a rider moves from team to team" (seed: u32) {
   play_drawn(seed, 40, draw_roaming_step)
 }
 
+test "so does one in which links are reported, taken back and logged again" (seed: u32) {
+  set_time_limit(2m)
+  play_drawn(seed, 50, draw_doubtful_step)
+}
+
 fn play_drawn(seed: u32, step_count: Int, draw: fn(Model, edit random.Rng) -> Step) {
   play(() => {
     var game = new_game(), rng = random.new(seed)
     for _ in 0..step_count {
       game.take_step(draw(game.model, edit rng))
       game.check_standings()
+      game.check_desk()
       game.check_network(rng.below(team_count))
       game.check_preview(rng.below(4), rng.below(stop_count), rng.below(stop_count))
     }
@@ -137,6 +146,22 @@ fn draw_roaming_step(model: Model, edit rng: random.Rng) -> Step {
   }
 }
 
+// Most steps are about a link that has been reported.
+fn draw_doubtful_step(model: Model, edit rng: random.Rng) -> Step {
+  (rider, roll) = (rng.below(4), rng.below(100))
+  if roll < 25 or model.links.is_empty() { return draw_step(model, edit rng) }
+  if roll < 50 or model.reports.is_empty() {
+    return :report(rider, model.links[rng.below(model.links.size)])
+  }
+
+  position = rng.below(model.reports.size)
+  if roll < 60 { return :dismiss(position) }
+  PlainLink { from, to, .. } = model.reports[position].link
+  standing = model.links.first_where(link => link.joins(from, to) and not link.is_struck)
+    else return :log(rider, to, from)
+  if roll < 90 { :take_back(standing.logged.rider, standing) } else { :strike(standing) }
+}
+
 // A refusal has to be the server's own answer, and not a 500 from a broken rule or a panic.
 fn is_accepted<R: Owned>(client: TestClient, call: ExportCall<R>) -> Bool {
   status = client.post_call(call).status()
@@ -168,11 +193,21 @@ fn Game.take_step(edit self, step: Step) {
     :strike(link) => {
       expect is_accepted(@admin, striking(link.id, status_of(link))) == not link.is_struck
       @put(PlainLink { ..link, is_struck: true })
+      @model.reports.retain(report => report.link.id != link.id)
     }
     :restore(link) => {
       is_allowed = not link.is_struck or not @model.is_taken(link.from, link.to)
       expect is_accepted(@admin, Server.strikes.restore(link.id)) == is_allowed
       if is_allowed { @put(PlainLink { ..link, is_struck: false }) }
+    }
+    :report(rider, link) => {
+      is_allowed = @model.may_report(rider, link)
+      expect is_accepted(@riders[rider], Server.tips.send(link.id, "Doubtful")) == is_allowed
+      if is_allowed { @model.reports.push(PlainReport { sender: rider, link }) }
+    }
+    :dismiss(position) => {
+      @admin.send(Server.tips.dismiss(@admin.send(Server.tips.list())[position].id))
+      _ = @model.reports.remove(position)
     }
     :retire_or_reopen(stop) => {
       @model.retired[stop] = not @model.retired[stop]
@@ -296,6 +331,23 @@ fn Game.check_preview(self, rider: Int, from: Int, to: Int) {
     }
     :confirmable(link) => expect offered?.id == link.id
     :refused(_) => expect not is_free and offered is none
+  }
+}
+
+fn Game.check_desk(self) {
+  shown = @admin.send(Server.tips.list())
+  expect shown.size == @model.reports.size
+  for i, report in @model.reports {
+    PlainLink { id, from, to, logged, .. } = report.link
+    standing = @model.links.first_where(link => link.joins(from, to) and not link.is_struck)
+    expect shown[i].sender == rider_names[report.sender] and shown[i].link?.id == standing?.id
+    if @model.links.any(link => link.id == id) {
+      expect shown[i].taken_back is none
+    } else {
+      expect shown[i].taken_back is some(gone)
+        and (gone.from, gone.to, gone.team, gone.rider)
+          == ("Stop {from}", "Stop {to}", team_names[logged.team], rider_names[logged.rider])
+    }
   }
 }
 

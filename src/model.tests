@@ -30,11 +30,15 @@ pub fn PlainLink.joins(self, a: Int, b: Int) -> Bool {
   (@from == a and @to == b) or (@from == b and @to == a)
 }
 
+// `link` is as it was when it was reported.
+pub data PlainReport { sender: Int, link: PlainLink }
+
 pub data Model {
   teams: List<Int> = [0, 1, 2, 0],                 // each rider's
   past_teams: List<List<Int>> = [[], [], [], []],  // those that each rider has left
   retired: List<Bool> = List.filled(stop_count, false),
   links: List<PlainLink> = [],
+  reports: List<PlainReport> = [],
   is_over: Bool = false,
 }
 
@@ -62,6 +66,10 @@ pub fn Model.may_confirm(self, rider: Int, link: PlainLink) -> Bool {
 
 pub fn Model.may_take_back(self, rider: Int, link: PlainLink) -> Bool {
   not @is_over and link.is_waiting() and link.logged.rider == rider
+}
+
+pub fn Model.may_report(self, rider: Int, link: PlainLink) -> Bool {
+  not link.is_struck and @reports.count(report => report.sender == rider) < 10
 }
 
 pub fn Model.has_ridden(self, rider: Int) -> Bool {

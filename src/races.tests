@@ -11,6 +11,7 @@ import ./stops { details, stop_named }
 import ./strikes { striking }
 import ./teams { code_of, founder, team_id }
 import ./standings
+import ./tips
 
 with scenarios
 
@@ -79,6 +80,18 @@ test "a link is confirmed as its rider takes it back" (_order: sim.Seed) {
     } else {
       expect saved_links(ama).is_empty()
     }
+  })
+}
+
+test "a link is reported as its rider takes it back" (_order: sim.Seed) {
+  play(() => {
+    Cast { admin, ama, kofi } = small_contest()
+    id = ama.send(Server.rides.log(1, 2, ""))
+    (is_reported, is_taken_back) =
+      race((kofi, Server.tips.send(id, "Doubtful")), (ama, Server.rides.take_back(id)))
+    teams_on_desk = admin.send(Server.tips.list()).map(tip => tip.taken_back?.team else "")
+    expect is_taken_back
+    if is_reported { expect teams_on_desk == ["Stars"] } else { expect teams_on_desk.is_empty() }
   })
 }
 

@@ -25,6 +25,7 @@ view LinksScreen(
     page: @page,
     page_size: @page_size,
   })
+
   live is_coordinator = await Server.account.is_coordinator()
 
   live query = Query {
@@ -81,7 +82,9 @@ view TableWithEmails(table: data_table.table<Link>) {
 
 view LinksTable(table: data_table.table<Link>, addresses: Emails) {
   <DataTable table={table} label="Links" empty="Nobody has logged a link yet.">
-    view cell(link, field) { <LinkCell link={link} field={field} addresses={addresses}/> }
+    view cell(link, field) {
+      <LinkCell link={link} field={field} addresses={addresses}/>
+    }
   </DataTable>
 }
 

@@ -269,7 +269,20 @@ pub fn State.has_left(self, user_id: Str, team_id: Str) -> Bool {
 }
 
 // The number of links that this rider has logged, and that are neither confirmed nor struck.
-pub fn State.waiting_count(self, user_id: Str) -> Int { @links.count_by(it => it.waiting, user_id) }
+pub fn State.waiting_count(self, user_id: Str) -> Int {
+  // The rules and the mutations both call this, so only this claim would notice a mistake in it.
+  spec counted = @links.rows_with(it => it.waiting, Text(user_id))
+  claim result == min(counted.size(), 1 << 50)
+  claim every id: Text {
+    counted.has(id)
+      == (@links.row(id) is some(link)
+        and link.logged.rider_id == user_id
+        and link.confirmed is none
+        and link.struck is none)
+  }
+
+  @links.count_by(it => it.waiting, user_id)
+}
 
 pub fn State.is_reported(self, link_id: Str) -> Bool { @tips.count_by(it => it.link, link_id) > 0 }
 

@@ -77,9 +77,7 @@ function largestCluster(pairs) {
   return Math.max(...[...clusters.values()].map(cluster => cluster.size));
 }
 
-async function addStops() {
-  const admin = newClient();
-  await admin("account/sign_in", { email: settings.ADMIN_EMAIL, password });
+async function addStops(admin) {
   for (let number = 1; number <= stopCount; number++) {
     const position = { latitude: (5600 + randomBelow(200)) / 1000, longitude: -randomBelow(300) / 1000 };
     await admin("stops/add", { details: { name: `Stop ${number}`, position } });
@@ -101,6 +99,19 @@ async function ride(teams) {
   }));
 }
 
+// Every rider reports ten of their own links, takes them back and logs them again.
+async function fillDesk(riders) {
+  const stopId = name => Number(name.split(" ")[1]);
+  for (const call of riders) {
+    const own = (await call("links/waiting")).filter(link => link.may_take_back);
+    for (const { id, from, to } of own.slice(0, 10)) {
+      await call("tips/send", { link_id: id, text: "x".repeat(300) });
+      await call("rides/take_back", { id });
+      await call("rides/log", { from: stopId(to), to: stopId(from), note: "" });
+    }
+  }
+}
+
 async function timed(call, name, args) {
   const start = performance.now();
   const result = await call(name, args);
@@ -110,10 +121,13 @@ async function timed(call, name, args) {
 
 try {
   await eventually(() => fetch(`${url}/healthz`).then(reply => reply.ok, () => false));
-  await addStops();
+  const admin = newClient();
+  await admin("account/sign_in", { email: settings.ADMIN_EMAIL, password });
+  await addStops(admin);
   const teams = [];
   for (let number = 0; number < teamCount; number++) teams.push(await newTeam(number));
   await ride(teams);
+  await fillDesk(teams.flatMap(team => team.riders));
 
   const { call, id, confirmed } = teams[0];
   const { standings } = await timed(call, "standings/overview");
@@ -126,6 +140,9 @@ try {
   assert.equal((await timed(call, "links/waiting")).length, linkCount / 5);
   const query = { search: "stop", filter: "", sort: "from", page: 1, page_size: 25 };
   assert.equal((await timed(call, "links/search", { query })).total, linkCount);
+  const tips = await timed(admin, "tips/list");
+  assert.equal(tips.filter(tip => tip.taken_back && tip.link).length, teamCount * teamSize * 10);
+  assert.equal((await timed(admin, "people/list")).filter(person => person.team).length, teamCount * teamSize);
 } finally {
   server.kill();
 }

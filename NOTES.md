@@ -1,7 +1,8 @@
 # Notes
 
 ## Open questions
-None.
+- **Should anything limit a person with several accounts?** Each account has its own 30 waiting links, so 21 accounts can still hold every pair of the 36 main stops. Disabling them frees nothing, and a coordinator strikes each link by itself.
+- **Is a team that's started again the same team?** We say no, even under the same name. If everyone leaves a team before it has any links, one of them can start it afresh, and the others can confirm its links, as a friend who never joined can.
 
 ## Rules that must always hold
 Who may see and do what:
@@ -58,7 +59,7 @@ Stops:
 - A link that's taken back no longer keeps its rider on their team.
 - A search for a link takes its words in any order, and ignores punctuation.
 - On Links and on the Desk, a coordinator sees the email address of whoever logged or confirmed each link. A link that was taken back is only shown on the Desk, with its reports. People shows each person's team. Searches and the spreadsheet leave addresses out.
-- A tip reports a link or asks for a missing stop. A rider can have ten waiting.
+- A tip reports a link or asks for a missing stop. A rider can have ten waiting. Striking a link clears the reports that were sent about that link.
 - When a link is taken back, its reports stay on the Desk, marked "Taken back", with its stops, team and rider as they were named at that moment. Each goes only when it's dismissed, and counts toward its sender's ten until then. It never keeps a stop from being deleted, a rider from leaving or a team from being removed.
 - Such a report also shows any link that stands between the same two stops, whichever team's it is, with its Strike button. A stop that's deleted and added again is a different stop.
 - Data from before commit 4507dee needs no migration. If it has two names that now count as the same, the server won't start on it.

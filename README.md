@@ -11,7 +11,7 @@ It needs Node 22.15 or later.
 2. On Stops, press "Load Accra's main stops", or add your own. The loaded positions and the map's shore are approximate.
 3. Coordinators don't compete, so create two more accounts, and start a team with each. `stet run` prints the codes that it would mail them.
 
-Admins give out roles on People, and can demote or disable each other. Coordinators can invite riders and disable them.
+Admins give out roles on People, and can demote or disable each other. Coordinators can invite riders and disable them. Links and the Desk show a coordinator the email address behind each ride, so they can tell whose account that is.
 
 ## What's proved, and what's tested
 `stet prove --thorough` checks the proofs, which take the store's own code on trust. They're about calls that return, so they don't rule out running out of time or memory. `stet test --thorough --scripts` runs the tests.
@@ -36,6 +36,7 @@ Proved of what the queries answer:
 - The standings list every team once, the best first, with its score and bonus from all the saved links. Its place is one more than the number of teams ahead of it. More stops always place higher, and the bonus settles a tie.
 - A team's screen is sent its row of the standings and its clusters, starting with the largest. Each other cluster's hint is a waiting link of theirs that joins it to the largest. Failing that it's the shortest link between the two, in a straight line, that's free to log, or else there really is none. In that case it says whether all of one cluster's stops are retired. It doesn't look for a way through other stops. With any link between the two, the score would be their sizes added up.
 - A link's preview always answers. It calls the link free exactly when logging it would succeed, and then gives the score now, the score with that link, and whether it merges two clusters. It only offers to confirm a link that the rider may confirm. That it always offers one is only tested.
+- A link that's shown to a coordinator says which accounts logged and confirmed it, and one that's shown to a rider doesn't. Finding those accounts' email addresses is only tested.
 - The standings, the queue of waiting links and the spreadsheet never meet a missing team, rider or stop.
 - No query's answer to a rider, or its refusal, depends on any tip, on the record of a reported link that was taken back, or on another team's join code. This covers the queries that are listed in src/privacy.stet, which today is all that a rider can read the store with. It doesn't cover mutations, the spreadsheet or timing.
 
@@ -46,8 +47,9 @@ Checked on every save, and not proved:
 
 Only tested:
 - All that the screens show. Nothing about the page is proved, and it's the page that adds up a hint's two sizes.
-- The counts of waiting links, the city map's lines, the top confirmers, the rosters, the search and the spreadsheet's cells. src/drawn_contest.tests plays drawn contests against a plain model, and compares the standings, the map, the confirmers, the hints and the previews after every step.
-- That no mutation gives away a join code or a tip, and that no route gives away an email address (src/access.tests). The compiler checks that only two functions in src/access.stet can read a saved code or a tip's text. Other code can still test a guess at a code, and find who sent a tip and about which link.
+- The counts of waiting links that are shown, the Desk's list, the city map's lines, the top confirmers, the rosters, the search and the spreadsheet's cells. src/drawn_contest.tests plays drawn contests against a plain model, and compares the standings, the map, the confirmers, the hints, the previews and the Desk after every step.
+- That no mutation gives away a join code, a tip or that a link was reported, and that no route gives away an email address (src/access.tests). The compiler checks that only two functions in src/access.stet can read a saved code or a tip's text. Other code can still test a guess at a code, find who sent a tip and about which link, and read the record of a link that was taken back.
+- That a refusal for too many waiting links comes after any other reason, and how each refusal is worded.
 - Accounts and roles, and what happens in races (src/races.tests), lost replies and crashes.
 - That a contest of 600 stops and 4,000 links is scored correctly by the built server (test/large_contest.mjs).
 

@@ -49,7 +49,7 @@ view TipRow(tip: Tip, addresses: Emails) {
       <small>"From {tip.sender}, " <RelativeTime at={tip.at} is_past={true}/></small>
       if tip.taken_back is not none and tip.link is some(link) {
         <div class="logged-again">
-          <small>"Logged again since"</small>
+          <small>"Now between these stops"</small>
           <StandingLink link={link} addresses={addresses}/>
 
           // The key closes its dialog if another link takes this one's place.

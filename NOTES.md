@@ -1,9 +1,5 @@
 # Notes
 
-## Open questions
-- **Should anything limit a person with several accounts?** Each account has its own 30 waiting links, so 21 accounts can still hold every pair of the 36 main stops. Disabling them frees nothing, and a coordinator strikes each link by itself.
-- **Is a team that's started again the same team?** We say no, even under the same name. If everyone leaves a team before it has any links, one of them can start it afresh, and the others can confirm its links, as a friend who never joined can.
-
 ## Rules that must always hold
 Who may see and do what:
 - A visitor sees only how the contest works, and can sign in or create an account.
@@ -30,6 +26,12 @@ Links:
 - Only its rider can take a link back, and only while it's waiting.
 - Nothing is logged, confirmed or taken back after the last day, or by a coordinator.
 
+Trips:
+- A trip saves exactly the ticked lines that its rider was shown, once, or else nothing, even in a race or after a lost reply. A Log never turns into a confirmation, and a Confirm never passes to a link that was logged in its place.
+- A trip does nothing that its rider couldn't do one link at a time. It logs only its legs, and confirms only links between two of its stops.
+- The score that a preview promises is the team's score once those links are confirmed, if nothing else changes.
+- A trip never keeps a stop from being deleted.
+
 Scores:
 - Only confirmed links connect stops, and only for the team that they belong to. A struck link connects nothing, and earns no bonus.
 - A team's score is the number of stops in its largest cluster. Each stop counts once, however many links reach it.
@@ -49,14 +51,25 @@ Stops:
 - A coordinator can still strike and restore links after the end, so the result can change.
 - A strike needs a reason, which everyone can read. A struck link can be restored unless its two stops have been logged again.
 - Each rider has their own 30 waiting links, and the Ride screen shows their count. At the limit they can still confirm. A log or a preview gives any other reason for refusing before this one.
+- A person with several accounts gets no further limit. Each account has its own 30, and disabling one frees none of its links.
 - A restored link, or a contest that was saved before the limit, can leave a rider with more than 30. They then log nothing until they're below 30.
 - A retired stop takes no new links. The links that it has still count, and can still be confirmed.
 - A stop has to be in or near Greater Accra: latitude 5.2 to 6.3, and longitude -0.8 to 0.8.
 - There are eight colors, given out in turn, so two teams can have the same one on the map.
 - Teams can still be started, joined and renamed after the end.
 - A team is removed when its last rider leaves. Its riders, or a coordinator, can rename it.
+- A team that's started again is a new team, even under the same name. Those who left the old one can confirm its links.
 - A rider is warned before they leave a team that they can never confirm its links, and no screen offers them one. Those who left before leavers were saved aren't known, and aren't barred. Saved confirmations stand.
 - A link that's taken back no longer keeps its rider on their team.
+- A trip is 2 to 20 different stops in riding order, which may be retired. Its note goes on every link that it logs, and those are ordinary links.
+- A trip's preview has a line for each leg: Confirm if the rider may confirm the link there, Log if they may log it, and otherwise Skip, with the reason that one link's preview gives. Earlier Log lines that are ticked count toward their 30. Then come Confirm lines, oldest first, for the other links that they may confirm between two of its stops.
+- It gives a bonus point for each ticked Confirm, the score now, and the score if just the ticked Log lines were confirmed.
+- Log and Confirm lines start ticked, except for a Log whose two stops have a struck link. That says "Struck before: " and the reason of the strike that was made last. So do one link's preview and a merge hint, when they offer those stops to log.
+- What a rider unticks stays unticked for those two stops, even if the trip is reversed, or the line changes between Log and Confirm.
+- Saving a trip asks once about all its ticked Confirm lines, by name. It's refused if nothing is ticked, or if a ticked line can no longer be done, and the form then stays as it was. No other change stops it, not even a new strike between a Log line's stops.
+- If a stop is deleted while it's in the form, it stays there, and its legs are skipped.
+- In "For you to confirm", a link that a trip logged offers "Ride this trip". That puts all of the trip's stops in the form, in place of any that were there, and leaves out those that have been deleted. Links that were logged singly, or before there were trips, have none.
+- A team's map draws every cluster, but only the first six have cards and dotted lines until "Show all" is pressed. No map opens with its zoom buttons over a stop.
 - A search for a link takes its words in any order, and ignores punctuation.
 - On Links and on the Desk, a coordinator sees the email address of whoever logged or confirmed each link. A link that was taken back is only shown on the Desk, with its reports. People shows each person's team. Searches and the spreadsheet leave addresses out.
 - A tip reports a link or asks for a missing stop. A rider can have ten waiting. Striking a link clears the reports that were sent about that link.

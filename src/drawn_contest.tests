@@ -320,7 +320,7 @@ fn Game.check_preview(self, rider: Int, from: Int, to: Int) {
   offered =
     @model.links.first_where(link => link.joins(from, to) and @model.may_confirm(rider, link))
   match @riders[rider].send(Server.rides.outlook(id_of(from), id_of(to))) {
-    :free(gain) => {
+    :free(gain, _) => {
       later = @model.with_link(team, from, to)
       expect is_free
         and gain == Gain {

@@ -15,8 +15,9 @@ pub type Bridge =
   | roundabout     // Every direct link is another team's, or ends at a retired stop.
   | all_retired    // Every stop in one of the two clusters is retired.
 
-// `stops` are ids. `bridge` is none for the largest cluster.
-pub data Cluster { stops: List<Int>, bridge: Bridge? }
+// `stops` are ids. `bridge` is none for the largest cluster. `struck_before` warns of a strike
+// between the two stops that the bridge says to ride.
+pub data Cluster { stops: List<Int>, bridge: Bridge?, struck_before: Text? }
 
 // `clusters` has the largest first.
 pub data Network {
@@ -82,10 +83,15 @@ export query of_team(_user: User, db: State, id: Text) -> Network {
     invariant found.size == i and every j in 0..i { found[j].stops == groups[j] }
 
     bridge: Bridge? = if i == 0 { none } else { best_bridge(db, waiting, groups[0], stops) }
-    found.push(Cluster { stops, bridge })
+    found.push(Cluster { stops, bridge, struck_before: warning_for(db, bridge) })
   }
 
   Network { standing, clusters: found, confirmed, waiting }
+}
+
+fn warning_for(db: State, bridge: Bridge?) -> Text? {
+  :to_ride(edge) = try bridge else return none
+  db.struck_before(edge.from, edge.to)
 }
 
 fn waiting_edges(all_links: [Link], team_id: Str) -> List<Edge> {

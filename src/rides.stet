@@ -19,7 +19,7 @@ export query refusal(user: User, now: Now, db: State) -> Text? {
 
 // What would come of logging a link.
 pub type Outlook =
-  | free(Gain)
+  | free(gain: Gain, struck_before: Text?)
   | confirmable(links.Link)  // Another team logged it first, and it's waiting.
   | refused(Text)
 
@@ -30,16 +30,17 @@ export query outlook(user: User, now: Now, db: State, from: Int, to: Int) -> Out
   claim if db.is_valid() { succeeds }
 
   // It says "free" just when `log` would succeed, and "confirmable" only if `confirm` would.
-  claim if succeeds { (result is :free(_)) == may_log(db, user, now, from, to) }
+  claim if succeeds { (result is :free(_, _)) == may_log(db, user, now, from, to) }
   claim if succeeds and result is :confirmable(offered) {
     db.links.row(offered.id) is some(saved)
       and records.pair_key(saved.from, saved.to) == records.pair_key(from, to)
       and access.confirm_refusal(db, user, now, saved) is none
   }
 
-  claim if succeeds and result is :free(shown) {
+  claim if succeeds and result is :free(shown, warning) {
     db.team_of(user.id) is some(team_id)
       and shown == gain(scoring.edges_of(db.links.all().values(), team_id), Edge { from, to })
+      and warning == db.struck_before(from, to)
   }
 
   if db.link_between(from, to) is some((id, link))
@@ -50,7 +51,8 @@ export query outlook(user: User, now: Now, db: State, from: Int, to: Int) -> Out
   ride = access.ride(db, user, now) catch e { return :refused(e.message) }
   check_is_free(db, user, now, from, to) catch e { return :refused(e.message) }
   check_has_room(db, user) catch e { return :refused(e.message) }
-  :free(gain(scoring.edges_of(db.links.all().values(), ride.team_id), Edge { from, to }))
+  edges = scoring.edges_of(db.links.all().values(), ride.team_id)
+  :free(gain(edges, Edge { from, to }), db.struck_before(from, to))
 }
 
 fn gain(edges: List<Edge>, added: Edge) -> Gain {

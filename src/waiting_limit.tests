@@ -31,7 +31,7 @@ test "a rider with 30 links waiting can't log another, and their teammate can" {
     _ = log_thirty(ama)
     expect preview(ama, "Circle", "Osu") == :refused(too_many)
     expect log_ride(ama, "Circle", "Osu") fails e and e.message == too_many
-    expect preview(kofi, "Circle", "Osu") is :free(_)
+    expect preview(kofi, "Circle", "Osu") is :free(_, _)
     _ = log_ride(kofi, "Circle", "Osu")
   })
 }

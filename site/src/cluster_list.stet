@@ -4,6 +4,7 @@ import locale
 import ../../share/position { kilometers_between }
 import ../../src/networks { Bridge, Cluster }
 import ./city_map { Dot, Line, color_class }
+import ./link_parts { StrikeWarning }
 
 // Only the largest cluster has the first color, however many there are.
 pub fn color_of(number: Int) -> Int {
@@ -33,6 +34,7 @@ pub view ClusterList(clusters: List<Cluster>, dots: Map<Int, Dot>, may_ride: Boo
         if cluster.bridge is some(bridge) {
           <MergeHint
             bridge={bridge}
+            struck_before={cluster.struck_before}
             merged={@score + cluster.stops.size}
             dots={dots}
             may_ride={may_ride}
@@ -49,7 +51,7 @@ fn stop_names(cluster: Cluster, dots: Map<Int, Dot>) -> Text {
   names.join(", ")
 }
 
-view MergeHint(bridge: Bridge, merged: Int, dots: Map<Int, Dot>, may_ride: Bool) {
+view MergeHint(bridge: Bridge, struck_before: Text?, merged: Int, dots: Map<Int, Dot>, may_ride: Bool) {
   <div class="hint">
     <p>"Joining it to cluster 1 would merge them into " <b>"{merged} stops"</b> "."</p>
     match bridge {
@@ -59,7 +61,7 @@ view MergeHint(bridge: Bridge, merged: Int, dots: Map<Int, Dot>, may_ride: Bool)
       }
       :to_ride(edge) => {
         line = city_map.line_between(dots, edge.from, edge.to, :suggested) else return
-        <ShortestGap line={line} may_ride={may_ride}/>
+        <ShortestGap line={line} struck_before={struck_before} may_ride={may_ride}/>
       }
       :roundabout => <p>"No direct link can be claimed, so look for a way through another stop."</p>
       :all_retired => <p>
@@ -69,12 +71,13 @@ view MergeHint(bridge: Bridge, merged: Int, dots: Map<Int, Dot>, may_ride: Bool)
   </div>
 }
 
-view ShortestGap(line: Line, may_ride: Bool) {
+view ShortestGap(line: Line, struck_before: Text?, may_ride: Bool) {
   live length = kilometers_between(line.from.position, line.to.position)
 
   <p>
     "The nearest unclaimed link is {line.from.name} – {line.to.name}, {@length.to_fixed(1)} km."
   </p>
+  <StrikeWarning reason={struck_before}/>
   if may_ride {
     <a href="/ride?from={line.from.id}&to={line.to.id}">"Log {line.from.name} – {line.to.name}"</a>
   }

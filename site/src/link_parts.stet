@@ -34,6 +34,11 @@ pub view LinkNote(link: Link) {
   if link.strike_reason is some(reason) { <small class="note danger">"Struck: {reason}"</small> }
 }
 
+// For two stops that are free to log.
+pub view StrikeWarning(reason: Text?) {
+  if reason is some(why) { <small class="note danger">"Struck before: {why}"</small> }
+}
+
 pub view StatusBadge(status: Status) {
   match status {
     :waiting => <span class="badge warning">"Waiting"</span>

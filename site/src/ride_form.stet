@@ -7,7 +7,7 @@ import ../../src/links { Link }
 import ../../src/rides { Gain }
 import ../../src/stops { Stop }
 import ./layout { Field }
-import ./link_parts
+import ./link_parts { StrikeWarning }
 
 pub view RideForm(all_stops: List<Stop>, first_from: Int?, first_to: Int?) {
   var from_name = name_of(all_stops, first_from)
@@ -62,7 +62,10 @@ view OutlookNote(from: Int, to: Int, on.confirm: Link) {
   <div role="status" class="outlook">
     match @outlook {
       none => {}
-      some(:free(gain)) => <p class="alert success">{describe(gain)}</p>
+      some(:free(gain, struck_before)) => {
+        <p class="alert success">{describe(gain)}</p>
+        <StrikeWarning reason={struck_before}/>
+      }
       some(:refused(reason)) => <p class="alert warning">{reason}</p>
       some(:confirmable(link)) => {
         <p class="alert warning">

@@ -1,5 +1,5 @@
 import test_tabs { BrowserTab, css }
-import server/scenarios
+import server/scenarios { TestClient }
 import ./account { signed_in }
 import ./main { play }
 import ./rides { log_ride, two_rivals }
@@ -110,5 +110,47 @@ test "a rival's screen has that team's own figures" with test_tabs {
     tab = cast.ama.open_tab("/teams/{team_id(cast.kofi)}")
     expect tab.texts(css(".stats dd")) == ["3 stops", "No. 2", "1", "7"]
     expect tab.texts(css(".cluster p")) == ["Circle, Kaneshie, Odorkor"]
+  })
+}
+
+// Gives the rider's team this many clusters of two stops, none of them at Circle, Nima or Osu.
+pub fn map_pairs(rider: TestClient, rival: TestClient, count: Int) {
+  others = rider.send(Server.stops.list())
+    .filter(stop => stop.name != "Circle" and stop.name != "Nima" and stop.name != "Osu")
+  for i in 0..count {
+    map_route(rider, rival, [others[2 * i].name, others[2 * i + 1].name])
+  }
+}
+
+// The numbers of confirmed links, stops in a cluster, cards and dotted lines.
+fn count_drawn(tab: BrowserTab) -> List<Int> {
+  parts: [Str] = [
+    ".map line.confirmed",
+    ".map circle:not(.faint)",
+    ".cluster",
+    ".map line.suggested",
+  ]
+  parts.map(part => tab.count(css(part)))
+}
+
+test "every cluster is drawn, but only six have cards and hints until all are asked for"
+    with test_tabs {
+  play(() => {
+    (ama, kofi) = two_rivals()
+    map_pairs(ama, kofi, 8)
+    tab = ama.open_tab("/teams/{team_id(ama)}")
+    expect count_drawn(tab) == [8, 16, 6, 5] and tab.texts(css(".stats dd"))[2] == "8"
+    expect tab.is_visible("These are 6 of 8 clusters.")
+    tab.click("Show all clusters")
+    expect count_drawn(tab) == [8, 16, 8, 7] and not tab.is_visible("Show all clusters")
+  })
+}
+
+test "six clusters are all shown at once" with test_tabs {
+  play(() => {
+    (ama, kofi) = two_rivals()
+    map_pairs(ama, kofi, 6)
+    tab = ama.open_tab("/teams/{team_id(ama)}")
+    expect count_drawn(tab) == [6, 12, 6, 5] and not tab.is_visible("Show all clusters")
   })
 }

@@ -291,10 +291,12 @@ pub fn State.link_between(self, a: Int, b: Int) -> (Text, Link)? {
   @links.find(it => it.pair, records.pair_key(a, b))
 }
 
-// Why a link between these stops was last struck, or none if they have no struck link. A link can be
-// restored and struck again, so the latest strike needn't be the latest link's.
+// Why a link between these stops was last struck, or none if they have no struck link. A link can
+// be restored and struck again, so the latest strike needn't be the latest link's.
 pub fn State.struck_before(self, a: Int, b: Int) -> Text? {
-  strikes = @links.all_with_key(it => it.stop, a).values()
+  strikes = @links
+    .all_with_key(it => it.stop, a)
+    .values()
     .filter(link => records.pair_key(link.from, link.to) == records.pair_key(a, b))
     .filter_map(link => link.struck)
   strikes.reversed().max_by(strike => strike.at)?.reason

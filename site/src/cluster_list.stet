@@ -51,7 +51,13 @@ fn stop_names(cluster: Cluster, dots: Map<Int, Dot>) -> Text {
   names.join(", ")
 }
 
-view MergeHint(bridge: Bridge, struck_before: Text?, merged: Int, dots: Map<Int, Dot>, may_ride: Bool) {
+view MergeHint(
+  bridge: Bridge,
+  struck_before: Text?,
+  merged: Int,
+  dots: Map<Int, Dot>,
+  may_ride: Bool,
+) {
   <div class="hint">
     <p>"Joining it to cluster 1 would merge them into " <b>"{merged} stops"</b> "."</p>
     match bridge {

@@ -1,5 +1,5 @@
 // A team's network, drawn as its separate clusters, and its riders.
-import ../../src/networks { Network }
+import ../../src/networks { Cluster, Network }
 import ../../src/rides
 import ../../src/standings { Standing }
 import ../../src/stops { Stop }
@@ -9,6 +9,9 @@ import ./cluster_list { ClusterList }
 import ./layout { Shell }
 import ./team_roster { MembershipCard, RenameButton, Riders }
 
+// Every cluster is drawn, but the dotted lines of any more than this would bury the map.
+const most_hinted = 6
+
 view TeamScreen(id: Text) at "/teams/{id}" in Shell {
   live roster = await Server.teams.roster(id)
   live membership = await Server.teams.membership(id)
@@ -16,6 +19,14 @@ view TeamScreen(id: Text) at "/teams/{id}" in Shell {
   live all_stops = await Server.stops.list()
   live ride_refusal = await Server.rides.refusal()
   live dots = dots_for(@network, @all_stops)
+  var shows_all = false
+  live hinted_count = if @shows_all {
+    @network.clusters.size
+  } else {
+    min(@network.clusters.size, most_hinted)
+  }
+
+  live hinted: List<Cluster> = @network.clusters[..@hinted_count]
 
   <title>{@roster.team.name}</title>
   <header class="compact">
@@ -24,13 +35,22 @@ view TeamScreen(id: Text) at "/teams/{id}" in Shell {
   </header>
   <Figures standing={@network.standing} cluster_count={@network.clusters.size}/>
   <div class="beside">
-    <NetworkMap network={@network} dots={@dots}/>
+    <NetworkMap network={@network} hinted={@hinted} dots={@dots}/>
     <div class="stack side-column">
       <ClusterList
-        clusters={@network.clusters}
+        clusters={@hinted}
         dots={@dots}
         may_ride={@membership is not none and @ride_refusal is none}
       />
+      if @hinted_count < @network.clusters.size {
+        <div class="row">
+          <span class="muted">
+            "These are {@hinted_count} of {@network.clusters.size} clusters."
+          </span>
+          // The map has a "Show all" button too, which zooms out.
+          <button aria-label="Show all clusters" on.click={@shows_all = true}>"Show all"</button>
+        </div>
+      }
       if @membership is some(membership) {
         <MembershipCard team={@roster.team} membership={membership}/>
       }
@@ -60,9 +80,9 @@ fn dots_for(network: Network, all_stops: [Stop]) -> Map<Int, Dot> {
   dots
 }
 
-fn lines_for(network: Network, dots: Map<Int, Dot>) -> List<Line> {
+fn lines_for(network: Network, hinted: [Cluster], dots: Map<Int, Dot>) -> List<Line> {
   waiting = network.waiting.filter_map(it => city_map.line_between(dots, it.from, it.to, :waiting))
-  suggested = network.clusters.filter_map(cluster => {
+  suggested = hinted.filter_map(cluster => {
     :to_ride(edge) = try cluster.bridge else return none
     city_map.line_between(dots, edge.from, edge.to, :suggested)
   })
@@ -74,8 +94,8 @@ fn lines_for(network: Network, dots: Map<Int, Dot>) -> List<Line> {
   waiting + suggested + confirmed
 }
 
-view NetworkMap(network: Network, dots: Map<Int, Dot>) {
-  live lines = lines_for(network, dots)
+view NetworkMap(network: Network, hinted: List<Cluster>, dots: Map<Int, Dot>) {
+  live lines = lines_for(network, hinted, dots)
 
   <div class="stack network">
     <CityMap

@@ -54,6 +54,15 @@ dialog { text-align: start; white-space: normal }
 /* ## Maps */
 :root { --land: light-dark(#faf5e8, #20211c); --sea: light-dark(#cde6ee, #16303a) }
 .map { border: 1px solid var(--border); border-radius: var(--radius); overflow: hidden }
+
+/* The buttons go under the picture, since any part of it may have a stop. */
+.map > .zoomable-buttons {
+  position: static;
+  display: flex;
+  justify-content: end;
+  padding: 0.25rem;
+  border-top: 1px solid var(--border);
+}
 .legend {
   display: flex;
   flex-wrap: wrap;

@@ -154,3 +154,19 @@ test "six clusters are all shown at once" with test_tabs {
     expect count_drawn(tab) == [6, 12, 6, 5] and not tab.is_visible("Show all clusters")
   })
 }
+
+test "the zoom buttons cover no part of a map, and so no stop" with test_tabs {
+  play(() => {
+    tab = contest_under_way().ama.open_tab("/")
+    for screen in ["My team", "Standings", "Stops"] {
+      tab.click(screen)
+      for width in [320, 390, 1280] {
+        tab.resize(width, 800)
+        (buttons, map) =
+          (tab.bounding_boxes(css(".map button")), css(".map svg[role=presentation]"))
+        expect buttons.size == 3 and not buttons.any(it => it.overlaps(tab.bounding_box(map)))
+        expect buttons.all(it => it.overlaps(tab.bounding_box(css(".map"))))
+      }
+    }
+  })
+}

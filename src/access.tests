@@ -29,6 +29,7 @@ test "each route keeps users apart" with scenarios {
     :shared("/_calls/stops/list"),
     :shared("/_calls/teams/roster"),
     :shared("/_calls/teams/join"),  // A code works for whoever has it.
+    :shared("/_calls/trips/preview"),
     :shared_input("/_calls/tips/send", "link_id"),
   ])
 }

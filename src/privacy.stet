@@ -13,6 +13,7 @@ import ./standings
 import ./state { State }
 import ./stops
 import ./teams
+import ./trips
 
 // Every query that reads the store and doesn't take `Staff`. Add a case for each new one.
 pub type Query =
@@ -28,6 +29,7 @@ pub type Query =
   | my_team
   | roster(team_id: Text)
   | membership(team_id: Text)
+  | trip(stops: List<Int>, choices: List<trips.Choice>)
 
 // A team's code makes no difference to what's shown to anyone who isn't on that team.
 pub fn code_stays_hidden(
@@ -92,6 +94,7 @@ fn look_alike(a: State, b: State, user: User, now: Now, query: Query) -> ProofOn
     :my_team => agree(a, b, db => teams.mine(user, db))
     :roster(id) => agree(a, b, db => teams.roster(user, db, id))
     :membership(id) => agree(a, b, db => teams.membership(user, db, id))
+    :trip(ids, choices) => agree(a, b, db => trips.preview(user, now, db, ids, choices))
   }
 }
 

@@ -48,11 +48,25 @@ export query outlook(user: User, now: Now, db: State, from: Int, to: Int) -> Out
     return :confirmable(links.shown(db, user, now, id, link))
   }
 
-  ride = access.ride(db, user, now) catch e { return :refused(e.message) }
-  check_is_free(db, user, now, from, to) catch e { return :refused(e.message) }
-  check_has_room(db, user) catch e { return :refused(e.message) }
-  edges = scoring.edges_of(db.links.all().values(), ride.team_id)
+  if log_refusal(db, user, now, from, to) is some(reason) { return :refused(reason) }
+  edges = scoring.edges_of(db.links.all().values(), access.ride(db, user, now).team_id)
   :free(gain(edges, Edge { from, to }), db.struck_before(from, to))
+}
+
+// Says why the user couldn't log this link after logging `earlier` others, or is none if they
+// could.
+pub fn log_refusal(
+  db: State,
+  user: User,
+  now: Moment,
+  from: Int,
+  to: Int,
+  earlier: Int = 0,
+) -> Text? {
+  if access.ride_refusal(db, user, now) is some(reason) { return reason }
+  check_is_free(db, user, now, from, to) catch e { return e.message }
+  check_has_room(db, user, earlier) catch e { return e.message }
+  none
 }
 
 fn gain(edges: List<Edge>, added: Edge) -> Gain {
@@ -113,8 +127,8 @@ spec fn may_log(db: State, user: User, now: Moment, from: Int, to: Int) -> Bool 
 }
 
 // This is checked last, since making room wouldn't help with any other refusal.
-fn check_has_room(db: State, user: User) {
-  if db.waiting_count(user.id) >= most_links_waiting {
+fn check_has_room(db: State, user: User, earlier: Int = 0) {
+  if db.waiting_count(user.id) + earlier >= most_links_waiting {
     fail calls.invalid(
       "You have too many links waiting. Wait for a rival to confirm one, or take one back."
     )

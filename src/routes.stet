@@ -16,6 +16,7 @@ import ./stops
 import ./strikes
 import ./teams
 import ./tips
+import ./trips
 
 // To keep one user from filling the server, add `calls_per_tenant` (`stet doc OVERLOAD`).
 pub fn config() -> http.Config {
@@ -40,6 +41,7 @@ pub fn add(edit router: backend.Router) {
   strikes.add_routes(edit router)
   teams.add_routes(edit router)
   tips.add_routes(edit router)
+  trips.add_routes(edit router)
   backend.add_sign_out(edit router, database)
   router.background(() => account_mail.send_codes(database))
   router.background(() => account_mail.send_links(database))

@@ -13,7 +13,7 @@ import ./links
 
 with scenarios
 
-const too_many =
+pub const too_many =
   "You have too many links waiting. Wait for a rival to confirm one, or take one back."
 
 // Logs links from 37 Station, which is the first stop, to each of the next 30. Returns their ids.

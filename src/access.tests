@@ -3,6 +3,7 @@ import server/access_test { Customer }
 import server/scenarios { TestClient, anonymous }
 import server/two_worlds
 import ./account { joined, signed_in }
+import ./clusters { Edge }
 import ./main { play }
 import ./people { invited }
 import ./rides { log_ride }
@@ -10,6 +11,7 @@ import ./stops { details, stop_named }
 import ./strikes { striking }
 import ./teams { code_of, founder, team_id }
 import ./tips
+import ./trips { Plan }
 
 // This fails if a user can see or change what's another's, or use what's only for staff. It finds
 // each export by itself. What the whole contest is meant to see is listed as shared.
@@ -29,7 +31,7 @@ test "each route keeps users apart" with scenarios {
     :shared("/_calls/stops/list"),
     :shared("/_calls/teams/roster"),
     :shared("/_calls/teams/join"),  // A code works for whoever has it.
-    :shared("/_calls/trips/preview"),
+    :shared("/_calls/trips/*"),
     :shared_input("/_calls/tips/send", "link_id"),
   ])
 }
@@ -118,7 +120,8 @@ test "only a team's riders can tell what its code is, and not even an admin" wit
 data Targets { team_id: Text, link_id: Text, unused_stop: stops.Stop, code: Text }
 
 fn targets_of(rider: TestClient, host: TestClient) -> Targets {
-  signed_in("admin").send(Server.stops.add(details("Tudu")))
+  admin = signed_in("admin")
+  for name in ["Tudu", "Dome"] { admin.send(Server.stops.add(details(name))) }
   Targets {
     team_id: team_id(rider),
     link_id: log_ride(rider, "Nima", "Osu"),
@@ -138,6 +141,9 @@ fn try_writes(outsider: TestClient, targets: Targets) {
   _ = outsider.post_call(Server.teams.join(code))
   _ = outsider.post_call(Server.rides.log(1, 3, ""))
   _ = outsider.post_call(Server.rides.confirm(link))
+  _ = outsider.post_call(Server.trips.save([1, 2, 3], Plan { logs: [], confirms: [link] }, ""))
+  to_dome = Plan { logs: [Edge { from: 3, to: 5 }], confirms: [] }
+  _ = outsider.post_call(Server.trips.save([1, 2, 3, 5], to_dome, ""))
   _ = outsider.post_call(Server.rides.take_back(link))
   _ = outsider.post_call(Server.tips.send(link, "It's doubtful"))
   _ = outsider.post_call(striking(link, :confirmed))

@@ -85,7 +85,8 @@ pub type Reason = Text
 
 pub data Strike { coordinator_id: Text, reason: Reason, at: Moment }
 
-// `from` and `to` are stops, in the direction that the link was first ridden.
+// `from` and `to` are stops, in the direction that the link was first ridden. If a trip logged it,
+// `trip` has all of that trip's stops, in order. The others may have been deleted since.
 pub data Link {
   from: Int,
   to: Int,
@@ -93,6 +94,7 @@ pub data Link {
   logged: Ride,
   confirmed: Ride? = none,
   struck: Strike? = none,
+  trip: List<Int> = [],
 }
   where from != to
     and confirmed?.team_id != logged.team_id

@@ -108,15 +108,30 @@ export mutation log(
       and (link.from, link.to, link.note) == (from, to, note)
       and link.confirmed is none
       and link.struck is none
+      and link.trip.is_empty()
   }
 
   claim if succeeds { db.links.differs_only_at((old db).links, result) }
 
+  add_link(user, now, edit db, edit tx, from, to, note, [])
+}
+
+// Every link is logged by this, whether singly or as a leg of a trip.
+pub fn add_link(
+  user: User,
+  now: Moment,
+  edit db: State,
+  edit tx: Tx,
+  from: Int,
+  to: Int,
+  note: Note,
+  trip: [Int],
+) -> Text {
   ride = access.ride(db, user, now)
   check_is_free(db, user, now, from, to)
   check_has_room(db, user)
   id = tx.new_id()
-  db.links.insert(id, Link { from, to, note, logged: ride })
+  db.links.insert(id, Link { from, to, note, logged: ride, trip })
   id
 }
 

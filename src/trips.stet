@@ -1,6 +1,6 @@
 // A ride past several stops, whose links are logged and confirmed all at once.
 import calls
-import server/backend { Now, User }
+import server/backend { Now, Tx, User }
 import ./access
 import ./clusters { Edge }
 import ./records { Link, pair_key }
@@ -100,3 +100,40 @@ fn plan_of(lines: [Line]) -> Plan {
 
 fn have_same_stops(a: Edge, b: Edge) -> Bool { pair_key(a.from, a.to) == pair_key(b.from, b.to) }
 fn is_along(stops: [Int], link: Link) -> Bool { stops.has(link.from) and stops.has(link.to) }
+
+// ## Saving
+
+// Does all of a plan that the preview gave, a link at a time. If any of it fails, nothing is saved.
+// The plan isn't worked out again, so a change to a line that isn't in it makes no difference.
+export mutation save(
+  user: User,
+  now: Now,
+  edit db: State,
+  edit tx: Tx,
+  stops: List<Int>,
+  plan: Plan,
+  note: rides.Note,
+) {
+  _ = access.ride(db, user, now)
+  legs = legs_of(stops)
+  if plan.logs.is_empty() and plan.confirms.is_empty() {
+    fail calls.invalid("There's nothing to log or confirm.")
+  }
+
+  for id in plan.confirms {
+    link = db.links.get(id) else fail changed()
+    if not is_along(stops, link) { fail changed() }
+    rides.confirm(user, now, edit db, id) catch _ { fail changed() }
+  }
+
+  // An id that isn't a stop's now could be given to one later.
+  trip = stops.filter(id => db.stops.has(id))
+  for leg in plan.logs {
+    if not legs.has(leg) { fail changed() }
+    _ = rides.add_link(user, now, edit db, edit tx, leg.from, leg.to, note, trip) catch _ {
+      fail changed()
+    }
+  }
+}
+
+fn changed() -> calls.CallError { calls.invalid("This trip has changed. Check it again.") }

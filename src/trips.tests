@@ -1,12 +1,16 @@
-import server/scenarios { TestClient }
+import calls { Seen }
+import server/scenarios { TestClient, kill, start }
 import ./account { joined, signed_in }
+import ./links
 import ./main { play }
 import ./rides { log_ride, two_stars_and_a_lion }
 import ./standings { map_route }
 import ./stops { stop_named }
+import ./strikes { striking }
 import ./struck_before { parted_by_a_strike }
 import ./teams { team_id }
 import ./waiting_limit { too_many }
+import ./tips
 
 with scenarios
 
@@ -28,6 +32,10 @@ fn choice(rider: TestClient, from: Str, to: Str, is_ticked: Bool) -> Choice {
 
 fn preview_of(rider: TestClient, names: [Str], choices: [Choice] = []) -> Preview {
   rider.send(Server.trips.preview(ids_of(rider, names), choices))
+}
+
+pub fn waiting_names(client: TestClient) -> List<Text> {
+  client.send(Server.links.waiting()).map(link => "{link.from} – {link.to}")
 }
 
 fn offers(shown: Preview) -> List<Text> {
@@ -116,9 +124,12 @@ test "a trip offers no link of an old team, and logs none at a retired stop" {
   })
 }
 
-// The trip is refused with this message.
+// Both the preview and the save are refused with this message.
 fn expect_refused(client: TestClient, stop_ids: List<Int>, message: Str) {
   expect client.send(Server.trips.preview(stop_ids, [])) fails e and e.message == message
+  plan = Plan { logs: [Edge { from: stop_ids.first() else 1, to: 2 }], confirms: [] }
+  expect client.send(Server.trips.save(stop_ids, plan, "")) fails e and e.message == message
+  expect waiting_names(client).is_empty()
 }
 
 fn first_stops(count: Int) -> List<Int> { List.filled_by(count, i => i + 1) }
@@ -138,5 +149,103 @@ test "a trip has 2 to 20 different stops, and a rider who can ride" {
     expect_refused(ama, [1, 1], "A trip can't have a stop twice.")
     expect_refused(signed_in("admin"), [1, 2], "Coordinators don't compete.")
     expect_refused(joined("yaw"), [1, 2], "Join a team first.")
+  })
+}
+
+// ## Saving
+
+pub const has_changed = "This trip has changed. Check it again."
+
+// The call that saves a trip as it's previewed now.
+pub fn saving(rider: TestClient, names: [Str], choices: [Choice] = []) -> calls.ExportCall<()> {
+  Server.trips.save(ids_of(rider, names), preview_of(rider, names, choices).plan, "")
+}
+
+test "a save that's been altered to do more than its trip could saves nothing" {
+  play(() => {
+    (kofi, old_teams) = kofi_of_the_comets()
+    elsewhere = log_ride(signed_in("esi"), "Osu", "Tudu")
+    (stop_ids, before) = (ids_of(kofi, to_teshie), waiting_names(kofi))
+    Plan { logs, confirms } = preview_of(kofi, to_teshie).plan
+    for altered in [
+      Plan { logs, confirms: confirms + [old_teams] },
+      Plan { logs, confirms: confirms + [elsewhere] },
+      Plan { logs, confirms: confirms + confirms },
+      Plan { logs: logs + [edge_named(kofi, "Circle", "Teshie")], confirms },
+      Plan { logs: logs + [edge_named(kofi, "La", "Teshie")], confirms },
+      Plan { logs: logs + logs, confirms },
+    ] {
+      expect kofi.send(Server.trips.save(stop_ids, altered, "")) fails e
+        and e.message == has_changed
+      expect waiting_names(kofi) == before
+    }
+
+    kofi.send(saving(kofi, to_teshie))
+    expect waiting_names(kofi) == ["Circle – Nima", "Circle – Osu", "Osu – Tudu", "Nima – Osu"]
+  })
+}
+
+test "a trip saves nothing if any of its ticked lines can no longer be done" {
+  play(() => {
+    ((ama, kofi, esi), admin) = (two_stars_and_a_lion(), signed_in("admin"))
+    log_elsewhere(ama, 28)
+    esis = log_ride(esi, "Circle", "Nima")
+    (call, madina) = (saving(ama, ["Circle", "Nima", "Legon", "Madina"]), stop_named(ama, "Madina"))
+    match each(0..7) {
+      0 => kofi.send(Server.rides.confirm(esis))
+      1 => esi.send(Server.rides.take_back(esis))
+      2 => admin.send(striking(esis))
+      3 => _ = log_ride(kofi, "Madina", "Legon")
+      4 => _ = log_ride(ama, "Circle", "Osu")  // This leaves her room for just one of the two.
+      5 => admin.send(Server.stops.set_retired(madina.id, true))
+      else => admin.send(Server.stops.delete(Seen.of(madina)))
+    }
+
+    before = waiting_names(ama)
+    expect ama.send(call) fails e and e.message == has_changed
+    expect waiting_names(ama) == before
+  })
+}
+
+test "a change to a skipped or unticked line doesn't stop a save, or add to it" {
+  play(() => {
+    ((ama, kofi, esi), admin) = (two_stars_and_a_lion(), signed_in("admin"))
+    skipped = log_ride(kofi, "Circle", "Nima")
+    call = saving(ama, ["Circle", "Nima", "Osu", "La"], [choice(ama, "Osu", "La", false)])
+    kofi.send(Server.rides.take_back(skipped))
+    admin.send(Server.stops.delete(Seen.of(stop_named(ama, "La"))))
+    _ = log_ride(esi, "Circle", "Osu")
+    ama.send(call)
+    expect waiting_names(ama) == ["Circle – Osu", "Nima – Osu"]
+  })
+}
+
+test "a trip's links are confirmed, reported, struck and taken back singly" {
+  play(() => {
+    ((ama, _, esi), admin) = (two_stars_and_a_lion(), signed_in("admin"))
+    ama.send(saving(ama, to_teshie))
+    ids = ama.send(Server.links.waiting()).map(link => copy link.id)
+    esi.send(Server.rides.confirm(ids[0]))
+    admin.send(striking(ids[1]))
+    ama.send(Server.rides.take_back(ids[2]))
+    esi.send(Server.tips.send(ids[3], "Doubtful"))
+    expect waiting_names(ama) == ["La – Teshie"]
+    expect admin.send(Server.tips.list()).map(tip => tip.link?.id else "") == [ids[3]]
+  })
+}
+
+test "a trip is saved whole and once, even if the server crashes or its disk fails" {
+  play(() => {
+    (ama, _, esi) = two_stars_and_a_lion()
+    _ = log_ride(esi, "Nima", "Osu")
+    (call, same_call) = (saving(ama, to_teshie), ama.with_header("idempotency-key", "k1"))
+    saved: List<Text> = ["Circle – Nima", "Osu – La", "La – Teshie"]
+    _ = simulate(() => same_call.post_call(call))
+    expect [saved, ["Nima – Osu"]].has(waiting_names(esi))
+    same_call.send(call)
+    expect ama.send(call) fails e and e.message == has_changed
+    kill()
+    start([])
+    expect waiting_names(esi) == saved
   })
 }

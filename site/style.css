@@ -148,3 +148,18 @@ dialog { text-align: start; white-space: normal }
 
 /* It has a line to itself, so that it's never cut short, or read as part of a name. */
 .email { display: block; font: 0.8rem/1.4 ui-monospace, monospace; color: var(--muted-foreground); white-space: normal; overflow-wrap: anywhere }
+
+/* ## A trip */
+#trip { --gap: 0.75rem }
+#trip > :is(h2, p) { margin: 0 }
+#trip, #next-stop { scroll-margin-block: 5rem }  /* so that the bars don't cover them */
+.trip-stops, .trip-lines { margin: 0; padding: 0; list-style: none; overflow-wrap: anywhere }
+.trip-stops:empty { display: none }
+.trip-stops li { margin: 0; counter-increment: stop }
+.trip-stops .row { flex-wrap: nowrap; gap: 0.25rem }
+.trip-stops .row::before { content: counter(stop); min-width: 1.25rem; color: var(--muted-foreground) }
+.trip-stops .row > span { flex: 1; font-weight: 600 }
+.trip-stops label { margin-block: 0.5rem }
+.trip-lines li { margin: 0; padding-block: 0.5rem; border-top: 1px solid var(--border) }
+.trip-lines small { display: block }
+.trip-lines li > :not(label) { padding-inline-start: 1.6rem }

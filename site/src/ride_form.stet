@@ -100,7 +100,8 @@ fn stop_named(all_stops: [Stop], typed: Str) -> Stop? {
 }
 
 view StopPicker(label: Str, all_stops: List<Stop>, edit typed: Text) {
-  live names = suggestions(all_stops, @typed)
+  live names =
+    suggestions(all_stops.filter(stop => not stop.is_retired), @typed).map(stop => Text(stop.name))
 
   <label>
     {label}
@@ -119,12 +120,10 @@ view StopPicker(label: Str, all_stops: List<Stop>, edit typed: Text) {
 }
 
 // Names that begin with what's typed come first, so that "La" offers La before Ashaley Botwe.
-fn suggestions(all_stops: [Stop], typed: Str) -> List<Text> {
+pub fn suggestions(offered: [Stop], typed: Str) -> List<Stop> {
   words = text_search.fold(typed.trim())
-  var names = all_stops
-    .filter(stop => not stop.is_retired and text_search.contains(stop.name, words))
-    .map(stop => copy stop.name)
-  names.sort_by(name => not text_search.fold(name).starts_with(words))
-  names.truncate(50)
-  names
+  var found = offered.filter(stop => text_search.contains(stop.name, words))
+  found.sort_by(stop => not text_search.fold(stop.name).starts_with(words))
+  found.truncate(50)
+  found
 }

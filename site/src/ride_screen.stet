@@ -1,4 +1,4 @@
-// Where a rider logs a link, or confirms another team's.
+// Where a rider logs a link or a trip, or confirms another team's.
 import icons { Icon }
 import ../../share/searching
 import ../../share/waiting_limit { most_links_waiting }
@@ -9,9 +9,11 @@ import ../../src/teams
 import ./layout { Shell }
 import ./link_parts { LinkRow }
 import ./ride_form { RideForm }
+import ./trip_form { TripForm }
 
-// A hint on the team's screen passes the ids of two stops to fill in.
-view RideScreen(from: Int? = none, to: Int? = none) at "/ride" in Shell {
+// A hint on the team's screen passes the ids of two stops to fill in. A trip's stops are in the
+// address too, so that they're still there if a phone reloads the page on the way.
+view RideScreen(from: Int? = none, to: Int? = none, edit trip: List<Int> = []) at "/ride" in Shell {
   live refusal = await Server.rides.refusal()
   live team = await Server.teams.mine()
   live all_stops = await Server.stops.list()
@@ -32,7 +34,10 @@ view RideScreen(from: Int? = none, to: Int? = none) at "/ride" in Shell {
     </div>
   } else {
     <div class="ride">
-      <RideForm all_stops={@all_stops} first_from={from} first_to={to}/>
+      <div class="stack">
+        <RideForm all_stops={@all_stops} first_from={from} first_to={to}/>
+        <TripForm all_stops={@all_stops} trip={edit @trip}/>
+      </div>
       <div class="stack">
         <ToConfirm
           links={@waiting.filter(link => link.may_confirm)}

@@ -1,0 +1,153 @@
+// Trips, through the page.
+import calls { Seen }
+import test_tabs { BrowserTab, css }
+import server/scenarios { TestClient, becomes_true, move_clock, wait }
+import ./account { signed_in }
+import ./main { play }
+import ./rides { log_ride, preview, two_stars_and_a_lion }
+import ./standings { map_route }
+import ./stops { stop_named }
+import ./struck_before { parted_by_a_strike }
+import ./trips { has_changed, log_elsewhere, long_trip, waiting_names }
+import ./waiting_limit { too_many }
+
+with scenarios
+
+const note_field = "Note for each new link (optional)"
+
+fn add_stop(tab: BrowserTab, name: Str) {
+  tab.type(css("#next-stop"), name)
+  tab.press("enter")
+}
+
+fn entering(rider: TestClient, names: [Str]) -> BrowserTab {
+  tab = rider.open_tab("/ride")
+  for name in names { add_stop(tab, name) }
+  tab
+}
+
+fn listed(tab: BrowserTab) -> List<Text> { tab.texts(css(".trip-stops .row > span")) }
+fn lines(tab: BrowserTab) -> List<Text> { tab.texts(css(".trip-lines li")) }
+fn ticked(tab: BrowserTab) -> List<Text> { tab.texts(css(".trip-lines label:has(:checked)")) }
+fn summary(tab: BrowserTab) -> Text { tab.texts(css("#trip form > [role=status]")).join(" ") }
+
+fn rise(from: Int, to: Int) -> Text {
+  "Once your new links are confirmed, your score goes from {from} to {to} stops."
+}
+
+// Each team's stops and bonus points, the best first.
+fn tallies(client: TestClient) -> List<Text> {
+  client.send(Server.standings.overview()).standings
+    .map(row => "{row.team.name}: {row.stops} + {row.bonus}")
+}
+
+test "a rider inserts and removes stops anywhere, and reverses them" with test_tabs {
+  play(() => {
+    (ama, _, _) = two_stars_and_a_lion()
+    signed_in("admin").send(Server.stops.set_retired(stop_named(ama, "La").id, true))
+    tab = entering(ama, ["Nima", "La", "Teshie"])
+    tab.click("Insert a stop before Nima")
+    expect tab.is_focused("Stop before Nima")
+    add_stop(tab, "Circle")
+    tab.click("Insert a stop before La")
+    add_stop(tab, "Osu")
+    add_stop(tab, "Spintex")
+    expect listed(tab) == ["Circle", "Nima", "Osu", "La", "Teshie", "Spintex"]
+
+    tab.click("Remove Spintex")
+    tab.click("Remove Nima")
+    tab.click("Reverse")
+    tab.reload()
+    retired = "La has been retired, and takes no new links."
+    expect lines(tab)
+      == ["Skip Teshie – La {retired}", "Skip La – Osu {retired}", "Log Osu – Circle"]
+  })
+}
+
+test "a trip logs its free legs, and confirms a rival's links along it after one question"
+    with test_tabs {
+  play(() => {
+    (ama, _, esi) = two_stars_and_a_lion()
+    map_route(ama, esi, ["Circle", "Nima"])
+    for (from, to) in [("Madina", "37 Station"), ("Legon", "Accra Mall"), ("Madina", "Haatso")] {
+      _ = log_ride(esi, from, to)
+    }
+
+    tab = entering(ama, long_trip)
+    expect lines(tab) == [
+      "Skip Circle – Nima Your team has already logged that link.",
+      "Log Nima – 37 Station",
+      "Log 37 Station – Accra Mall",
+      "Confirm Accra Mall – Legon",
+      "Log Legon – Madina",
+      "Log Madina – Adenta Barrier",
+      "Confirm Madina – 37 Station",
+    ]
+
+    expect summary(tab) == "You'd earn 2 bonus points. {rise(2, 4)}"
+    tab.click("Save the trip")
+    expect tab.has_text(css("dialog"), "Accra Mall – Legon; Madina – 37 Station.")
+    tab.click("Cancel")
+    expect waiting_names(ama).size == 3
+
+    tab.click("Save the trip")
+    tab.click("Yes, I rode them")
+    expect tab.is_visible("Logged 4, confirmed 2.") and listed(tab).is_empty()
+    expect tallies(ama) == ["Stars: 2 + 2", "Lions: 2 + 1"]
+  })
+}
+
+test "unticking a leg makes room for a later one" with test_tabs {
+  play(() => {
+    (ama, _, esi) = two_stars_and_a_lion()
+    log_elsewhere(ama, 28)
+    _ = log_ride(esi, "Madina", "Adenta Barrier")
+    tab = entering(ama, long_trip)
+    expect tab.count(css(".trip-lines li"), showing: too_many) == 3
+    tab.click("Log Circle – Nima")
+    expect ticked(tab)
+      == ["Log Nima – 37 Station", "Log 37 Station – Accra Mall", "Confirm Madina – Adenta Barrier"]
+    tab.click("Save the trip")
+    tab.click("Yes, I rode it")
+    expect tab.is_visible("Logged 2, confirmed 1.") and tab.is_visible("30 of your 30 are waiting")
+    expect preview(esi, "Circle", "Nima") is :free(_, _)
+  })
+}
+
+test "a leg that was struck before starts unticked, with the reason" with test_tabs {
+  play(() => {
+    tab = entering(parted_by_a_strike().0, ["Nima", "Osu", "Tudu"])
+    expect lines(tab) == ["Log Nima – Osu Struck before: No trotro runs there", "Log Osu – Tudu"]
+    expect ticked(tab) == ["Log Osu – Tudu"]
+    expect summary(tab) == "You'd earn no bonus points. {rise(2, 3)}"
+    tab.click("Log Nima – Osu")
+    expect summary(tab) == "You'd earn no bonus points. {rise(2, 5)}"
+
+    tab.click("Log Osu – Tudu")
+    tab.click("Reverse")
+    expect ticked(tab) == ["Log Osu – Nima"]
+  })
+}
+
+test "a trip that isn't one, or has nothing ticked, is refused" with test_tabs {
+  play(() => {
+    (ama, _, _) = two_stars_and_a_lion()
+    tab = entering(ama, ["Circle"])
+    expect summary(tab) == "A trip has 2 to 20 stops." and tab.is_disabled("Save the trip")
+    for name in ["Nima", "Circle"] { add_stop(tab, name) }
+    expect summary(tab) == "A trip can't have a stop twice." and tab.is_disabled("Save the trip")
+
+    tab.click(css(".trip-stops li:last-child [aria-label='Remove Circle']"))
+    tab.type("Next stop", "Kumasi")
+    tab.press("enter")
+    tab.press("escape")
+    tab.click("Save the trip")
+    expect tab.is_visible("Choose “Kumasi” from the list of stops, or clear it.")
+
+    for name in long_trip[2..] { add_stop(tab, name) }
+    for line in ticked(tab) { tab.click(line) }
+    expect summary(tab) == "You'd earn no bonus points. Your score would stay at 0 stops for now."
+    tab.click("Save the trip")
+    expect tab.is_visible("There's nothing to log or confirm.") and waiting_names(ama).is_empty()
+  })
+}

@@ -68,7 +68,7 @@ Stops:
 - What a rider unticks stays unticked for those two stops, even if the trip is reversed, or the line changes between Log and Confirm.
 - Saving a trip asks once about all its ticked Confirm lines, by name. It's refused if nothing is ticked, or if a ticked line can no longer be done, and the form then stays as it was. No other change stops it, not even a new strike between a Log line's stops.
 - If a stop is deleted while it's in the form, it stays there, and its legs are skipped.
-- In "For you to confirm", a link that a trip logged offers "Ride this trip". That puts all of the trip's stops in the form, in place of any that were there, and leaves out those that have been deleted. Links that were logged singly, or before there were trips, have none.
+- In "For you to confirm", a link that a trip logged offers "Ride this trip". That starts the form over with all of the trip's stops, apart from those that have been deleted. Links that were logged singly, or before there were trips, have none.
 - A team's map draws every cluster, but only the first six have cards and dotted lines until "Show all" is pressed. No map opens with its zoom buttons over a stop.
 - A search for a link takes its words in any order, and ignores punctuation.
 - On Links and on the Desk, a coordinator sees the email address of whoever logged or confirmed each link. A link that was taken back is only shown on the Desk, with its reports. People shows each person's team. Searches and the spreadsheet leave addresses out.

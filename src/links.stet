@@ -15,7 +15,8 @@ pub type Status = records.Status
 // Riders may share a name, so a coordinator is also told whose account it was.
 pub data Ride { rider: Text, account_id: Text?, team: TeamTag, at: Moment }
 
-// `from` and `to` are the stops' names.
+// `from` and `to` are the stops' names. If a trip logged it, and the user may confirm it, `trip`
+// has the ids of those of that trip's stops that are still on the list.
 pub data Link {
   key id: Text,
   from: Text,
@@ -25,6 +26,7 @@ pub data Link {
   logged: Ride,
   confirmed: Ride?,
   strike_reason: Text?,
+  trip: List<Int>,
   may_confirm: Bool,
   may_take_back: Bool,
   may_strike: Bool,  // or restore it, if it's struck
@@ -43,6 +45,7 @@ pub fn shown(db: State, user: User, now: Moment, id: Str, saved: records.Link) -
       }
   }
 
+  may_confirm = access.confirm_refusal(db, user, now, saved) is none
   Link {
     id,
     from: access.stop(db, saved.from).name,
@@ -52,7 +55,8 @@ pub fn shown(db: State, user: User, now: Moment, id: Str, saved: records.Link) -
     logged: shown_ride(db, user, saved.logged),
     confirmed: saved.confirmed.map(ride => shown_ride(db, user, ride)),
     strike_reason: saved.struck?.reason,
-    may_confirm: access.confirm_refusal(db, user, now, saved) is none,
+    trip: if may_confirm { saved.trip.filter(stop_id => db.stops.has(stop_id)) } else { [] },
+    may_confirm,
     may_take_back: access.take_back_refusal(db, user, now, saved) is none,
     may_strike: access.is_coordinator(user),
   }

@@ -1,14 +1,15 @@
 // Trips, through the page.
 import calls { Seen }
 import test_tabs { BrowserTab, css }
-import server/scenarios { TestClient, becomes_true, move_clock, wait }
+import server/scenarios { TestClient, becomes_true, kill, move_clock, start, wait }
 import ./account { signed_in }
 import ./main { play }
+import ./networks { map_pairs }
 import ./rides { log_ride, preview, two_stars_and_a_lion }
 import ./standings { map_route }
-import ./stops { stop_named }
+import ./stops { details, stop_named }
 import ./struck_before { parted_by_a_strike }
-import ./trips { has_changed, log_elsewhere, long_trip, waiting_names }
+import ./trips { has_changed, log_elsewhere, long_trip, saving, waiting_names }
 import ./waiting_limit { too_many }
 
 with scenarios
@@ -74,6 +75,7 @@ test "a trip logs its free legs, and confirms a rival's links along it after one
     }
 
     tab = entering(ama, long_trip)
+    expect tab.count(css("#to-confirm li")) == 3 and not tab.is_visible("Ride this trip")
     expect lines(tab) == [
       "Skip Circle – Nima Your team has already logged that link.",
       "Log Nima – 37 Station",
@@ -149,5 +151,80 @@ test "a trip that isn't one, or has nothing ticked, is refused" with test_tabs {
     expect summary(tab) == "You'd earn no bonus points. Your score would stay at 0 stops for now."
     tab.click("Save the trip")
     expect tab.is_visible("There's nothing to log or confirm.") and waiting_names(ama).is_empty()
+  })
+}
+
+// ## Following a trip
+
+test "a rival follows a trip the other way, and confirms all of its links" with test_tabs {
+  play(() => {
+    (ama, _, esi) = two_stars_and_a_lion()
+    map_route(ama, esi, ["Circle", "Nima"])
+    amas = entering(ama, long_trip)
+    amas.type(note_field, "12 cedis")
+    expect lines(amas)[0] == "Skip Circle – Nima Your team has already logged that link."
+    expect lines(amas)[1..] == ticked(amas) and ticked(amas).size == 5
+    expect summary(amas) == "You'd earn no bonus points. {rise(2, 7)}"
+    amas.click("Save the trip")
+    expect amas.is_visible("Logged 5, confirmed 0.") and not amas.is_visible("Ride this trip")
+    expect amas.texts(css("#ours-waiting .note")) == List.filled(5, Text("“12 cedis”"))
+    expect tallies(ama) == ["Stars: 2 + 0", "Lions: 0 + 1"]
+
+    esis = esi.open_tab("/ride")
+    esis.click("Ride this trip: Legon – Madina")
+    expect listed(esis) == long_trip.map(name => Text(name)) and waiting_names(esi).size == 5
+    esis.click("Reverse")
+    expect lines(esis) == [
+      "Confirm Adenta Barrier – Madina",
+      "Confirm Madina – Legon",
+      "Confirm Legon – Accra Mall",
+      "Confirm Accra Mall – 37 Station",
+      "Confirm 37 Station – Nima",
+      "Skip Nima – Circle Stars logged that link first.",
+    ]
+
+    esis.click("Save the trip")
+    esis.click("Yes, I rode them")
+    expect esis.is_visible("Logged 0, confirmed 5.")
+    expect tallies(ama) == ["Stars: 7 + 0", "Lions: 0 + 6"]
+  })
+}
+
+test "a trip's stop can be deleted, and is then left out, even if it's added again" with test_tabs {
+  play(() => {
+    ((ama, _, esi), admin) = (two_stars_and_a_lion(), signed_in("admin"))
+    map_pairs(ama, esi, 8)
+    admin.send(Server.stops.add(details("Test Corner")))
+    amas = entering(ama, ["Circle", "Nima", "Test Corner", "Osu"])
+    amas.click("Log Nima – Test Corner")
+    amas.click("Log Test Corner – Osu")
+    amas.click("Save the trip")
+    expect amas.is_visible("Logged 1, confirmed 0.")
+    amas.close()
+
+    admin.send(Server.stops.delete(Seen.of(stop_named(admin, "Test Corner"))))
+    admin.send(Server.stops.add(details("Test Corner")))
+    kill()
+    start([])
+    esis = esi.open_tab("/ride")
+    esis.click("Ride this trip: Circle – Nima")
+    expect listed(esis) == ["Circle", "Nima", "Osu"]
+    expect ticked(esis) == ["Confirm Circle – Nima", "Log Nima – Osu"]
+  })
+}
+
+test "following a trip replaces the one in the form, and brings that into view on a phone"
+    with test_tabs {
+  play(() => {
+    (ama, _, esi) = two_stars_and_a_lion()
+    ama.send(saving(ama, long_trip))
+    tab = entering(esi, ["Nima", "Circle", "Tudu"])
+    tab.resize(320, 640)
+    tab.click("Confirm Nima – Circle")
+    tab.type(note_field, "For Tudu")
+    tab.click("Ride this trip: Madina – Adenta Barrier")
+    expect listed(tab).size == 7 and ticked(tab).size == 6 and tab.value(note_field) == ""
+    expect 0.0 < tab.bounding_box(css("#trip h2")).y < 320.0
+    expect not tab.overflows_horizontally(css("html"))
   })
 }

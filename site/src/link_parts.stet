@@ -10,7 +10,7 @@ import ./team_link { TeamLink }
 
 pub fn link_name(link: Link) -> Text { "{link.from} – {link.to}" }
 
-pub view LinkRow(link: Link, shows_status: Bool = false) {
+pub view LinkRow(link: Link, shows_status: Bool = false, children: view()) {
   <li tabindex="-1">
     <div>
       <strong>{link_name(link)}</strong>
@@ -20,6 +20,7 @@ pub view LinkRow(link: Link, shows_status: Bool = false) {
         <RelativeTime at={link.logged.at} is_past={true}/>
       </small>
       <LinkNote link={link}/>
+      children()
     </div>
     if shows_status and not link.may_confirm and not link.may_take_back {
       <StatusBadge status={link.status}/>

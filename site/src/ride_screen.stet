@@ -7,7 +7,7 @@ import ../../src/rides
 import ../../src/stops
 import ../../src/teams
 import ./layout { Shell }
-import ./link_parts { LinkRow }
+import ./link_parts { LinkRow, link_name }
 import ./ride_form { RideForm }
 import ./trip_form { TripForm }
 
@@ -18,6 +18,14 @@ view RideScreen(from: Int? = none, to: Int? = none, edit trip: List<Int> = []) a
   live team = await Server.teams.mine()
   live all_stops = await Server.stops.list()
   live waiting = await Server.links.waiting()
+  var trips_followed = 0  // The trip's form starts over for each.
+
+  fn follow(link: Link) {
+    @trip = link.trip
+    @trips_followed += 1
+    Window.scroll_to("trip")
+    Window.focus("trip")
+  }
 
   <title>"Ride"</title>
   <header>
@@ -36,12 +44,13 @@ view RideScreen(from: Int? = none, to: Int? = none, edit trip: List<Int> = []) a
     <div class="ride">
       <div class="stack">
         <RideForm all_stops={@all_stops} first_from={from} first_to={to}/>
-        <TripForm all_stops={@all_stops} trip={edit @trip}/>
+        <TripForm key={@trips_followed} all_stops={@all_stops} trip={edit @trip}/>
       </div>
       <div class="stack">
         <ToConfirm
           links={@waiting.filter(link => link.may_confirm)}
           others_are_waiting={@waiting.any(link => @team?.id != link.logged.team.id)}
+          on.follow={follow(value)}
         />
         <OursWaiting links={@waiting.filter(link => @team?.id == link.logged.team.id)}/>
       </div>
@@ -51,7 +60,7 @@ view RideScreen(from: Int? = none, to: Int? = none, edit trip: List<Int> = []) a
 
 const most_shown = 15
 
-view ToConfirm(links: List<Link>, others_are_waiting: Bool) {
+view ToConfirm(links: List<Link>, others_are_waiting: Bool, on.follow: Link) {
   var search = ""
   live words = searching.words_in(@search)
   live found = links.filter(link => searching.has_all([link.from, link.to], @words))
@@ -71,7 +80,19 @@ view ToConfirm(links: List<Link>, others_are_waiting: Bool) {
       />
       if @found.is_empty() { <p class="muted">"Nothing is waiting at that stop."</p> }
       <ul class="list" tabindex="-1">
-        for link in @found[..min(@found.size, most_shown)] { <LinkRow link={link}/> }
+        for link in @found[..min(@found.size, most_shown)] {
+          <LinkRow link={link}>
+            if not link.trip.is_empty() {
+              <button
+                class="link"
+                aria-label="Ride this trip: {link_name(link)}"
+                on.click={on.follow(link)}
+              >
+                "Ride this trip"
+              </button>
+            }
+          </LinkRow>
+        }
       </ul>
       if @found.size > most_shown {
         <p class="muted">

@@ -34,7 +34,7 @@ pub view TripForm(all_stops: List<Stop>, edit trip: List<Int>) {
     if @trip == stop_ids { (@trip, @choices, @note) = ([], [], "") }
   }
 
-  <div id="trip" class="card stack">
+  <div id="trip" class="card stack" tabindex="-1">
     <h2>"Log a trip"</h2>
     if @trip.is_empty() {
       <p class="muted">"List the stops that you passed, in riding order."</p>

@@ -12,6 +12,7 @@ import ./strikes { striking }
 import ./teams { code_of, founder, team_id }
 import ./standings
 import ./tips
+import ./trips { saving, waiting_names }
 
 with scenarios
 
@@ -65,6 +66,38 @@ test "two teams log a link from opposite ends" (_order: sim.Seed) {
     Cast { ama, kofi, .. } = small_contest()
     if first_wins((ama, Server.rides.log(1, 2, "")), (kofi, Server.rides.log(2, 1, ""))) {
       expect saved_links(ama) == ["Stars: waiting"]
+    } else {
+      expect saved_links(ama) == ["Lions: waiting"]
+    }
+  })
+}
+
+// The same, with Nima as 3 and La as 4.
+fn longer_contest() -> Cast {
+  cast = small_contest()
+  for name in ["Nima", "La"] { cast.admin.send(Server.stops.add(details(name))) }
+  cast
+}
+
+test "two teams save trips that share a leg" (_order: sim.Seed) {
+  play(() => {
+    Cast { ama, kofi, .. } = longer_contest()
+    (amas, kofis) = (saving(ama, ["Circle", "Nima", "Osu"]), saving(kofi, ["La", "Osu", "Nima"]))
+    if first_wins((ama, amas), (kofi, kofis)) {
+      expect waiting_names(ama) == ["Circle – Nima", "Nima – Osu"]
+    } else {
+      expect waiting_names(ama) == ["La – Osu", "Osu – Nima"]
+    }
+  })
+}
+
+test "a trip is saved as a link that it confirms is taken back" (_order: sim.Seed) {
+  play(() => {
+    Cast { ama, kofi, .. } = longer_contest()
+    (_, id) = (kofi.send(Server.rides.log(1, 3, "")), kofi.send(Server.rides.log(2, 4, "")))
+    trip = saving(ama, ["Circle", "Nima", "Osu", "La"])
+    if first_wins((ama, trip), (kofi, Server.rides.take_back(id))) {
+      expect saved_links(ama) == ["Stars: waiting", "Lions: confirmed", "Lions: confirmed"]
     } else {
       expect saved_links(ama) == ["Lions: waiting"]
     }

@@ -1,8 +1,10 @@
 // Trips, through the page.
-import calls { Seen }
-import test_tabs { BrowserTab, css }
+import calls { Edit, Seen }
+import test_tabs { BrowserTab, css, role }
+import time
 import server/scenarios { TestClient, becomes_true, kill, move_clock, start, wait }
 import ./account { signed_in }
+import ./contest { Dates }
 import ./main { play }
 import ./networks { map_pairs }
 import ./rides { log_ride, preview, two_stars_and_a_lion }
@@ -26,6 +28,8 @@ fn entering(rider: TestClient, names: [Str]) -> BrowserTab {
   for name in names { add_stop(tab, name) }
   tab
 }
+
+fn toggle(tab: BrowserTab, line: Str) { tab.click(role(:checkbox, line)) }
 
 fn listed(tab: BrowserTab) -> List<Text> { tab.texts(css(".trip-stops .row > span")) }
 fn lines(tab: BrowserTab) -> List<Text> { tab.texts(css(".trip-lines li")) }
@@ -106,7 +110,7 @@ test "unticking a leg makes room for a later one" with test_tabs {
     _ = log_ride(esi, "Madina", "Adenta Barrier")
     tab = entering(ama, long_trip)
     expect tab.count(css(".trip-lines li"), showing: too_many) == 3
-    tab.click("Log Circle – Nima")
+    toggle(tab, "Log Circle – Nima")
     expect ticked(tab)
       == ["Log Nima – 37 Station", "Log 37 Station – Accra Mall", "Confirm Madina – Adenta Barrier"]
     tab.click("Save the trip")
@@ -122,10 +126,10 @@ test "a leg that was struck before starts unticked, with the reason" with test_t
     expect lines(tab) == ["Log Nima – Osu Struck before: No trotro runs there", "Log Osu – Tudu"]
     expect ticked(tab) == ["Log Osu – Tudu"]
     expect summary(tab) == "You'd earn no bonus points. {rise(2, 3)}"
-    tab.click("Log Nima – Osu")
+    toggle(tab, "Log Nima – Osu")
     expect summary(tab) == "You'd earn no bonus points. {rise(2, 5)}"
 
-    tab.click("Log Osu – Tudu")
+    toggle(tab, "Log Osu – Tudu")
     tab.click("Reverse")
     expect ticked(tab) == ["Log Osu – Nima"]
   })
@@ -147,10 +151,122 @@ test "a trip that isn't one, or has nothing ticked, is refused" with test_tabs {
     expect tab.is_visible("Choose “Kumasi” from the list of stops, or clear it.")
 
     for name in long_trip[2..] { add_stop(tab, name) }
-    for line in ticked(tab) { tab.click(line) }
+    for line in ticked(tab) { toggle(tab, line) }
     expect summary(tab) == "You'd earn no bonus points. Your score would stay at 0 stops for now."
     tab.click("Save the trip")
     expect tab.is_visible("There's nothing to log or confirm.") and waiting_names(ama).is_empty()
+  })
+}
+
+// ## While a save is on its way
+
+const save_path = "/_calls/trips/save"
+
+test "a save that's overtaken is refused, and one whose reply is lost is saved once"
+    with test_tabs {
+  play(() => {
+    (ama, _, esi) = two_stars_and_a_lion()
+    tab = entering(ama, ["Circle", "Nima", "Osu", "La"])
+    tab.type(note_field, "5 cedis")
+    expect ticked(tab) == ["Log Circle – Nima", "Log Nima – Osu", "Log Osu – La"]
+    tab.set_network(:late_request(1s), only: save_path)
+    tab.click("Save the trip")
+    first = log_ride(esi, "Osu", "Nima")
+    wait(10s)
+    expect tab.is_visible(has_changed) and waiting_names(ama) == ["Osu – Nima"]
+    expect ticked(tab) == ["Log Circle – Nima", "Confirm Nima – Osu", "Log Osu – La"]
+
+    tab.set_network(:late_request(1s), only: save_path)
+    tab.click("Save the trip")
+    tab.click("Yes, I rode it")
+    esi.send(Server.rides.take_back(first))
+    second = log_ride(esi, "Osu", "Nima")
+    wait(10s)
+    expect tab.is_visible(has_changed) and waiting_names(ama) == ["Osu – Nima"]
+
+    // The first try is held up until after the second, whose reply is lost.
+    toggle(tab, "Confirm Nima – Osu")
+    tab.set_network(:late_request(20s), only: save_path)
+    tab.click("Save the trip")
+    esi.send(Server.rides.take_back(second))
+    tab.set_network(:lost_reply(1), only: save_path)
+    expect becomes_true(30s, () => tab.is_visible("Logged 2, confirmed 0."))
+    wait(30s)
+    expect waiting_names(ama) == ["Circle – Nima", "Osu – La"]
+    expect tab.texts(css("#ours-waiting .note")) == ["“5 cedis”", "“5 cedis”"]
+  })
+}
+
+test "the rider's answer is about the links that were named, whatever the screen shows by then"
+    with test_tabs {
+  play(() => {
+    (ama, _, esi) = two_stars_and_a_lion()
+    (named, unticked) = (log_ride(esi, "Circle", "Nima"), log_ride(esi, "Nima", "Osu"))
+    tab = entering(ama, ["Circle", "Nima", "Osu", "La"])
+    toggle(tab, "Confirm Nima – Osu")
+    tab.click("Save the trip")
+    for id in [named, unticked] { esi.send(Server.rides.take_back(id)) }
+    _ = log_ride(esi, "Circle", "Nima")
+    expect becomes_true(5s, () => lines(tab)[1] == "Log Nima – Osu")
+    wait(5s)
+    tab.click("Yes, I rode it")
+    expect tab.is_visible(has_changed) and waiting_names(ama) == ["Circle – Nima"]
+    expect ticked(tab) == ["Confirm Circle – Nima", "Log Osu – La"]
+  })
+}
+
+test "a trip can't be saved until the preview of its latest ticks has come" with test_tabs {
+  play(() => {
+    tab = entering(two_stars_and_a_lion().0, ["Circle", "Nima", "Osu"])
+    tab.set_network(:late_reply(1s), only: "/_calls/trips/preview")
+    toggle(tab, "Log Circle – Nima")
+    expect ticked(tab) == ["Log Nima – Osu"] and tab.is_disabled("Save the trip")
+    wait(3s)
+    tab.click("Save the trip")
+    expect tab.is_visible("Logged 1, confirmed 0.")
+  })
+}
+
+test "a stop that's deleted stays in the form, and the rest of the trip can be saved"
+    with test_tabs {
+  play(() => {
+    (ama, _, _) = two_stars_and_a_lion()
+    tab = entering(ama, ["Circle", "Nima", "Osu", "La"])
+    signed_in("admin").send(Server.stops.delete(Seen.of(stop_named(ama, "Osu"))))
+    wait(5s)
+    expect lines(tab)[1] == "Skip Nima – A deleted stop That stop is no longer on the list."
+    tab.click("Save the trip")
+    expect waiting_names(ama) == ["Circle – Nima"]
+  })
+}
+
+test "a trip of 20 stops logs 19 links, and a save that arrives after the end confirms none"
+    with test_tabs {
+  play(() => {
+    ((ama, _, esi), admin) = (two_stars_and_a_lion(), signed_in("admin"))
+    names = ama.send(Server.stops.list())[..21].map(stop => Text(stop.name))
+    amas = entering(ama, names.map(name => name[..]))
+    expect summary(amas) == "A trip has 2 to 20 stops." and amas.is_disabled("Save the trip")
+    amas.click("Remove {names[20]}")
+    amas.click("Save the trip")
+    expect amas.is_visible("Logged 19, confirmed 0.")
+    amas.close()
+
+    now = Moment.from_ms(scenarios.checkpoint().at)
+    today = time.date(now)
+    _ = admin.send(
+      Server.contest.set_dates(Edit.of(Dates { last_day: none }, Dates { last_day: today }))
+    )
+    move_clock(today.start_of_day() + 24h - 1m - now)
+    esis = esi.open_tab("/ride")
+    esis.click("Ride this trip: {names[0]} – {names[1]}")
+    expect ticked(esis).size == 19
+    esis.set_network(:late_request(1s), only: save_path)
+    esis.click("Save the trip")
+    esis.click("Yes, I rode them")
+    move_clock(1m)
+    wait(10s)
+    expect esis.is_visible("The contest has ended.") and waiting_names(ama).size == 19
   })
 }
 
@@ -196,8 +312,8 @@ test "a trip's stop can be deleted, and is then left out, even if it's added aga
     map_pairs(ama, esi, 8)
     admin.send(Server.stops.add(details("Test Corner")))
     amas = entering(ama, ["Circle", "Nima", "Test Corner", "Osu"])
-    amas.click("Log Nima – Test Corner")
-    amas.click("Log Test Corner – Osu")
+    toggle(amas, "Log Nima – Test Corner")
+    toggle(amas, "Log Test Corner – Osu")
     amas.click("Save the trip")
     expect amas.is_visible("Logged 1, confirmed 0.")
     amas.close()
@@ -220,7 +336,7 @@ test "following a trip replaces the one in the form, and brings that into view o
     ama.send(saving(ama, long_trip))
     tab = entering(esi, ["Nima", "Circle", "Tudu"])
     tab.resize(320, 640)
-    tab.click("Confirm Nima – Circle")
+    toggle(tab, "Confirm Nima – Circle")
     tab.type(note_field, "For Tudu")
     tab.click("Ride this trip: Madina – Adenta Barrier")
     expect listed(tab).size == 7 and ticked(tab).size == 6 and tab.value(note_field) == ""

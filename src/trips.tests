@@ -1,4 +1,6 @@
 import calls { Seen }
+import sim
+import tasks
 import server/scenarios { TestClient, kill, start }
 import ./account { joined, signed_in }
 import ./links
@@ -247,5 +249,17 @@ test "a trip is saved whole and once, even if the server crashes or its disk fai
     kill()
     start([])
     expect waiting_names(esi) == saved
+  })
+}
+
+test "when two of a rider's trips race for their last three places, just one is saved" (
+  _order: sim.Seed,
+) {
+  play(() => {
+    (ama, _, _) = two_stars_and_a_lion()
+    log_elsewhere(ama, 27)
+    saves = [saving(ama, long_trip[..3]), saving(ama, long_trip[4..])]
+    statuses = simulate(only: [], () => tasks.map_index(2, i => ama.post_call(saves[i]).status()))
+    expect statuses.sorted() == [200, 400] and waiting_names(ama).size == 29
   })
 }

@@ -5,17 +5,20 @@ import time
 import server/scenarios { TestClient, kill, move_clock, start }
 import ../share/position { Degrees, Position }
 import ./account { signed_in }
+import ./clusters { Edge }
 import ./contest { Dates }
 import ./links
 import ./main { play }
-import ./model { Model, PlainLink, PlainReport, stop_count, team_count }
+import ./model { Model, PlainLine, PlainLink, PlainReport, stop_count, team_count }
 import ./networks { Cluster }
 import ./rides { Gain }
 import ./standings { Standing }
 import ./stops { Details }
-import ./strikes { striking }
+import ./strikes { Doubt }
 import ./teams { code_of, founder, team_id, teammate }
 import ./tips
+import ./trips { Choice }
+import ./waiting_limit { too_many }
 
 with scenarios
 
@@ -28,12 +31,18 @@ data Game {
   riders: List<TestClient>,
   team_ids: List<Text>,
   model: Model = Model {},
+  unsaved: List<UnsavedTrip> = [],
 }
+
+// A trip that's been previewed. Other steps may come before its save.
+data UnsavedTrip { rider: Int, route: List<Int>, lines: List<PlainLine>, plan: trips.Plan }
 
 type Step =
   | log(rider: Int, from: Int, to: Int)
   | confirm(rider: Int, link: PlainLink)
   | take_back(rider: Int, link: PlainLink)
+  | preview_trip(rider: Int, route: List<Int>, ticks: Map<(Int, Int), Bool>)
+  | save_trip
   | strike(PlainLink)
   | restore(PlainLink)
   | report(rider: Int, link: PlainLink)
@@ -61,6 +70,16 @@ test "so does one in which a rider moves from team to team" (seed: u32) {
 test "so does one in which links are reported, taken back and logged again" (seed: u32) {
   set_time_limit(2m)
   play_drawn(seed, 50, draw_doubtful_step)
+}
+
+test "so does one in which trips are previewed, and saved a little later" (seed: u32) {
+  set_time_limit(2m)
+  play_drawn(seed, 80, draw_trip_step)
+}
+
+test "so does one in which a rider takes trips when they're near their limit" (seed: u32) {
+  set_time_limit(2m)
+  play_drawn(seed, 70, draw_crowded_trip_step)
 }
 
 fn play_drawn(seed: u32, step_count: Int, draw: fn(Model, edit random.Rng) -> Step) {
@@ -162,6 +181,33 @@ fn draw_doubtful_step(model: Model, edit rng: random.Rng) -> Step {
   if roll < 90 { :take_back(standing.logged.rider, standing) } else { :strike(standing) }
 }
 
+fn draw_trip_step(model: Model, edit rng: random.Rng) -> Step {
+  match rng.below(8) {
+    0 | 1 => draw_trip(rng.below(4), edit rng)
+    2 | 3 => :save_trip
+    else => draw_step(model, edit rng)
+  }
+}
+
+// Ama logs until she has room for only a few more, and then takes trips.
+fn draw_crowded_trip_step(model: Model, edit rng: random.Rng) -> Step {
+  if model.links.size < 27 { return draw_greedy_step(model, edit rng) }
+  if rng.below(3) == 0 { draw_trip(0, edit rng) } else { draw_trip_step(model, edit rng) }
+}
+
+fn draw_trip(rider: Int, edit rng: random.Rng) -> Step {
+  var route = List.filled_by(stop_count, stop => stop), ticks = Map<(Int, Int), Bool>()
+  rng.shuffle(edit route)
+  route.truncate(2 + rng.below(stop_count - 1))
+  for low in 0..stop_count {
+    for high in low + 1..stop_count {
+      if rng.below(3) == 0 { ticks[(low, high)] = rng.below(2) == 0 }
+    }
+  }
+
+  :preview_trip(rider, route, ticks)
+}
+
 // A refusal has to be the server's own answer, and not a 500 from a broken rule or a panic.
 fn is_accepted<R: Owned>(client: TestClient, call: ExportCall<R>) -> Bool {
   status = client.post_call(call).status()
@@ -190,8 +236,14 @@ fn Game.take_step(edit self, step: Step) {
       expect is_accepted(@riders[rider], Server.rides.take_back(link.id)) == is_allowed
       if is_allowed { @model.links.retain(other => other.id != link.id) }
     }
+    :preview_trip(rider, route, ticks) => @preview_trip(rider, route, ticks)
+    :save_trip => @save_trip()
     :strike(link) => {
-      expect is_accepted(@admin, striking(link.id, status_of(link))) == not link.is_struck
+      move_clock(1s)
+      (seen, reason) =
+        (Seen.of(Doubt { id: link.id, status: status_of(link) }), Text("No. {@model.strikes.size}"))
+      expect is_accepted(@admin, Server.strikes.strike(seen, reason)) == not link.is_struck
+      if not link.is_struck { @model.strikes.push((link.id, reason)) }
       @put(PlainLink { ..link, is_struck: true })
       @model.reports.retain(report => report.link.id != link.id)
     }
@@ -220,6 +272,68 @@ fn Game.take_step(edit self, step: Step) {
       start([])
     }
   }
+}
+
+fn Game.preview_trip(edit self, rider: Int, route: [Int], ticks: Map<(Int, Int), Bool>) {
+  choices = ticks.map(((a, b), is_ticked) => Choice {
+    edge: Edge { from: id_of(a), to: id_of(b) },
+    is_ticked,
+  })
+
+  previewing = Server.trips.preview(route.map(id_of), choices)
+  if @model.is_over {
+    expect not is_accepted(@riders[rider], previewing)
+    return
+  }
+
+  (shown, lines) = (@riders[rider].send(previewing), @model.preview(rider, route, ticks))
+  expect shown.lines.map(line => @plain_line(rider, line)) == lines
+  team = @model.teams[rider]
+  var promised = copy @model
+  for line in lines {
+    if line.is_ticked and line.deed is :log {
+      promised = promised.with_link(team, line.from, line.to)
+    }
+  }
+
+  expect (shown.score, shown.score_then) == (@model.score(team), promised.score(team))
+  @unsaved.push(UnsavedTrip { rider, route, lines, plan: shown.plan })
+}
+
+// This also checks the line's warning, and its reason against one link's preview.
+fn Game.plain_line(self, rider: Int, line: trips.Line) -> PlainLine {
+  (from, to) = (stop_of(line.edge.from), stop_of(line.edge.to))
+  deed: model.Deed = match line.offer {
+    :confirm(id) => :confirm(id)
+    :log(warning) => {
+      expect warning == @model.struck_before(from, to)
+      :log
+    }
+    :skip(reason) => {
+      alone = @riders[rider].send(Server.rides.outlook(line.edge.from, line.edge.to))
+      expect alone == :refused(reason) or (alone is :free(_, _) and reason == too_many)
+      :skip
+    }
+  }
+
+  PlainLine { from, to, deed, is_ticked: line.is_ticked }
+}
+
+fn Game.save_trip(edit self) {
+  UnsavedTrip { rider, route, lines, plan } = @unsaved.pop() else return
+  later = @model.after_trip(rider, route, lines)
+  expect is_accepted(@riders[rider], Server.trips.save(route.map(id_of), plan, ""))
+    == (later is not none)
+  @model = later else return
+  for shown in @admin.send(Server.links.waiting()) {
+    for edit link in @model.links {
+      if link.id == "" and (shown.from, shown.to) == ("Stop {link.from}", "Stop {link.to}") {
+        link.id = shown.id
+      }
+    }
+  }
+
+  @check_lists()
 }
 
 fn Game.put(edit self, link: PlainLink) {
@@ -288,7 +402,14 @@ fn Game.check_network(self, team: Int) {
   largest = groups.first() else return
   expect largest.size == @model.score(team) and network.clusters[0].bridge is none
   for i in 1..groups.size {
-    @check_hint(team, largest, groups[i], network.clusters[i].bridge)
+    Cluster { bridge, struck_before, .. } = network.clusters[i]
+    @check_hint(team, largest, groups[i], bridge)
+    expect struck_before
+      == if bridge is some(:to_ride(edge)) {
+        @model.struck_before(stop_of(edge.from), stop_of(edge.to))
+      } else {
+        none
+      }
   }
 }
 
@@ -320,7 +441,8 @@ fn Game.check_preview(self, rider: Int, from: Int, to: Int) {
   offered =
     @model.links.first_where(link => link.joins(from, to) and @model.may_confirm(rider, link))
   match @riders[rider].send(Server.rides.outlook(id_of(from), id_of(to))) {
-    :free(gain, _) => {
+    :free(gain, warning) => {
+      expect warning == @model.struck_before(from, to)
       later = @model.with_link(team, from, to)
       expect is_free
         and gain == Gain {
@@ -355,11 +477,12 @@ fn Game.check_desk(self) {
 fn Game.check_lists(self) {
   waiting = @model.links.filter(link => link.is_waiting())
   for rider, client in @riders {
-    expect client.send(Server.links.waiting())
-        .map(link => (copy link.id, link.may_confirm, link.may_take_back))
-      == waiting.map(
-        link => (copy link.id, @model.may_confirm(rider, link), @model.may_take_back(rider, link))
-      )
+    shown = client.send(Server.links.waiting())
+    expect shown.map(link => link.trip.map(stop_of))
+      == waiting.map(link => if @model.may_confirm(rider, link) { copy link.route } else { [] })
+    expect shown.map(link => (copy link.id, link.may_confirm, link.may_take_back)) == waiting.map(
+      link => (copy link.id, @model.may_confirm(rider, link), @model.may_take_back(rider, link))
+    )
   }
 
   rows = @admin.get("/links.csv").body.replace("\"", "").lines()[1..].map(line => {

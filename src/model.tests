@@ -21,6 +21,7 @@ pub data PlainLink {
   logged: Trip,
   confirmed: Trip? = none,
   is_struck: Bool = false,
+  route: List<Int> = [],  // the stops of the trip that logged it
 }
 
 pub fn PlainLink.counts(self) -> Bool { @confirmed is not none and not @is_struck }
@@ -39,6 +40,7 @@ pub data Model {
   retired: List<Bool> = List.filled(stop_count, false),
   links: List<PlainLink> = [],
   reports: List<PlainReport> = [],
+  strikes: List<(Text, Text)> = [],  // each one's link and reason, in the order that they were made
   is_over: Bool = false,
 }
 
@@ -74,6 +76,79 @@ pub fn Model.may_report(self, rider: Int, link: PlainLink) -> Bool {
 
 pub fn Model.has_ridden(self, rider: Int) -> Bool {
   @links.any(link => link.logged.rider == rider or link.confirmed?.rider == rider)
+}
+
+pub fn Model.struck_before(self, a: Int, b: Int) -> Text? {
+  latest = try @strikes.last_where(((id, _)) => {
+    @links.any(link => link.id == id and link.is_struck and link.joins(a, b))
+  })
+
+  copy latest.1
+}
+
+// ## Trips
+
+pub type Deed = log | confirm(Text) | skip
+pub data PlainLine { from: Int, to: Int, deed: Deed, is_ticked: Bool }
+
+// `ticks` has what the rider chose for some pairs of stops, with the lower stop first.
+pub fn Model.preview(
+  self,
+  rider: Int,
+  route: [Int],
+  ticks: Map<(Int, Int), Bool>,
+) -> List<PlainLine> {
+  var lines = List<PlainLine>(), so_far = copy self
+  for i in 1..route.size {
+    (from, to) = (route[i - 1], route[i])
+    tick = copy ticks.get((min(from, to), max(from, to)))
+    if @links.first_where(it => it.joins(from, to) and @may_confirm(rider, it)) is some(link) {
+      lines.push(PlainLine { from, to, deed: :confirm(link.id), is_ticked: tick != false })
+    } else if so_far.may_log(rider, from, to) {
+      is_ticked = tick == true or (tick is none and @struck_before(from, to) is none)
+      lines.push(PlainLine { from, to, deed: :log, is_ticked })
+      if is_ticked {
+        so_far.links.push(PlainLink { id: "", from, to, logged: @trip(rider) })
+      }
+    } else {
+      lines.push(PlainLine { from, to, deed: :skip, is_ticked: false })
+    }
+  }
+
+  for link in @links {
+    (some(start), some(end)) = (route.find(link.from), route.find(link.to)) else continue
+    if (start - end).abs() > 1 and @may_confirm(rider, link) {
+      is_ticked = ticks.get((min(link.from, link.to), max(link.from, link.to))) != false
+      lines.push(PlainLine { from: link.from, to: link.to, deed: :confirm(link.id), is_ticked })
+    }
+  }
+
+  lines
+}
+
+// The contest once the rider has done each ticked line by itself, or none if one is refused. The
+// new links have no ids yet.
+pub fn Model.after_trip(self, rider: Int, route: [Int], lines: [PlainLine]) -> Model? {
+  if not lines.any(line => line.is_ticked) { return none }
+  var later = copy self
+  for line in lines.filter(it => it.is_ticked) {
+    if line.deed is :confirm(id) {
+      at = try later.links.find_where(link => link.id == id)
+      if not later.may_confirm(rider, later.links[at]) { return none }
+      later.links[at].confirmed = @trip(rider)
+    } else {
+      if not later.may_log(rider, line.from, line.to) { return none }
+      later.links.push(PlainLink {
+        id: "",
+        from: line.from,
+        to: line.to,
+        logged: @trip(rider),
+        route,
+      })
+    }
+  }
+
+  later
 }
 
 // ## Scores

@@ -1,4 +1,4 @@
-// What one more link does to a score. This is only proof, and the hints and previews rest on it.
+// What more links do to a score. This is only proof, and the hints and previews rest on it.
 part of clusters
 
 // `grown` joins just the stops that `edges` and `added` do, in whatever order and direction.
@@ -68,9 +68,47 @@ proof fn merging_adds_sizes(
   }
 }
 
-// Another link never lowers a score.
-pub proof fn adding_never_loses(edges: [Edge], added: Edge, grown: [Edge]) {
-  require adds(grown, edges, added)
+// `grown` joins just the stops that `edges` and all of `added` do.
+spec fn adds_all(grown: [Edge], edges: [Edge], added: [Edge]) -> Bool {
+  every a: Int {
+    every b: Int {
+      are_linked(grown, a, b) == (are_linked(edges, a, b) or are_linked(added, a, b))
+    }
+  }
+}
+
+// This is the score with all of `added`, in whatever order and direction the links are saved.
+pub spec fn grows_to(edges: [Edge], added: [Edge], promised: Int) -> Bool {
+  every grown: List<Edge> {
+    if adds_all(grown, edges, added) {
+      if score(grown) returns stops { stops == promised }
+    }
+  }
+}
+
+pub proof fn order_makes_no_difference(edges: [Edge], added: [Edge], both: [Edge]) {
+  require both == edges + added
+  claim grows_to(edges, added, score(both))
+
+  prove adds_all(both, edges, added)
+  prove every grown: List<Edge> {
+    if adds_all(grown, edges, added) {
+      if score(grown) returns stops { stops == score(both) }
+    }
+  } by {
+    adding_never_loses(both, grown)
+    adding_never_loses(grown, both)
+  }
+}
+
+// More links never lower a score.
+pub proof fn adding_never_loses(edges: [Edge], grown: [Edge]) {
+  require every a: Int {
+    every b: Int {
+      if are_linked(edges, a, b) { are_linked(grown, a, b) }
+    }
+  }
+
   claim score(grown) >= score(edges)
 
   prove every cluster in find(edges) { cluster.size <= score(grown) } by {

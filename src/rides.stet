@@ -63,6 +63,11 @@ pub fn log_refusal(
   to: Int,
   earlier: Int = 0,
 ) -> Text? {
+  claim (result is none)
+    == (access.ride_refusal(db, user, now) is none
+      and db.is_free(from, to)
+      and db.waiting_rows(user.id) + earlier < 30)
+
   if access.ride_refusal(db, user, now) is some(reason) { return reason }
   check_is_free(db, user, now, from, to) catch e { return e.message }
   check_has_room(db, user, earlier) catch e { return e.message }
@@ -82,7 +87,7 @@ fn gain(edges: List<Edge>, added: Edge) -> Gain {
   }
 
   (grown, groups) = (edges + [added], clusters.find(edges))
-  proof clusters.adding_never_loses(edges, added, grown)
+  proof clusters.adding_never_loses(edges, grown)
   Gain {
     score: clusters.score(edges),
     score_then: clusters.score(grown),
@@ -127,6 +132,10 @@ pub fn add_link(
   note: Note,
   trip: [Int],
 ) -> Text {
+  claim if succeeds {
+    db.waiting_count(user.id) == (old db).waiting_count(user.id) + 1
+  }
+
   ride = access.ride(db, user, now)
   check_is_free(db, user, now, from, to)
   check_has_room(db, user)
@@ -186,6 +195,7 @@ export mutation confirm(user: User, now: Now, edit db: State, id: Text) {
       and access.confirm_refusal(old db, user, now, was) is none)
   claim if succeeds { db.links.row(id)?.confirmed?.rider_id == user.id }
   claim db.links.differs_only_at((old db).links, id)
+  claim db.waiting_rows(user.id) == (old db).waiting_rows(user.id)
 
   link = access.link(db, id)
   if access.confirm_refusal(db, user, now, link) is some(reason) { fail calls.forbidden(reason) }

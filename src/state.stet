@@ -284,6 +284,11 @@ pub fn State.waiting_count(self, user_id: Str) -> Int {
   @links.count_by(it => it.waiting, user_id)
 }
 
+// The same, for the claims about loops, which can't suppose that a call returns.
+pub spec fn State.waiting_rows(self, user_id: Text) -> Int {
+  min(@links.rows_with(it => it.waiting, user_id).size(), 1 << 50)
+}
+
 pub fn State.is_reported(self, link_id: Str) -> Bool { @tips.count_by(it => it.link, link_id) > 0 }
 
 // Returns the link that stands between two stops, whichever way it was ridden, and its id.
@@ -294,12 +299,36 @@ pub fn State.link_between(self, a: Int, b: Int) -> (Text, Link)? {
 // Why a link between these stops was last struck, or none if they have no struck link. A link can
 // be restored and struck again, so the latest strike needn't be the latest link's.
 pub fn State.struck_before(self, a: Int, b: Int) -> Text? {
+  claim (result is none) == every id: Text { @strike_between(id, a, b) is none }
+  claim if result is some(reason) {
+    any id: Text {
+      @strike_between(id, a, b) is some(latest) and latest.reason == reason and every other: Text {
+        if @strike_between(other, a, b) is some(strike) { strike.at <= latest.at }
+      }
+    }
+  }
+
   strikes = @links
     .all_with_key(it => it.stop, a)
     .values()
     .filter(link => records.pair_key(link.from, link.to) == records.pair_key(a, b))
     .filter_map(link => link.struck)
-  strikes.reversed().max_by(strike => strike.at)?.reason
+  prove every id: Text {
+    if @strike_between(id, a, b) is some(strike) { strikes.has(strike) }
+  }
+
+  prove every strike in strikes {
+    any id: Text { @strike_between(id, a, b) == strike }
+  }
+
+  last = copy try strikes.reversed().max_by(strike => strike.at)
+  prove strikes.has(last) and every strike in strikes { strike.at <= last.at }
+  last.reason
+}
+
+spec fn State.strike_between(self, link_id: Text, a: Int, b: Int) -> records.Strike? {
+  link = try @links.row(link_id)
+  if (link.from, link.to) == (a, b) or (link.from, link.to) == (b, a) { link.struck } else { none }
 }
 
 // What the claims mean by two stops that a link can be logged between.

@@ -1,6 +1,7 @@
 #!/usr/bin/env node
 // Plays a contest far larger than we expect against the built server: 600 stops, 8 teams and 4,000
 // links. It checks each score against its own count, and prints how long each screen's query takes.
+// It ends with the largest trips that there can be.
 import assert from "node:assert/strict";
 import { spawn } from "node:child_process";
 import { randomUUID } from "node:crypto";
@@ -77,8 +78,8 @@ function largestCluster(pairs) {
   return Math.max(...[...clusters.values()].map(cluster => cluster.size));
 }
 
-async function addStops(admin) {
-  for (let number = 1; number <= stopCount; number++) {
+async function addStops(admin, first, count) {
+  for (let number = first; number < first + count; number++) {
     const position = { latitude: (5600 + randomBelow(200)) / 1000, longitude: -randomBelow(300) / 1000 };
     await admin("stops/add", { details: { name: `Stop ${number}`, position } });
   }
@@ -119,11 +120,32 @@ async function timed(call, name, args) {
   return result;
 }
 
+// One trip of 20 new stops logs 19 links. Once every other pair is logged too, another confirms 190.
+async function takeLongestTrips(admin, rival) {
+  await addStops(admin, stopCount + 1, 20);
+  const stops = Array.from({ length: 20 }, (_, i) => stopCount + 1 + i);
+  const [first, ...others] = [...(await newTeam(teamCount)).riders, ...(await newTeam(teamCount + 1)).riders];
+  const logging = await timed(first, "trips/preview", { stops, choices: [] });
+  assert.deepEqual([logging.plan.logs.length, logging.score_then], [19, 20]);
+  await timed(first, "trips/save", { stops, plan: logging.plan, note: "🚐".repeat(200) });
+
+  const pairs = stops.flatMap(from => stops.filter(to => to > from).map(to => ({ from, to })));
+  for (const [i, pair] of pairs.filter(({ from, to }) => to > from + 1).entries()) {
+    await others[i % others.length]("rides/log", { ...pair, note: "" });
+  }
+
+  const choices = pairs.map(edge => ({ edge, is_ticked: true }));
+  const { plan } = await timed(rival, "trips/preview", { stops, choices });
+  assert.equal(plan.confirms.length, 190);
+  await timed(rival, "trips/save", { stops, plan, note: "🚐".repeat(200) });
+  assert.equal((await rival("links/waiting")).length, linkCount / 5);
+}
+
 try {
   await eventually(() => fetch(`${url}/healthz`).then(reply => reply.ok, () => false));
   const admin = newClient();
   await admin("account/sign_in", { email: settings.ADMIN_EMAIL, password });
-  await addStops(admin);
+  await addStops(admin, 1, stopCount);
   const teams = [];
   for (let number = 0; number < teamCount; number++) teams.push(await newTeam(number));
   await ride(teams);
@@ -143,6 +165,7 @@ try {
   const tips = await timed(admin, "tips/list");
   assert.equal(tips.filter(tip => tip.taken_back && tip.link).length, teamCount * teamSize * 10);
   assert.equal((await timed(admin, "people/list")).filter(person => person.team).length, teamCount * teamSize);
+  await takeLongestTrips(admin, call);
 } finally {
   server.kill();
 }

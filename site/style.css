@@ -56,6 +56,7 @@ dialog { text-align: start; white-space: normal }
 .map { border: 1px solid var(--border); border-radius: var(--radius); overflow: hidden }
 
 /* The buttons go under the picture, since any part of it may have a stop. */
+.map > .zoomable-frame { height: auto }
 .map > .zoomable-buttons {
   position: static;
   display: flex;

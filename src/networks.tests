@@ -155,18 +155,27 @@ test "six clusters are all shown at once" with test_tabs {
   })
 }
 
+fn expect_buttons_clear(tab: BrowserTab, map: Str) {
+  for width in [320, 390, 1280] {
+    tab.resize(width, 800)
+    (whole, picture) =
+      (tab.bounding_box(css(map)), tab.bounding_box(css("{map} svg[role=presentation]")))
+    buttons = tab.bounding_boxes(css("{map} button"))
+    expect buttons.size == 3 and not buttons.any(it => it.overlaps(picture))
+    expect buttons.all(it => it.y + it.height <= whole.y + whole.height)
+  }
+}
+
 test "the zoom buttons cover no part of a map, and so no stop" with test_tabs {
   play(() => {
     tab = contest_under_way().ama.open_tab("/")
     for screen in ["My team", "Standings", "Stops"] {
       tab.click(screen)
-      for width in [320, 390, 1280] {
-        tab.resize(width, 800)
-        (buttons, map) =
-          (tab.bounding_boxes(css(".map button")), css(".map svg[role=presentation]"))
-        expect buttons.size == 3 and not buttons.any(it => it.overlaps(tab.bounding_box(map)))
-        expect buttons.all(it => it.overlaps(tab.bounding_box(css(".map"))))
-      }
+      expect_buttons_clear(tab, ".map")
     }
+
+    desk = signed_in("admin").open_tab("/stops")
+    desk.click("Add a stop")
+    expect_buttons_clear(desk, "dialog .map")
   })
 }

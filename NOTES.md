@@ -17,7 +17,7 @@ Links:
 - A link belongs to the first team to log it, in either direction. No two links that stand join the same two stops.
 - A struck link is free again, for any team to log.
 - Logging never leaves a rider with more than 30 links waiting, even when two requests race. Those are the links that they logged, and that are neither confirmed nor struck.
-- A link never changes its stops or its team.
+- A link never changes its stops, its team or its trip.
 - No team confirms its own link, and no rider confirms a link that they logged.
 - Nobody confirms a link of a team that they're on, or are known to have been on, whenever it was logged.
 - A link is confirmed once, and that's never undone or given to someone else. A struck link can't be confirmed.
@@ -67,7 +67,8 @@ Stops:
 - Log and Confirm lines start ticked, except for a Log whose two stops have a struck link. That says "Struck before: " and the reason of the strike that was made last. So do one link's preview and a merge hint, when they offer those stops to log.
 - What a rider unticks stays unticked for those two stops, even if the trip is reversed, or the line changes between Log and Confirm.
 - Saving a trip asks once about all its ticked Confirm lines, by name. It's refused if nothing is ticked, or if a ticked line can no longer be done, and the form then stays as it was. No other change stops it, not even a new strike between a Log line's stops.
-- If a stop is deleted while it's in the form, it stays there, and its legs are skipped.
+- The preview follows other riders' changes, but a save is of the lines that showed when it was pressed. Nothing is saved while a new preview is loading, or while a stop's name is typed and not chosen.
+- If a stop is deleted while it's in the form, it stays there, and its legs are skipped. A reload keeps the form's stops, but not its ticks.
 - In "For you to confirm", a link that a trip logged offers "Ride this trip". That starts the form over with all of the trip's stops, apart from those that have been deleted. Links that were logged singly, or before there were trips, have none.
 - A team's map draws every cluster, but only the first six have cards and dotted lines until "Show all" is pressed. No map opens with its zoom buttons over a stop.
 - A search for a link takes its words in any order, and ignores punctuation.

@@ -39,7 +39,7 @@ Proved of what the queries answer:
 - A link's preview always answers. It calls the link free exactly when logging it would succeed, and then gives the score now, the score with that link, and whether it merges two clusters. It only offers to confirm a link that the rider may confirm. That it always offers one is only tested.
 - A trip's preview answers whenever its rider can ride and its stops are a trip. It has a line for each leg, in order: Confirm if the rider may confirm the link there, Log if they may log it after the earlier ticked ones, and Skip only if neither. Then it has one Confirm for each other link that they may confirm between its stops, and no more. What it gives the page to save is just the ticked lines, and if there are any, that save is accepted so long as nothing has changed. Which lines are ticked, the Skip lines' reasons, and that the other links come oldest first are only tested.
 - The score that a trip's preview promises is the team's score with just the ticked Log lines added to its network, in whatever order they're confirmed.
-- One link's preview of two free stops warns of a strike exactly when they have a struck link, and gives the latest strike's reason. That trips and merge hints carry the same warning is only tested.
+- When one link's preview calls it free, it warns of a strike exactly if those stops have a struck link, and gives the latest strike's reason. That trips and merge hints carry the same warning is only tested.
 - A link that's shown to a coordinator says which accounts logged and confirmed it, and one that's shown to a rider doesn't. Finding those accounts' email addresses is only tested.
 - The standings, the queue of waiting links and the spreadsheet never meet a missing team, rider or stop.
 - No query's answer to a rider, or its refusal, depends on any tip, on the record of a reported link that was taken back, or on another team's join code. This covers the queries that are listed in src/privacy.stet, which today is all that a rider can read the store with. It doesn't cover mutations, the spreadsheet or timing.

@@ -261,11 +261,13 @@ test "a trip of 20 stops logs 19 links, and a save that arrives after the end co
     esis = esi.open_tab("/ride")
     esis.click("Ride this trip: {names[0]} – {names[1]}")
     expect ticked(esis).size == 19
+    same_save = saving(esi, names[..20].map(name => name[..]))
     esis.set_network(:late_request(1s), only: save_path)
     esis.click("Save the trip")
     esis.click("Yes, I rode them")
     move_clock(1m)
     wait(10s)
+    expect esi.send(same_save) fails e and e.message == "The contest has ended."
     expect esis.is_visible("The contest has ended.") and waiting_names(ama).size == 19
   })
 }

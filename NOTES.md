@@ -1,5 +1,8 @@
 # Notes
 
+## Open question
+- What should "Undo this trip" do once one of the trip's links is confirmed or struck? The ticket takes back all the links that the trip logged, but only a waiting link can be taken back. For now the undo takes back the waiting ones, and its question says which stay, and why. It could instead be refused altogether.
+
 ## Rules that must always hold
 Who may see and do what:
 - A visitor sees only how the contest works, and can sign in or create an account.
@@ -31,6 +34,8 @@ Trips:
 - A trip does nothing that its rider couldn't do one link at a time. It logs only its legs, and confirms only links between two of its stops.
 - The score that a preview promises is the team's score once those links are confirmed, if nothing else changes.
 - A trip never keeps a stop from being deleted.
+- Only its rider undoes a trip. An undo takes back exactly the links that its question named, once, or else nothing, even in a race or after a lost reply.
+- An undo never takes back a link that was logged singly, or by another trip, or one that its rider couldn't take back singly.
 
 Scores:
 - Only confirmed links connect stops, and only for the team that they belong to. A struck link connects nothing, and earns no bonus.
@@ -70,6 +75,11 @@ Stops:
 - The preview follows other riders' changes, but a save is of the lines that showed when it was pressed. Nothing is saved while a new preview is loading, or while a stop's name is typed and not chosen.
 - If a stop is deleted while it's in the form, it stays there, and its legs are skipped. A reload keeps the form's stops, but not its ticks.
 - In "For you to confirm", a link that a trip logged offers "Ride this trip". That starts the form over with all of the trip's stops, apart from those that have been deleted. Links that were logged singly, or before there were trips, have none.
+- In "Your team is waiting on", a rider's own link that a trip logged offers "Undo this trip". Its question names the trip's waiting links in riding order, and then any that stay because they're confirmed or struck. What the trip confirmed stays confirmed.
+- If a named link has been taken back, confirmed or struck since the question was asked, the undo is refused with "This trip has changed. Check it again." A link that's restored meanwhile wasn't named, so it stays.
+- Each save is a trip of its own. Those from before there was an undo are told apart by their rider, their stops, their note and the millisecond of their save.
+- After an undo, the form starts over with all of the trip's stops, apart from those that have been deleted, and with its note.
+- While the form has just one stop, it says "Add the next stop.", with no warning, and can't be saved.
 - A team's map draws every cluster, but only the first six have cards and dotted lines until "Show all" is pressed. No map opens with its zoom buttons over a stop.
 - A search for a link takes its words in any order, and ignores punctuation.
 - On Links and on the Desk, a coordinator sees the email address of whoever logged or confirmed each link. A link that was taken back is only shown on the Desk, with its reports. People shows each person's team. Searches and the spreadsheet leave addresses out.

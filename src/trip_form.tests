@@ -135,12 +135,30 @@ test "a leg that was struck before starts unticked, with the reason" with test_t
   })
 }
 
+test "a trip's first stop gets a quiet prompt and no warning, and can't be saved" with test_tabs {
+  play(() => {
+    (tab, warning) = (entering(two_stars_and_a_lion().0, ["Circle"]), css("#trip .warning"))
+    expect summary(tab) == "Add the next stop." and tab.count(warning) == 0
+    expect tab.is_disabled("Save the trip")
+
+    tab.set_network(:late_reply(1s), only: "/_calls/trips/preview")
+    add_stop(tab, "Nima")
+    expect tab.count(warning) == 0
+    wait(3s)
+    expect lines(tab) == ["Log Circle – Nima"] and not tab.is_visible("Add the next stop.")
+    add_stop(tab, "Circle")
+    expect tab.texts(warning) == ["A trip can't have a stop twice."]
+
+    tab.click("Remove Nima")
+    tab.click(css(".trip-stops li:last-child [aria-label='Remove Circle']"))
+    expect summary(tab) == "Add the next stop." and tab.is_disabled("Save the trip")
+  })
+}
+
 test "a trip that isn't one, or has nothing ticked, is refused" with test_tabs {
   play(() => {
     (ama, _, _) = two_stars_and_a_lion()
-    tab = entering(ama, ["Circle"])
-    expect summary(tab) == "A trip has 2 to 20 stops." and tab.is_disabled("Save the trip")
-    for name in ["Nima", "Circle"] { add_stop(tab, name) }
+    tab = entering(ama, ["Circle", "Nima", "Circle"])
     expect summary(tab) == "A trip can't have a stop twice." and tab.is_disabled("Save the trip")
 
     tab.click(css(".trip-stops li:last-child [aria-label='Remove Circle']"))

@@ -95,7 +95,9 @@ view TripPreview(
   }
 
   <form key={1} on.submit={if @preview is some(shown) { await on.save(shown) }}>
-    if @preview.failure is some(refusal) {
+    if trip.size == 1 {
+      <p class="muted" role="status">"Add the next stop."</p>
+    } else if @preview.failure is some(refusal) {
       <p class="alert warning" role="status">{refusal.message}</p>
     } else if @latest.value is some(shown) {
       <ul class="trip-lines" aria-busy={@latest.is_stale}>

@@ -62,3 +62,12 @@ test "a rider can have ten tips waiting, and can't read or dismiss any" {
     yaw.send(asking)
   })
 }
+
+test "Take back, Strike and Dismiss look like buttons, and not like plain text" with test_tabs {
+  play(() => {
+    ((ama, kofi), filled) = (two_rivals(), css("li button:not(.ghost, .link, .plain)"))
+    kofi.send(Server.tips.send(log_ride(ama, "Circle", "Osu"), "Doubtful"))
+    expect ama.open_tab("/ride").texts(filled) == ["Take back"]
+    expect signed_in("admin").open_tab("/desk").texts(filled) == ["Strike", "Dismiss"]
+  })
+}

@@ -97,6 +97,7 @@ test "the Ride screen counts the rider's own waiting links, and says when there 
     ids = log_thirty(ama)
     _ = (log_ride(kofi, "Nima", "La"), log_ride(kofi, "La", "Osu"), log_ride(esi, "La", "Tudu"))
     expect kofi.open_tab("/ride").is_visible("2 of your 30 are waiting")
+    expect esi.open_tab("/ride").is_visible("1 of your 30 is waiting")
 
     tab = ama.open_tab("/ride")
     expect tab.is_visible("30 of your 30 are waiting")

@@ -64,7 +64,7 @@ view TipRow(tip: Tip, addresses: Emails) {
         (some(_), _) => {}
       }
       <button
-        class="ghost small"
+        class="small"
         aria-label="Dismiss the tip: {tip.text}"
         on.click={await Server.tips.dismiss(tip.id)}
       >

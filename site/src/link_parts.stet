@@ -63,7 +63,7 @@ pub view LinkButtons(link: Link) {
     if link.may_strike { <StrikeButton link={link}/> }
     if link.may_take_back {
       <button
-        class="ghost small"
+        class="small"
         aria-label="Take back {link_name(link)}"
         on.click={await take_back(link)}
       >

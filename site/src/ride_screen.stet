@@ -110,7 +110,7 @@ view OursWaiting(links: List<Link>) {
   <section id="ours-waiting" class="stack">
     <h2>"Your team is waiting on " <span class="badge">"{links.size}"</span></h2>
     <p class={if @own_count >= most_links_waiting { "alert warning" } else { "muted" }}>
-      "{@own_count} of your {most_links_waiting} are waiting"
+      "{@own_count} of your {most_links_waiting} {if @own_count == 1 { "is" } else { "are" }} waiting"
     </p>
     if links.is_empty() {
       <p class="muted">"Links that you log wait here until a rival confirms them."</p>

@@ -11,14 +11,14 @@ pub view StrikeButton(link: Link) {
 
   if link.status is :struck {
     <button
-      class="ghost small"
+      class="small"
       aria-label="Restore {link_name(link)}"
       on.click={await Server.strikes.restore(link.id)}
     >
       "Restore"
     </button>
   } else {
-    <button class="ghost small" aria-label="Strike {link_name(link)}" on.click={@is_asking = true}>
+    <button class="small" aria-label="Strike {link_name(link)}" on.click={@is_asking = true}>
       "Strike"
     </button>
   }

@@ -86,7 +86,8 @@ pub type Reason = Text
 pub data Strike { coordinator_id: Text, reason: Reason, at: Moment }
 
 // `from` and `to` are stops, in the direction that the link was first ridden. If a trip logged it,
-// `trip` has all of that trip's stops, in order. The others may have been deleted since.
+// `trip` has all of that trip's stops, in order. The others may have been deleted since. `trip_id`
+// is new for each save of a trip, but the earliest trips were saved without one.
 pub data Link {
   from: Int,
   to: Int,
@@ -95,6 +96,7 @@ pub data Link {
   confirmed: Ride? = none,
   struck: Strike? = none,
   trip: List<Int> = [],
+  trip_id: Text? = none,
 }
   where from != to
     and confirmed?.team_id != logged.team_id
@@ -105,6 +107,30 @@ pub type Status = waiting | confirmed | struck
 pub fn Link.status(self) -> Status {
   if @struck is not none { return :struck }
   if @confirmed is none { :waiting } else { :confirmed }
+}
+
+// One save logged both links. If it gave them no id, the rest has to tell it from other saves.
+pub fn Link.shares_trip(self, other: Link) -> Bool {
+  not @trip.is_empty()
+    and (@trip_id, @trip, @logged, @note) == (other.trip_id, other.trip, other.logged, other.note)
+}
+
+test "trips that were saved without an id are told apart by their rider, time, stops and note" {
+  ride = Ride { rider_id: "ama", team_id: "red", at: Moment.epoch() }
+  first = Link { from: 1, to: 2, logged: ride, trip: [1, 2, 3] }
+  second = Link { ..first, from: 2, to: 3 }
+  expect first.shares_trip(second)
+  for other in [
+    Link { ..second, logged: Ride { ..ride, rider_id: "abena" } },
+    Link { ..second, logged: Ride { ..ride, at: ride.at + 1ms } },
+    Link { ..second, trip: [1, 2, 3, 4] },
+    Link { ..second, note: "5 cedis" },
+    Link { ..second, trip_id: "newer" },
+  ] {
+    expect not first.shares_trip(other)
+  }
+
+  expect not Link { ..first, trip: [] }.shares_trip(Link { ..second, trip: [] })
 }
 
 // The same for both directions.

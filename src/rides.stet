@@ -114,11 +114,12 @@ export mutation log(
       and link.confirmed is none
       and link.struck is none
       and link.trip.is_empty()
+      and link.trip_id is none
   }
 
   claim if succeeds { db.links.differs_only_at((old db).links, result) }
 
-  add_link(user, now, edit db, edit tx, from, to, note, [])
+  add_link(user, now, edit db, edit tx, from, to, note, [], none)
 }
 
 // Every link is logged by this, whether singly or as a leg of a trip.
@@ -131,6 +132,7 @@ pub fn add_link(
   to: Int,
   note: Note,
   trip: [Int],
+  trip_id: Text?,
 ) -> Text {
   claim if succeeds {
     db.waiting_count(user.id) == (old db).waiting_count(user.id) + 1
@@ -140,7 +142,7 @@ pub fn add_link(
   check_is_free(db, user, now, from, to)
   check_has_room(db, user)
   id = tx.new_id()
-  db.links.insert(id, Link { from, to, note, logged: ride, trip })
+  db.links.insert(id, Link { from, to, note, logged: ride, trip, trip_id })
   id
 }
 

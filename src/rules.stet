@@ -156,7 +156,8 @@ fn is_on_its_team(db: State, ride: Ride) -> Bool { db.team_of(ride.rider_id) == 
 pub fn links_stay_as_logged(before: State, after: State) -> Bool {
   after.links.all_changes(before.links, (_, old_link, new_link) => {
     (some(was), some(link)) = (old_link, new_link) else return true
-    (link.from, link.to, link.logged, link.trip) == (was.from, was.to, was.logged, was.trip)
+    (link.from, link.to, link.logged) == (was.from, was.to, was.logged)
+      and (link.trip, link.trip_id) == (was.trip, was.trip_id)
       and (is_waiting(was) or link.confirmed == was.confirmed)
   })
 }

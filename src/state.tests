@@ -222,6 +222,8 @@ test "a link keeps its stops, its team and its confirmation" {
   expect broken_by("ama", db => db.links.put("waiting", link_by("ama", "red", 1, 4))) == rule
   rerouted = Link { ..link_by("ama", "red", 1, 2), trip: [1, 2, 5] }
   expect broken_by("ama", db => db.links.put("waiting", rerouted)) == rule
+  regrouped = Link { ..link_by("ama", "red", 1, 2), trip_id: "another" }
+  expect broken_by("ama", db => db.links.put("waiting", regrouped)) == rule
   stolen = confirmed_by("esi", "gold", link_by("ama", "red", 2, 3))
   expect broken_by("esi", db => db.links.put("confirmed", stolen)) == rule
 }

@@ -141,8 +141,8 @@ spec fn is_by(ride: records.Ride, db: State, user: User, now: Moment) -> Bool {
 
 // `link` is `was`, with this rider's confirmation.
 spec fn is_confirmed(was: Link, link: Link, db: State, user: User, now: Moment) -> Bool {
-  (link.from, link.to, link.note, link.logged, link.struck, link.trip)
-      == (was.from, was.to, was.note, was.logged, was.struck, was.trip)
+  (link.from, link.to, link.note, link.logged, link.struck, link.trip, link.trip_id)
+      == (was.from, was.to, was.note, was.logged, was.struck, was.trip, was.trip_id)
     and link.confirmed is some(ride)
     and is_by(ride, db, user, now)
 }

@@ -275,6 +275,7 @@ fn log_all(
     }
   }
 
+  trip_id = tx.new_id()
   for done, leg in legs {
     invariant may_log_all(old db, user, legs[..done]) and new_links_are_alone(old db, db)
     invariant keeps_links(old db, db) and adds_just(old db, db, user, now, legs[..done], note)
@@ -282,7 +283,7 @@ fn log_all(
       count == (old db).waiting_rows(user.id) + done
     }
 
-    _ = rides.add_link(user, now, edit db, edit tx, leg.from, leg.to, note, trip) catch _ {
+    _ = rides.add_link(user, now, edit db, edit tx, leg.from, leg.to, note, trip, trip_id) catch _ {
       fail changed()
     }
   }

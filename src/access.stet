@@ -139,6 +139,15 @@ pub fn take_back_refusal(db: State, user: User, now: Moment, saved: Link) -> Str
   }
 }
 
+// This is about the trip that logged the link. Each link that goes has to pass `take_back_refusal`.
+pub fn check_may_undo(db: State, user: User, now: Moment, saved: Link) {
+  if ride_refusal(db, user, now) is some(reason) { fail calls.forbidden(reason) }
+  if saved.trip.is_empty() { fail calls.invalid("That link isn't part of a trip.") }
+  if saved.logged.rider_id != user.id {
+    fail calls.forbidden("Only the rider who saved a trip can undo it.")
+  }
+}
+
 // ## Tips
 
 // Only a coordinator's call has a `Staff` to pass.

@@ -11,7 +11,8 @@ import ./stops { details, stop_named }
 import ./strikes { striking }
 import ./teams { code_of, founder, team_id }
 import ./tips
-import ./trips { Plan }
+import ./trips { Plan, saving }
+import ./undoing { undoing_on, waiting_id }
 
 // This fails if a user can see or change what's another's, or use what's only for staff. It finds
 // each export by itself. What the whole contest is meant to see is listed as shared.
@@ -86,13 +87,22 @@ test "a team can't tell which of its links was reported, or what was said" with 
     (admin, ama, kofi) = (signed_in("admin"), founder("ama", "Stars"), founder("kofi", "Lions"))
     ids = [log_ride(ama, "Circle", "Osu"), log_ride(ama, "Circle", "Nima")]
     (yaw, targets) = (invited("yaw").0, Targets { ..targets_of(ama, kofi), link_id: ids[1] })
+    ama.send(saving(ama, ["Nima", "Dome", "Osu"]))
+    leg = waiting_id(ama, "Dome – Osu")
     _ = worlds.secretly_either(
       owner: admin,
       outsiders: [ama, yaw, anonymous()],
-      () => kofi.post_call(Server.tips.send(ids[0], "Nothing runs there")),
-      () => kofi.post_call(Server.tips.send(ids[1], "You have to change")),
+      () => {
+        kofi.send(Server.tips.send(leg, "Nor there"))
+        kofi.post_call(Server.tips.send(ids[0], "Nothing runs there"))
+      },
+      () => {
+        kofi.send(Server.tips.send(ids[1], "It's far"))
+        kofi.post_call(Server.tips.send(ids[1], "You have to change"))
+      },
     )
 
+    _ = ama.send(undoing_on(ama, "Dome – Osu"))
     ama.send(Server.rides.take_back(ids[0]))
     _ = ama.post_call(Server.rides.take_back(ids[0]))
     _ = ama.post_call(Server.tips.send(ids[0], "Was it reported?"))
@@ -144,6 +154,7 @@ fn try_writes(outsider: TestClient, targets: Targets) {
   _ = outsider.post_call(Server.trips.save([1, 2, 3], Plan { logs: [], confirms: [link] }, ""))
   to_dome = Plan { logs: [Edge { from: 3, to: 5 }], confirms: [] }
   _ = outsider.post_call(Server.trips.save([1, 2, 3, 5], to_dome, ""))
+  _ = outsider.post_call(Server.undoing.undo([link]))
   _ = outsider.post_call(Server.rides.take_back(link))
   _ = outsider.post_call(Server.tips.send(link, "It's doubtful"))
   _ = outsider.post_call(striking(link, :confirmed))
@@ -176,7 +187,10 @@ fn set_up_users(name: Str) -> Customer {
     (invited("clerk-{name}", :coordinator), invited("left-{name}", :coordinator))
   user.send(Server.teams.leave(user.send(Server.teams.start("Trial {name}"))))
   _ = user.send(Server.teams.start("Team {name}"))
-  _ = log_ride(user, "Circle", if name == access_test.names[0] { "Osu" } else { "Nima" })
+  end = if name == access_test.names[0] { "Osu" } else { "Nima" }
+  user.send(saving(user, ["Circle", end]))
+  _ = user.send(undoing_on(user, "Circle – {end}"))
+  user.send(saving(user, [end, "Circle"]))
   Customer {
     people: [user],
     staff: [copy admin, copy clerk],  // They may see every user's data.

@@ -14,6 +14,7 @@ import ./state { State }
 import ./stops
 import ./teams
 import ./trips
+import ./undoing
 
 // Every query that reads the store and doesn't take `Staff`. Add a case for each new one.
 pub type Query =
@@ -30,6 +31,7 @@ pub type Query =
   | roster(team_id: Text)
   | membership(team_id: Text)
   | trip(stops: List<Int>, choices: List<trips.Choice>)
+  | undo_question(link_id: Text)
 
 // A team's code makes no difference to what's shown to anyone who isn't on that team.
 pub fn code_stays_hidden(
@@ -95,6 +97,7 @@ fn look_alike(a: State, b: State, user: User, now: Now, query: Query) -> ProofOn
     :roster(id) => agree(a, b, db => teams.roster(user, db, id))
     :membership(id) => agree(a, b, db => teams.membership(user, db, id))
     :trip(ids, choices) => agree(a, b, db => trips.preview(user, now, db, ids, choices))
+    :undo_question(id) => agree(a, b, db => undoing.question(user, now, db, id))
   }
 }
 

@@ -17,6 +17,7 @@ import ./strikes
 import ./teams
 import ./tips
 import ./trips
+import ./undoing
 
 // To keep one user from filling the server, add `calls_per_tenant` (`stet doc OVERLOAD`).
 pub fn config() -> http.Config {
@@ -42,6 +43,7 @@ pub fn add(edit router: backend.Router) {
   teams.add_routes(edit router)
   tips.add_routes(edit router)
   trips.add_routes(edit router)
+  undoing.add_routes(edit router)
   backend.add_sign_out(edit router, database)
   router.background(() => account_mail.send_codes(database))
   router.background(() => account_mail.send_links(database))

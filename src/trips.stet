@@ -289,4 +289,4 @@ fn log_all(
   }
 }
 
-fn changed() -> calls.CallError { calls.invalid("This trip has changed. Check it again.") }
+pub fn changed() -> calls.CallError { calls.invalid("This trip has changed. Check it again.") }

@@ -73,7 +73,7 @@ Stops:
 - What a rider unticks stays unticked for those two stops, even if the trip is reversed, or the line changes between Log and Confirm.
 - Saving a trip asks once about all its ticked Confirm lines, by name. It's refused if nothing is ticked, or if a ticked line can no longer be done, and the form then stays as it was. No other change stops it, not even a new strike between a Log line's stops.
 - The preview follows other riders' changes, but a save is of the lines that showed when it was pressed. Nothing is saved while a new preview is loading, or while a stop's name is typed and not chosen.
-- If a stop is deleted while it's in the form, it stays there, and its legs are skipped. A reload keeps the form's stops, but not its ticks.
+- If a stop is deleted while it's in the form, it stays there, and its legs are skipped. A reload keeps the form's stops, but not its ticks, or a note that an undo filled in.
 - In "For you to confirm", a link that a trip logged offers "Ride this trip". That starts the form over with all of the trip's stops, apart from those that have been deleted. Links that were logged singly, or before there were trips, have none.
 - In "Your team is waiting on", a rider's own link that a trip logged offers "Undo this trip". Its question names the trip's waiting links in riding order, and then any that stay because they're confirmed or struck. What the trip confirmed stays confirmed.
 - If a named link has been taken back, confirmed or struck since the question was asked, the undo is refused with "This trip has changed. Check it again." A link that's restored meanwhile wasn't named, so it stays.

@@ -164,3 +164,5 @@ dialog { text-align: start; white-space: normal }
 .trip-lines li { margin: 0; padding-block: 0.5rem; border-top: 1px solid var(--border) }
 .trip-lines small { display: block }
 .trip-lines li > :not(label) { padding-inline-start: 1.6rem }
+#undo-detail { display: grid; gap: 0.5rem; overflow-wrap: anywhere }
+#undo-detail > * { margin: 0 }

@@ -29,6 +29,7 @@ pub data Link {
   trip: List<Int>,
   may_confirm: Bool,
   may_take_back: Bool,
+  may_undo_trip: Bool,
   may_strike: Bool,  // or restore it, if it's struck
 }
 
@@ -46,6 +47,7 @@ pub fn shown(db: State, user: User, now: Moment, id: Str, saved: records.Link) -
   }
 
   may_confirm = access.confirm_refusal(db, user, now, saved) is none
+  may_take_back = access.take_back_refusal(db, user, now, saved) is none
   Link {
     id,
     from: access.stop(db, saved.from).name,
@@ -57,7 +59,8 @@ pub fn shown(db: State, user: User, now: Moment, id: Str, saved: records.Link) -
     strike_reason: saved.struck?.reason,
     trip: if may_confirm { saved.trip.filter(stop_id => db.stops.has(stop_id)) } else { [] },
     may_confirm,
-    may_take_back: access.take_back_refusal(db, user, now, saved) is none,
+    may_take_back,
+    may_undo_trip: may_take_back and not saved.trip.is_empty(),
     may_strike: access.is_coordinator(user),
   }
 }

@@ -16,24 +16,24 @@ import ./waiting_limit { too_many }
 
 with scenarios
 
-const note_field = "Note for each new link (optional)"
+pub const note_field = "Note for each new link (optional)"
 
 fn add_stop(tab: BrowserTab, name: Str) {
   tab.type(css("#next-stop"), name)
   tab.press("enter")
 }
 
-fn entering(rider: TestClient, names: [Str]) -> BrowserTab {
+pub fn entering(rider: TestClient, names: [Str]) -> BrowserTab {
   tab = rider.open_tab("/ride")
   for name in names { add_stop(tab, name) }
   tab
 }
 
-fn toggle(tab: BrowserTab, line: Str) { tab.click(role(:checkbox, line)) }
+pub fn toggle(tab: BrowserTab, line: Str) { tab.click(role(:checkbox, line)) }
 
-fn listed(tab: BrowserTab) -> List<Text> { tab.texts(css(".trip-stops .row > span")) }
-fn lines(tab: BrowserTab) -> List<Text> { tab.texts(css(".trip-lines li")) }
-fn ticked(tab: BrowserTab) -> List<Text> { tab.texts(css(".trip-lines label:has(:checked)")) }
+pub fn listed(tab: BrowserTab) -> List<Text> { tab.texts(css(".trip-stops .row > span")) }
+pub fn lines(tab: BrowserTab) -> List<Text> { tab.texts(css(".trip-lines li")) }
+pub fn ticked(tab: BrowserTab) -> List<Text> { tab.texts(css(".trip-lines label:has(:checked)")) }
 fn summary(tab: BrowserTab) -> Text { tab.texts(css("#trip form > [role=status]")).join(" ") }
 
 fn rise(from: Int, to: Int) -> Text {

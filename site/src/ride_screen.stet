@@ -1,15 +1,18 @@
 // Where a rider logs a link or a trip, or confirms another team's.
 import icons { Icon }
+import widgets/toasts
 import ../../share/searching
 import ../../share/waiting_limit { most_links_waiting }
 import ../../src/links { Link }
 import ../../src/rides
 import ../../src/stops
 import ../../src/teams
+import ../../src/undoing { Question }
 import ./layout { Shell }
 import ./link_parts { LinkRow, link_name }
 import ./ride_form { RideForm }
 import ./trip_form { TripForm }
+import ./undo_dialog { UndoDialog }
 
 // A hint on the team's screen passes the ids of two stops to fill in. A trip's stops are in the
 // address too, so that they're still there if a phone reloads the page on the way.
@@ -18,13 +21,24 @@ view RideScreen(from: Int? = none, to: Int? = none, edit trip: List<Int> = []) a
   live team = await Server.teams.mine()
   live all_stops = await Server.stops.list()
   live waiting = await Server.links.waiting()
-  var trips_followed = 0  // The trip's form starts over for each.
+  var trip_note = ""
+  var trips_loaded = 0  // The trip's form starts over for each.
+  var undo_question: Question? = none
 
-  fn follow(link: Link) {
-    @trip = link.trip
-    @trips_followed += 1
+  fn load_trip(stop_ids: [Int], note: Str) {
+    (@trip, @trip_note) = (stop_ids, note)
+    @trips_loaded += 1
     Window.scroll_to("trip")
     Window.focus("trip")
+  }
+
+  // The undo is of the links that were named, whatever the screen shows by now.
+  fn undo(asked: Question) {
+    ids = asked.going.map(link => copy link.id)
+    @undo_question = none
+    undone = await Server.undoing.undo(ids)
+    toasts.show("Took back {ids.size.with_noun("link", "links")}.", kind: :success)
+    load_trip(undone.stops, undone.note)
   }
 
   <title>"Ride"</title>
@@ -44,17 +58,28 @@ view RideScreen(from: Int? = none, to: Int? = none, edit trip: List<Int> = []) a
     <div class="ride">
       <div class="stack">
         <RideForm all_stops={@all_stops} first_from={from} first_to={to}/>
-        <TripForm key={@trips_followed} all_stops={@all_stops} trip={edit @trip}/>
+        <TripForm
+          key={@trips_loaded}
+          all_stops={@all_stops}
+          trip={edit @trip}
+          note={edit @trip_note}
+        />
       </div>
       <div class="stack">
         <ToConfirm
           links={@waiting.filter(link => link.may_confirm)}
           others_are_waiting={@waiting.any(link => @team?.id != link.logged.team.id)}
-          on.follow={follow(value)}
+          on.follow={load_trip(value.trip, "")}
         />
-        <OursWaiting links={@waiting.filter(link => @team?.id == link.logged.team.id)}/>
+        <OursWaiting
+          links={@waiting.filter(link => @team?.id == link.logged.team.id)}
+          on.undo={@undo_question = await Server.undoing.question(value.id)}
+        />
       </div>
     </div>
+  }
+  if @undo_question is some(asked) {
+    <UndoDialog question={asked} on.accept={await undo(asked)} on.cancel={@undo_question = none}/>
   }
 }
 
@@ -103,7 +128,7 @@ view ToConfirm(links: List<Link>, others_are_waiting: Bool, on.follow: Link) {
   </section>
 }
 
-view OursWaiting(links: List<Link>) {
+view OursWaiting(links: List<Link>, on.undo: Link) {
   // A rider who can ride may take back just the waiting links that they logged.
   live own_count = links.count(link => link.may_take_back)
 
@@ -116,7 +141,19 @@ view OursWaiting(links: List<Link>) {
       <p class="muted">"Links that you log wait here until a rival confirms them."</p>
     }
     <ul class="list" tabindex="-1">
-      for link in links { <LinkRow link={link}/> }
+      for link in links {
+        <LinkRow link={link}>
+          if link.may_undo_trip {
+            <button
+              class="link"
+              aria-label="Undo this trip: {link_name(link)}"
+              on.click={await on.undo(link)}
+            >
+              "Undo this trip"
+            </button>
+          }
+        </LinkRow>
+      }
     </ul>
   </section>
 }

@@ -11,10 +11,9 @@ import ./link_parts { StrikeWarning }
 import ./trip_stops { TripStops, stop_name }
 
 // `trip` has the ids of its stops.
-pub view TripForm(all_stops: List<Stop>, edit trip: List<Int>) {
+pub view TripForm(all_stops: List<Stop>, edit trip: List<Int>, edit note: Text) {
   var choices = List<Choice>()
   var typed = ""
-  var note = ""
 
   // `shown` is the preview at the press. The screen may follow a change while the question is open.
   fn save(shown: Preview) {

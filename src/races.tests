@@ -13,6 +13,7 @@ import ./teams { code_of, founder, team_id }
 import ./standings
 import ./tips
 import ./trips { saving, waiting_names }
+import ./undoing { to_la, undoing_on, waiting_id }
 
 with scenarios
 
@@ -101,6 +102,42 @@ test "a trip is saved as a link that it confirms is taken back" (_order: sim.See
     } else {
       expect saved_links(ama) == ["Lions: waiting"]
     }
+  })
+}
+
+test "a trip is undone as one of its links is confirmed" (_order: sim.Seed) {
+  play(() => {
+    Cast { ama, kofi, .. } = longer_contest()
+    ama.send(saving(ama, to_la))
+    confirming = Server.rides.confirm(waiting_id(kofi, "Osu – La"))
+    if first_wins((ama, undoing_on(ama, "Osu – La")), (kofi, confirming)) {
+      expect saved_links(ama).is_empty()
+    } else {
+      expect saved_links(ama) == ["Stars: confirmed", "Stars: waiting", "Stars: waiting"]
+    }
+  })
+}
+
+test "a trip is undone as one of its links is taken back" (_order: sim.Seed) {
+  play(() => {
+    Cast { ama, .. } = longer_contest()
+    ama.send(saving(ama, to_la))
+    taking_back = Server.rides.take_back(waiting_id(ama, "Nima – Osu"))
+    if first_wins((ama, undoing_on(ama, "Osu – La")), (ama, taking_back)) {
+      expect waiting_names(ama).is_empty()
+    } else {
+      expect waiting_names(ama) == ["Circle – Nima", "Osu – La"]
+    }
+  })
+}
+
+test "a trip is undone from two phones" (_order: sim.Seed) {
+  play(() => {
+    Cast { ama, .. } = longer_contest()
+    ama.send(saving(ama, to_la))
+    call = undoing_on(ama, "Osu – La")
+    _ = first_wins((ama, call), (ama, call))
+    expect saved_links(ama).is_empty()
   })
 }
 

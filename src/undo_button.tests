@@ -1,8 +1,10 @@
 // Undoing a trip, through the page.
-import calls { Seen }
+import calls { Edit, Seen }
 import test_tabs { BrowserTab, css }
-import server/scenarios { TestClient, kill, start, wait }
+import time
+import server/scenarios { becomes_true, kill, move_clock, start, wait }
 import ./account { signed_in }
+import ./contest { Dates }
 import ./main { play }
 import ./rides { log_ride, two_stars_and_a_lion }
 import ./stops { details, stop_named }
@@ -194,5 +196,74 @@ test "an undo replaces all that's in the form, and brings that into view on a ph
 
     tab.click("Ride this trip: Tudu – Teshie")
     expect listed(tab) == ["Tudu", "Teshie"] and tab.value(note_field) == ""
+  })
+}
+
+// ## While a call is on its way
+
+const undo_path = "/_calls/undoing/undo"
+
+test "an undo whose reply is lost is done once, and spares the same trip saved again"
+    with test_tabs {
+  play(() => {
+    (ama, _, _) = two_stars_and_a_lion()
+    ama.send(saving(ama, to_la[..3]))
+    tab = ama.open_tab("/ride")
+    tab.set_network(:lost_reply(1), only: undo_path)
+    undo_on(tab, "Circle – Nima")
+    expect waiting_names(ama).is_empty() and not tab.is_visible("Took back 2 links.")
+    ama.send(saving(ama, to_la[..3]))
+    expect becomes_true(30s, () => tab.is_visible("Took back 2 links."))
+    wait(30s)
+    expect waiting_names(ama) == ["Circle – Nima", "Nima – Osu"]
+    expect listed(tab) == ["Circle", "Nima", "Osu"]
+  })
+}
+
+test "a save's late reply doesn't clear the form that its undo has filled" with test_tabs {
+  play(() => {
+    (ama, _, _) = two_stars_and_a_lion()
+    first = entering(ama, to_la)
+    toggle(first, "Log Osu – La")
+    first.type(note_field, "5 cedis")
+    first.click("Save the trip")
+    tab = entering(ama, to_la)
+    tab.set_network(:lost_reply(3), only: "/_calls/trips/save")
+    tab.click("Save the trip")
+    undo_on(tab, "Circle – Nima")
+    wait(1m)
+    expect waiting_names(ama) == ["Osu – La"]
+    expect ticked(tab) == ["Log Circle – Nima", "Log Nima – Osu"]
+    expect tab.value(note_field) == "5 cedis"
+  })
+}
+
+test "a late question doesn't take the place of the one that's open" with test_tabs {
+  play(() => {
+    (ama, _, _) = two_stars_and_a_lion()
+    for trip in [to_la[..2], to_la[2..]] { ama.send(saving(ama, trip)) }
+    tab = ama.open_tab("/ride")
+    tab.set_network(:late_reply(1s), only: "/_calls/undoing/question")
+    expect press_undo(tab, "Circle – Nima").is_empty()
+    expect press_undo(tab, "Osu – La") == ["Osu – La"]
+    wait(5s)
+    accept(tab)
+    expect waiting_names(ama) == ["Circle – Nima"]
+  })
+}
+
+test "an undo that's accepted after the last day says why it's refused" with test_tabs {
+  play(() => {
+    ((ama, _, _), admin) = (two_stars_and_a_lion(), signed_in("admin"))
+    ama.send(saving(ama, to_la))
+    now = Moment.from_ms(scenarios.checkpoint().at)
+    dates = Edit.of(Dates { last_day: none }, Dates { last_day: time.date(now) })
+    _ = admin.send(Server.contest.set_dates(dates))
+    move_clock(time.date(now).start_of_day() + 24h - 1m - now)
+    tab = ama.open_tab("/ride")
+    _ = press_undo(tab, "Osu – La")
+    move_clock(1m)
+    accept(tab)
+    expect tab.is_visible("The contest has ended.") and waiting_names(ama).size == 3
   })
 }

@@ -1,5 +1,5 @@
 import calls { ExportCall }
-import server/scenarios { TestClient }
+import server/scenarios { TestClient, kill, move_clock, start }
 import ./account { joined, signed_in }
 import ./main { play }
 import ./rides { log_ride, two_stars_and_a_lion }
@@ -88,6 +88,24 @@ test "an undo that's been altered to name anything else takes back nothing" {
   })
 }
 
+test "two saves of the same stops in the same millisecond are two trips" {
+  play(() => {
+    (ama, _, _) = two_stars_and_a_lion()
+    stops = ids_of(ama, to_la)
+    for leg in ama.send(Server.trips.preview(stops, [])).plan.logs[..2] {
+      ama.send(Server.trips.save(stops, Plan { logs: [leg], confirms: [] }, ""))
+      move_clock(-10s)  // The store's clock stands still until this has caught up.
+    }
+
+    waiting = ama.send(Server.links.waiting())
+    expect waiting[0].logged == waiting[1].logged
+    expect ama.send(Server.undoing.undo(waiting.map(link => copy link.id))) fails e
+      and e.message == has_changed
+    _ = ama.send(undoing_on(ama, "Circle – Nima"))
+    expect waiting_names(ama) == ["Nima – Osu"]
+  })
+}
+
 // Each link's status, the newest first.
 fn statuses(client: TestClient) -> List<links.Status> {
   client.send(Server.standings.overview()).latest.map(link => link.status)
@@ -158,5 +176,24 @@ test "the reports on an undone trip's links stay on the Desk" {
     _ = ama.send(undoing_on(ama, "Nima – Osu"))
     expect signed_in("admin").send(Server.tips.list()).map(tip => tip.taken_back?.to else "")
       == ["Nima", "La"]
+  })
+}
+
+test "a trip is undone whole and once, even if the server crashes or its disk fails" {
+  play(() => {
+    (ama, _, _) = two_stars_and_a_lion()
+    ama.send(saving(ama, to_la))
+    (call, same_call) = (undoing_on(ama, "Osu – La"), ama.with_header("idempotency-key", "k1"))
+    _ = simulate(() => same_call.post_call(call))
+    expect [0, 3].has(waiting_names(ama).size)
+    expect same_call.send(call).stops == ids_of(ama, to_la)
+    kill()
+    start([])
+    expect waiting_names(ama).is_empty()
+
+    ama.send(saving(ama, to_la))
+    _ = same_call.send(call)
+    expect ama.send(call) fails e and e.message == has_changed
+    expect waiting_names(ama).size == 3
   })
 }

@@ -32,6 +32,12 @@ view RideScreen(from: Int? = none, to: Int? = none, edit trip: List<Int> = []) a
     Window.focus("trip")
   }
 
+  // An earlier press's question can come late, and mustn't replace the one that's being read.
+  fn ask_to_undo(link: Link) {
+    question = await Server.undoing.question(link.id)
+    if @undo_question is none { @undo_question = question }
+  }
+
   // The undo is of the links that were named, whatever the screen shows by now.
   fn undo(asked: Question) {
     ids = asked.going.map(link => copy link.id)
@@ -73,7 +79,7 @@ view RideScreen(from: Int? = none, to: Int? = none, edit trip: List<Int> = []) a
         />
         <OursWaiting
           links={@waiting.filter(link => @team?.id == link.logged.team.id)}
-          on.undo={@undo_question = await Server.undoing.question(value.id)}
+          on.undo={await ask_to_undo(value)}
         />
       </div>
     </div>

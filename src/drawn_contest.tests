@@ -18,6 +18,7 @@ import ./strikes { Doubt }
 import ./teams { code_of, founder, team_id, teammate }
 import ./tips
 import ./trips { Choice }
+import ./undoing
 import ./waiting_limit { too_many }
 
 with scenarios
@@ -32,10 +33,14 @@ data Game {
   team_ids: List<Text>,
   model: Model = Model {},
   unsaved: List<UnsavedTrip> = [],
+  unanswered: List<OpenQuestion> = [],
 }
 
 // A trip that's been previewed. Other steps may come before its save.
 data UnsavedTrip { rider: Int, route: List<Int>, lines: List<PlainLine>, plan: trips.Plan }
+
+// An undo that's been asked about. Other steps may come before it's accepted.
+data OpenQuestion { rider: Int, route: List<Int>, named: List<Text> }
 
 type Step =
   | log(rider: Int, from: Int, to: Int)
@@ -43,6 +48,8 @@ type Step =
   | take_back(rider: Int, link: PlainLink)
   | preview_trip(rider: Int, route: List<Int>, ticks: Map<(Int, Int), Bool>)
   | save_trip
+  | press_undo(rider: Int, link: PlainLink)
+  | accept_undo
   | strike(PlainLink)
   | restore(PlainLink)
   | report(rider: Int, link: PlainLink)
@@ -80,6 +87,11 @@ test "so does one in which trips are previewed, and saved a little later" (seed:
 test "so does one in which a rider takes trips when they're near their limit" (seed: u32) {
   set_time_limit(2m)
   play_drawn(seed, 70, draw_crowded_trip_step)
+}
+
+test "so does one in which an undo is pressed, and accepted a little later" (seed: u32) {
+  set_time_limit(2m)
+  play_drawn(seed, 80, draw_undo_step)
 }
 
 fn play_drawn(seed: u32, step_count: Int, draw: fn(Model, edit random.Rng) -> Step) {
@@ -195,6 +207,19 @@ fn draw_crowded_trip_step(model: Model, edit rng: random.Rng) -> Step {
   if rng.below(3) == 0 { draw_trip(0, edit rng) } else { draw_trip_step(model, edit rng) }
 }
 
+// The rider who presses is usually the link's own.
+fn draw_undo_step(model: Model, edit rng: random.Rng) -> Step {
+  if model.links.is_empty() { return draw_trip_step(model, edit rng) }
+  link = model.links[rng.below(model.links.size)]
+  match rng.below(12) {
+    0 | 1 => :press_undo(link.logged.rider, link)
+    2 => :press_undo(rng.below(4), link)
+    3 | 4 => :accept_undo
+    5 => :report(rng.below(4), link)
+    else => draw_trip_step(model, edit rng)
+  }
+}
+
 fn draw_trip(rider: Int, edit rng: random.Rng) -> Step {
   var route = List.filled_by(stop_count, stop => stop), ticks = Map<(Int, Int), Bool>()
   rng.shuffle(edit route)
@@ -238,6 +263,8 @@ fn Game.take_step(edit self, step: Step) {
     }
     :preview_trip(rider, route, ticks) => @preview_trip(rider, route, ticks)
     :save_trip => @save_trip()
+    :press_undo(rider, link) => @press_undo(rider, link)
+    :accept_undo => @accept_undo()
     :strike(link) => {
       move_clock(1s)
       (seen, reason) =
@@ -331,6 +358,33 @@ fn Game.save_trip(edit self) {
         link.id = shown.id
       }
     }
+  }
+
+  @check_lists()
+}
+
+fn Game.press_undo(edit self, rider: Int, pressed: PlainLink) {
+  asking = Server.undoing.question(pressed.id)
+  named = @model.undoable(rider, pressed).map(link => copy link.id)
+  if named.is_empty() {
+    expect not is_accepted(@riders[rider], asking)
+    return
+  }
+
+  question = @riders[rider].send(asking)
+  staying = @model.links.filter(link => link.save == pressed.save and not link.is_waiting())
+  expect question.going.map(link => copy link.id) == named
+  expect question.staying.map(link => copy link.id) == staying.map(link => copy link.id)
+  @unanswered.push(OpenQuestion { rider, route: pressed.route, named })
+}
+
+fn Game.accept_undo(edit self) {
+  OpenQuestion { rider, route, named } = @unanswered.pop() else return
+  if @model.after_undo(rider, named) is some(later) {
+    expect @riders[rider].send(Server.undoing.undo(named)).stops == route.map(id_of)
+    @model = later
+  } else {
+    expect not is_accepted(@riders[rider], Server.undoing.undo(named))
   }
 
   @check_lists()
@@ -480,6 +534,8 @@ fn Game.check_lists(self) {
     shown = client.send(Server.links.waiting())
     expect shown.map(link => link.trip.map(stop_of))
       == waiting.map(link => if @model.may_confirm(rider, link) { copy link.route } else { [] })
+    expect shown.map(link => link.may_undo_trip)
+      == waiting.map(link => not @model.undoable(rider, link).is_empty())
     expect shown.map(link => (copy link.id, link.may_confirm, link.may_take_back)) == waiting.map(
       link => (copy link.id, @model.may_confirm(rider, link), @model.may_take_back(rider, link))
     )

@@ -22,6 +22,7 @@ pub data PlainLink {
   confirmed: Trip? = none,
   is_struck: Bool = false,
   route: List<Int> = [],  // the stops of the trip that logged it
+  save: Int? = none,      // which save of a trip that was
 }
 
 pub fn PlainLink.counts(self) -> Bool { @confirmed is not none and not @is_struck }
@@ -41,6 +42,7 @@ pub data Model {
   links: List<PlainLink> = [],
   reports: List<PlainReport> = [],
   strikes: List<(Text, Text)> = [],  // each one's link and reason, in the order that they were made
+  saves: Int = 0,
   is_over: Bool = false,
 }
 
@@ -130,7 +132,7 @@ pub fn Model.preview(
 // new links have no ids yet.
 pub fn Model.after_trip(self, rider: Int, route: [Int], lines: [PlainLine]) -> Model? {
   if not lines.any(line => line.is_ticked) { return none }
-  var later = copy self
+  var later = Model { ..self, saves: @saves + 1 }
   for line in lines.filter(it => it.is_ticked) {
     if line.deed is :confirm(id) {
       at = try later.links.find_where(link => link.id == id)
@@ -144,8 +146,27 @@ pub fn Model.after_trip(self, rider: Int, route: [Int], lines: [PlainLine]) -> M
         to: line.to,
         logged: @trip(rider),
         route,
+        save: @saves,
       })
     }
+  }
+
+  later
+}
+
+// The links that an undo would take back, if it were pressed on this one. A trip logs its legs in
+// riding order. It's empty if there's no undo.
+pub fn Model.undoable(self, rider: Int, pressed: PlainLink) -> List<PlainLink> {
+  @links.filter(link => link.save is not none and link.save == pressed.save)
+    .filter(link => @may_take_back(rider, link))
+}
+
+// The contest once the rider has taken back each named link by itself, or none if one is refused.
+pub fn Model.after_undo(self, rider: Int, named: [Text]) -> Model? {
+  var later = copy self
+  for id in named {
+    at = try later.links.find_where(link => link.id == id and later.may_take_back(rider, link))
+    _ = later.links.remove(at)
   }
 
   later

@@ -38,6 +38,11 @@ pub Link is fields.Fields
 pub fn shown(db: State, user: User, now: Moment, id: Str, saved: records.Link) -> Link {
   claim if db.knows(saved) { succeeds }
   claim if succeeds {
+    result.id == id
+      and result.may_take_back == (access.take_back_refusal(db, user, now, saved) is none)
+  }
+
+  claim if succeeds {
     (result.logged.account_id, result.confirmed?.account_id)
       == if access.is_coordinator(user) {
         (some(saved.logged.rider_id), saved.confirmed?.rider_id)

@@ -157,7 +157,8 @@ pub fn Model.after_trip(self, rider: Int, route: [Int], lines: [PlainLine]) -> M
 // The links that an undo would take back, if it were pressed on this one. A trip logs its legs in
 // riding order. It's empty if there's no undo.
 pub fn Model.undoable(self, rider: Int, pressed: PlainLink) -> List<PlainLink> {
-  @links.filter(link => link.save is not none and link.save == pressed.save)
+  @links
+    .filter(link => link.save is not none and link.save == pressed.save)
     .filter(link => @may_take_back(rider, link))
 }
 

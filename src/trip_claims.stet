@@ -192,6 +192,26 @@ spec fn adds_just(
     }
 }
 
+spec fn new_links_have(before: State, after: State, trip_id: Text, trip: [Int]) -> Bool {
+  every id: Text {
+    if before.links.row(id) is none and after.links.row(id) is some(link) {
+      link.trip_id == trip_id and link.trip == trip
+    }
+  }
+}
+
+// An undo would find each new link from any of the others.
+spec fn new_links_are_one_trip(before: State, after: State) -> Bool {
+  every a: Text, b: Text {
+    if before.links.row(a) is none
+        and before.links.row(b) is none
+        and after.links.row(a) is some(one)
+        and after.links.row(b) is some(other) {
+      one.trip_id is not none and one.shares_trip(other)
+    }
+  }
+}
+
 // No other link stands between a new one's stops.
 spec fn new_links_are_alone(before: State, after: State) -> Bool {
   every id: Text {

@@ -219,6 +219,7 @@ export mutation save(
 
   // The new links are just the plan's legs, once each.
   claim if succeeds { adds_just(old db, db, user, now, plan.logs, note) }
+  claim if succeeds { new_links_are_one_trip(old db, db) }
   claim if succeeds {
     new_links_are_alone(old db, db) and new_pairs_count_once(old db, db)
   }
@@ -264,6 +265,10 @@ fn log_all(
 ) {
   proved require access.ride_refusal(db, user, now) is none
   claim succeeds == may_log_all(old db, user, legs)
+  claim if succeeds {
+    any trip_id: Text { new_links_have(old db, db, trip_id, trip) }
+  }
+
   claim if succeeds { new_links_are_alone(old db, db) }
   claim if succeeds {
     keeps_links(old db, db) and adds_just(old db, db, user, now, legs, note)
@@ -277,6 +282,7 @@ fn log_all(
 
   trip_id = tx.new_id()
   for done, leg in legs {
+    invariant new_links_have(old db, db, trip_id, trip)
     invariant may_log_all(old db, user, legs[..done]) and new_links_are_alone(old db, db)
     invariant keeps_links(old db, db) and adds_just(old db, db, user, now, legs[..done], note)
     invariant if db.waiting_count(user.id) returns count {

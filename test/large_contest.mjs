@@ -120,14 +120,21 @@ async function timed(call, name, args) {
   return result;
 }
 
-// One trip of 20 new stops logs 19 links. Once every other pair is logged too, another confirms 190.
+// One trip of 20 new stops logs 19 links, and is undone and saved again. Once every other pair is
+// logged too, another confirms 190.
 async function takeLongestTrips(admin, rival) {
   await addStops(admin, stopCount + 1, 20);
   const stops = Array.from({ length: 20 }, (_, i) => stopCount + 1 + i);
   const [first, ...others] = [...(await newTeam(teamCount)).riders, ...(await newTeam(teamCount + 1)).riders];
   const logging = await timed(first, "trips/preview", { stops, choices: [] });
   assert.deepEqual([logging.plan.logs.length, logging.score_then], [19, 20]);
-  await timed(first, "trips/save", { stops, plan: logging.plan, note: "🚐".repeat(200) });
+  const note = "🚐".repeat(200);
+  await timed(first, "trips/save", { stops, plan: logging.plan, note });
+  const { id } = (await first("links/waiting")).find(link => link.may_undo_trip);
+  const { going } = await timed(first, "undoing/question", { id });
+  assert.deepEqual(going.map(link => link.from), stops.slice(0, 19).map(stop => `Stop ${stop}`));
+  assert.deepEqual(await timed(first, "undoing/undo", { ids: going.map(link => link.id) }), { stops, note });
+  await first("trips/save", { stops, plan: logging.plan, note });
 
   const pairs = stops.flatMap(from => stops.filter(to => to > from).map(to => ({ from, to })));
   for (const [i, pair] of pairs.filter(({ from, to }) => to > from + 1).entries()) {
@@ -137,7 +144,7 @@ async function takeLongestTrips(admin, rival) {
   const choices = pairs.map(edge => ({ edge, is_ticked: true }));
   const { plan } = await timed(rival, "trips/preview", { stops, choices });
   assert.equal(plan.confirms.length, 190);
-  await timed(rival, "trips/save", { stops, plan, note: "🚐".repeat(200) });
+  await timed(rival, "trips/save", { stops, plan, note });
   assert.equal((await rival("links/waiting")).length, linkCount / 5);
 }
 

@@ -1,6 +1,6 @@
 # Connect the City
 
-A contest for the volunteers who map Accra's trotro routes. Riders log the links that they ride between named stops, one at a time or a whole trip at once, and a rider from another team confirms each one by traveling it too. The team whose confirmed links join the most stops into one network wins. The app keeps the standings, draws each team's clusters, and points out the ride that would merge two of them. Coordinators keep the stop list, strike mistaken links and set the last day. NOTES.md has the rules.
+A contest for the volunteers who map Accra's trotro routes. Riders log the links that they ride between named stops, one at a time or a whole trip at once, and a rider from another team confirms each one by traveling it too. A trip that was saved by mistake can be undone. The team whose confirmed links join the most stops into one network wins. The app keeps the standings, draws each team's clusters, and points out the ride that would merge two of them. Coordinators keep the stop list, strike mistaken links and set the last day. NOTES.md has the rules.
 
 ## Starting it
 It needs Node 22.15 or later.
@@ -31,6 +31,7 @@ Proved, but not checked on saving:
 - Nobody joins a team without its code. Only `State.add_rider` can put someone on a team, and each caller has to prove that it holds the code. That a code is hard to guess is only tested.
 - A log, a confirmation or a taking back is accepted exactly when the rules in NOTES.md allow it, and changes no other link. That the other mutations accept a fair request is only tested.
 - A trip's save is accepted exactly when it has 2 to 20 different stops, something is ticked, each log is one of its legs, each confirmation is between two of its stops, and its rider could do them all one link at a time. It then logs each of those legs once, with the note, confirms just those links, and changes no other. That the page sends the lines that it showed is only tested, and so is which stops are kept for "Ride this trip".
+- An undo is accepted exactly when its rider can ride, and it names one or more different links that are theirs, are waiting and are all from one trip. It then takes back just those, changes no other link, and never takes one that was logged singly. The links that one save logs all count as one trip. That two saves never count as one is only tested, and so is that the page sends the links that its question named, and what the form gets back.
 
 Proved of what the queries answer:
 - A team's network is just its own links that are confirmed and not struck. Its clusters are connected, have no link between them, leave out no link, and have each stop once. Its score is the size of the largest, and its bonus is the number of links that it has confirmed and that aren't struck.
@@ -39,6 +40,7 @@ Proved of what the queries answer:
 - A link's preview always answers. It calls the link free exactly when logging it would succeed, and then gives the score now, the score with that link, and whether it merges two clusters. It only offers to confirm a link that the rider may confirm. That it always offers one is only tested.
 - A trip's preview answers whenever its rider can ride and its stops are a trip. It has a line for each leg, in order: Confirm if the rider may confirm the link there, Log if they may log it after the earlier ticked ones, and Skip only if neither. Then it has one Confirm for each other link that they may confirm between its stops, and no more. What it gives the page to save is just the ticked lines, and if there are any, that save is accepted so long as nothing has changed. Which lines are ticked, the Skip lines' reasons, and that the other links come oldest first are only tested.
 - The score that a trip's preview promises is the team's score with just the ticked Log lines added to its network, in whatever order they're confirmed.
+- An undo's question names just its trip's waiting links, and that undo is accepted so long as nothing has changed. That its rider always gets a question, that it's in riding order, and which links it says will stay are only tested.
 - When one link's preview calls it free, it warns of a strike exactly if those stops have a struck link, and gives the latest strike's reason. That trips and merge hints carry the same warning is only tested.
 - A link that's shown to a coordinator says which accounts logged and confirmed it, and one that's shown to a rider doesn't. Finding those accounts' email addresses is only tested.
 - The standings, the queue of waiting links and the spreadsheet never meet a missing team, rider or stop.
@@ -51,16 +53,16 @@ Checked on every save, and not proved:
 
 Only tested:
 - All that the screens show. Nothing about the page is proved, and it's the page that adds up a hint's two sizes, and counts a trip's bonus points.
-- The counts of waiting links that are shown, the Desk's list, the city map's lines, the top confirmers, the rosters, the search and the spreadsheet's cells. src/drawn_contest.tests plays drawn contests against a plain model, and compares the standings, the map, the confirmers, the hints, the previews and the Desk after every step. Those contests have trips too, with other riders' steps between a preview and its save.
+- The counts of waiting links that are shown, the Desk's list, the city map's lines, the top confirmers, the rosters, the search and the spreadsheet's cells. src/drawn_contest.tests plays drawn contests against a plain model, and compares the standings, the map, the confirmers, the hints, the previews and the Desk after every step. Those contests have trips and undos too, with other riders' steps between a preview and its save, or a question and its undo.
 - That no mutation gives away a join code, a tip or that a link was reported, and that no route gives away an email address (src/access.tests). The compiler checks that only two functions in src/access.stet can read a saved code or a tip's text. Other code can still test a guess at a code, find who sent a tip and about which link, and read the record of a link that was taken back.
 - That a refusal for too many waiting links comes after any other reason, and how each refusal is worded.
 - Accounts and roles, and what happens in races (src/races.tests), lost replies and crashes.
-- That a contest of 600 stops and 4,000 links is scored correctly by the built server, which then takes a trip that logs 19 links and one that confirms 190 (test/large_contest.mjs).
+- That a contest of 600 stops and 4,000 links is scored correctly by the built server, which then takes a trip that logs 19 links, its undo, and a trip that confirms 190 (test/large_contest.mjs).
 
 The app can't tell whether someone really rode a link, or has a second account on another team. Riders can report a link, and a coordinator can strike it and disable the account.
 
 ## Where things are
-- src/ is the server. Start with records.stet for the data, rules.stet and access.stet for the rules, clusters.stet and scoring.stet for the score, and rides.stet and trips.stet for what riders do. validity.stet, merging.stet, trip_claims.stet and privacy.stet are only proof.
+- src/ is the server. Start with records.stet for the data, rules.stet and access.stet for the rules, clusters.stet and scoring.stet for the score, and rides.stet, trips.stet and undoing.stet for what riders do. validity.stet, merging.stet, trip_claims.stet and privacy.stet are only proof.
 - site/ is the page, which starts in site/src/app.stet. share/ has what both sides use.
 - The page uses Stet's data table, zoomable, combobox, dialog, toasts, tooltips, avatar and icons. The leaderboard and the short feeds are lists and not data tables, since their order is fixed and they have no columns. A trip's stops are a plain list with a combobox: MultiSelect can't insert in the middle, and the sortable list is for moving rows, which a trip doesn't need. The maps are drawn by hand in SVG, since Stet has no part for that.
 - After changing a saved type, run `stet accept`, and commit what it writes.

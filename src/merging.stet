@@ -90,7 +90,6 @@ pub proof fn order_makes_no_difference(edges: [Edge], added: [Edge], both: [Edge
   require both == edges + added
   claim grows_to(edges, added, score(both))
 
-  prove adds_all(both, edges, added)
   prove every grown: List<Edge> {
     if adds_all(grown, edges, added) {
       if score(grown) returns stops { stops == score(both) }

@@ -170,11 +170,7 @@ fn plan_of(lines: [Line]) -> Plan {
   claim result.confirms.all_distinct(id => id)
 
   var plan = Plan { logs: [], confirms: [] }
-  for done, line in lines {
-    invariant is_ticked_part(plan, lines[..done]) and plan.logs.size == ticked_logs(lines[..done])
-    invariant plan.logs.all_distinct(leg => pair_key(leg.from, leg.to))
-    invariant plan.confirms.all_distinct(id => id)
-
+  for line in lines {
     match line.offer {
       :log(_) if line.is_ticked => plan.logs.push(line.edge)
       :confirm(id) if line.is_ticked => plan.confirms.push(id)

@@ -31,6 +31,10 @@ export query question(user: User, now: Now, db: State, id: Text) -> Question {
     fail calls.invalid("None of this trip's links is still waiting.")
   }
 
+  // These steps make the proof of the second claim quick.
+  prove shown.all_distinct(link => link.id)
+  prove going.all_distinct(link => link.id)
+  prove every link in going { may_go(db, user, pressed, link.id) }
   Question { going, staying: shown.filter(link => not link.may_take_back) }
 }
 

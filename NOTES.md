@@ -1,8 +1,5 @@
 # Notes
 
-## Open question
-- What should "Undo this trip" do once one of the trip's links is confirmed or struck? The ticket takes back all the links that the trip logged, but only a waiting link can be taken back. For now the undo takes back the waiting ones, and its question says which stay, and why. It could instead be refused altogether.
-
 ## Rules that must always hold
 Who may see and do what:
 - A visitor sees only how the contest works, and can sign in or create an account.
@@ -75,7 +72,7 @@ Stops:
 - The preview follows other riders' changes, but a save is of the lines that showed when it was pressed. Nothing is saved while a new preview is loading, or while a stop's name is typed and not chosen.
 - If a stop is deleted while it's in the form, it stays there, and its legs are skipped. A reload keeps the form's stops, but not its ticks, or a note that an undo filled in.
 - In "For you to confirm", a link that a trip logged offers "Ride this trip". That starts the form over with all of the trip's stops, apart from those that have been deleted. Links that were logged singly, or before there were trips, have none.
-- In "Your team is waiting on", a rider's own link that a trip logged offers "Undo this trip". Its question names the trip's waiting links in riding order, and then any that stay because they're confirmed or struck. What the trip confirmed stays confirmed.
+- In "Your team is waiting on", a rider's own link that a trip logged offers "Undo this trip". That takes back the trip's waiting links. Its question names them in riding order, and then any that stay because they're confirmed or struck. What the trip confirmed stays confirmed.
 - If a named link has been taken back, confirmed or struck since the question was asked, the undo is refused with "This trip has changed. Check it again." A link that's restored meanwhile wasn't named, so it stays.
 - Each save is a trip of its own. Those from before there was an undo are told apart by their rider, their stops, their note and the millisecond of their save.
 - After an undo, the form starts over with all of the trip's stops, apart from those that have been deleted, and with its note.

@@ -162,7 +162,7 @@ test "a link is logged once, even if the server crashes or its disk fails" {
 
 const ride_fields: List<Text> = ["Got on at", "Got off at", "Note (optional)"]
 
-fn fill_in(tab: BrowserTab, from: Str, to: Str) {
+pub fn fill_in(tab: BrowserTab, from: Str, to: Str) {
   tab.type("Got on at", from)
   tab.type("Got off at", to)
 }

@@ -23,7 +23,7 @@ fn press_undo(tab: BrowserTab, link: Str) -> List<Text> {
 
 fn accept(tab: BrowserTab) { tab.click("Undo the trip") }
 
-fn undo_on(tab: BrowserTab, link: Str) {
+pub fn undo_on(tab: BrowserTab, link: Str) {
   _ = press_undo(tab, link)
   accept(tab)
 }

@@ -12,6 +12,10 @@ Who may see and do what:
 - Only coordinators see tips and email addresses. Nothing that a rider sees or is refused shows whether a link was reported.
 - Only a coordinator removes a tip, by dismissing it or by striking the link that it was sent about.
 
+Presses:
+- The page never says that a press was carried out when it wasn't, and no press is carried out twice.
+- Trying again while the first try's result still stands never does the thing twice.
+
 Links:
 - A link joins two different stops from the list.
 - A link belongs to the first team to log it, in either direction. No two links that stand join the same two stops.
@@ -45,6 +49,8 @@ Stops:
 
 ## Other rules
 - The name of a person, a team or a stop is saved with single spaces, and without the characters that can't be seen. It's refused if that leaves nothing.
+- After "This may or may not have been saved", a later press is carried out as a new one. Or else it's stopped, with "this one wasn't sent" and the form as it was, and the next press is carried out.
+- Three such presses count as the earlier try, and do nothing more: "New code" while the same code is showing, inviting someone who is listed in that role, and a tip that's word for word the one that's waiting. Otherwise, inviting someone again sends a new link, and the same tip can be sent twice.
 - Riders may share a name. Letters that only look alike, such as a Cyrillic "а" in "Stars", make a different name.
 - A rider who is made a coordinator stays on their team's list, and their earlier rides still count.
 - Teams that are level on stops and on bonus share a place, and can share the win. Nobody wins with no stops.

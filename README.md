@@ -19,7 +19,7 @@ Admins give out roles on People, and can demote or disable each other. Coordinat
 The proofs are about what the server does with a request once it has one. They take the store's own code on trust, and don't rule out running out of time or memory. These parts of every rule below are only tested:
 - **The page:** what it shows, and that it sends just the lines or links that it showed.
 - **Who is asking:** accounts, signing in, and who has which role.
-- **Bad timing:** races (src/races.tests), lost replies, requests that are sent again, and crashes.
+- **Bad timing:** races (src/races.tests), lost replies, requests that are sent again, later presses (src/every_press.tests), and crashes.
 - **The words:** the proofs go by ids, so they don't cover the names that are shown on a link, or how a refusal is worded.
 
 Proved of every change, and checked again on every save (src/rules.stet):
@@ -71,7 +71,7 @@ Also only tested:
 - That any other fair request is accepted, such as a strike, a tip or a new stop.
 - The sums that the page does itself: a hint's two sizes, and a trip's bonus points.
 - The counts of waiting links that are shown, the Desk's list, the city map's lines, the top confirmers, the rosters, the search and the spreadsheet's cells. src/drawn_contest.tests plays drawn contests against a plain model, and compares the standings, the map, the confirmers, the hints, the previews and the Desk after every step. Those contests have trips and undos too, with other riders' steps between a preview and its save, or a question and its undo.
-- That no change's reply gives away a join code, a tip or that a link was reported, and that no route gives away an email address (src/access.tests). The compiler checks that only two functions in src/access.stet can read a saved code or a tip's text. Other code can still test a guess at a code, find who sent a tip and about which link, and read the record of a link that was taken back.
+- That no change's reply gives away a join code, a tip or that a link was reported, and that no route gives away an email address (src/access.tests). The compiler checks that only three functions in src/access.stet can read a saved code or a tip's text. Other code can still test a guess at a code or at the caller's own tip, find who sent a tip and about which link, and read the record of a link that was taken back.
 - That a refusal for too many waiting links comes after any other reason.
 - That a contest of 600 stops and 4,000 links is scored correctly by the built server, which then takes a trip that logs 19 links, its undo, and a trip that confirms 190 (test/large_contest.mjs).
 

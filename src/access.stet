@@ -154,3 +154,12 @@ pub fn check_may_undo(db: State, user: User, now: Moment, saved: Link) {
 pub fn tip(_: Staff, stored: Private<Tip>) -> Tip {
   copy (stored.read(private_rows.read_as(stored.owner)) else panic("it's read as its owner"))
 }
+
+// Whether the user sent this tip, in these words. It gives away nothing about anyone else's.
+pub fn is_own_tip(user: User, stored: Private<Tip>, link_id: Text?, text: Str) -> Bool {
+  claim if result { stored.owner == user.id }
+
+  stored.read(private_rows.read_as(user.id)) is some(sent)
+    and sent.link_id == link_id
+    and sent.text == text
+}

@@ -25,7 +25,13 @@ export query schedule(_user: User, now: Now, db: State) -> Schedule {
 
 export query dates(_: Staff, db: State) -> Dates { Dates { last_day: db.last_day } }
 
-export mutation set_dates(_: Staff, now: Now, edit db: State, change: Edit<Dates>) -> Dates {
+export mutation set_dates(
+  _: Staff,
+  now: Now,
+  edit db: State,
+  change: Edit<Dates>,
+  _press: Text = "",
+) -> Dates {
   dates = change.over(Dates { last_day: db.last_day })
 
   // An earlier day would leave rides in the result that were made after the end.

@@ -9,6 +9,7 @@ import ./trip_form { entering, listed }
 import ./trips { waiting_names }
 import ./undo_button { undo_on }
 import ./undoing { to_la }
+import ./tips
 
 with scenarios, test_tabs
 
@@ -50,7 +51,7 @@ test "a trip that's undone after its replies were lost can be saved again" {
     wait(each(1m, 3h))
 
     press_later(tab, ["Save the trip"], () => waiting_names(ama).size == 3)
-    expect tab.texts(success) == ["Logged 3, confirmed 0."] and listed(tab).is_empty()
+    expect tab.has_text(success, "Logged 3, confirmed 0.") and listed(tab).is_empty()
   })
 }
 
@@ -103,5 +104,44 @@ test "a join code that came of a press whose replies were lost can be changed ag
     press_later(tab, new_code, () => code_of(ama) != shown)
     expect joined("yaw").send(Server.teams.join(shown)) fails e
       and e.message.starts_with("No team has that code.")
+  })
+}
+
+test "trying again to change the code that's still shown changes it once" {
+  play(() => {
+    (ama, _, _) = two_stars_and_a_lion()
+    (first, tab) = (code_of(ama), ama.open_tab("/teams/{team_id(ama)}"))
+    tab.set_network(:lost_reply(1000), only: "/_calls/")
+    wait(1m)
+    var codes = Set.of([first])
+    for _ in 0..3 {
+      press(tab, new_code)
+      wait(1m)
+      _ = codes.add(code_of(ama))
+    }
+
+    expect codes.size == 2
+  })
+}
+
+fn write_report(tab: BrowserTab) {
+  tab.click("Report Osu – La")
+  tab.type("What's wrong with it?", "Too far")
+}
+
+test "a tip that's tried again after a reload is saved once, and one that's meant twice is kept" {
+  play(() => {
+    ((ama, _, esi), admin) = (two_stars_and_a_lion(), signed_in("admin"))
+    _ = log_ride(esi, "Osu", "La")
+    tab = ama.open_tab("/links")
+    write_report(tab)
+    press_unanswered(tab, ["Send"], "tips/send")
+    tab.reload()
+    for count in [1, 2] {
+      write_report(tab)
+      tab.click("Send")
+      wait(1s)
+      expect admin.send(Server.tips.list()).size == count
+    }
   })
 }

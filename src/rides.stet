@@ -105,6 +105,7 @@ export mutation log(
   from: Int,
   to: Int,
   note: Note,
+  _press: Text = "",
 ) -> Text {
   // The store's rules would all hold if this refused everything, or saved some other link.
   claim succeeds == may_log(old db, user, now, from, to)

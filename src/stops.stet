@@ -27,14 +27,14 @@ fn shown(id: Int, saved: records.Stop) -> Stop {
   Stop { id, name: saved.name, position: saved.position, is_retired: saved.is_retired }
 }
 
-export mutation add(_: Staff, edit db: State, details: Details) {
+export mutation add(_: Staff, edit db: State, details: Details, _press: Text = "") {
   name = names.tidy(details.name)
   check_name_is_free(db, name)
   insert(edit db, records.Stop { name, position: details.position })
 }
 
 // Adds whichever of Accra's best-known stops aren't listed yet.
-export mutation add_well_known(_: Staff, edit db: State) {
+export mutation add_well_known(_: Staff, edit db: State, _press: Text = "") {
   for stop in well_known_stops {
     invariant every id: Int {
       (old db).stops.row(id) is none or db.stops.row(id) is not none
@@ -44,7 +44,13 @@ export mutation add_well_known(_: Staff, edit db: State) {
   }
 }
 
-export mutation update(_: Staff, edit db: State, id: Int, change: Edit<Details>) -> Details {
+export mutation update(
+  _: Staff,
+  edit db: State,
+  id: Int,
+  change: Edit<Details>,
+  _press: Text = "",
+) -> Details {
   saved = access.stop(db, id)
   typed = change.over(Details { name: saved.name, position: saved.position })
   name = names.tidy(typed.name)
@@ -53,7 +59,13 @@ export mutation update(_: Staff, edit db: State, id: Int, change: Edit<Details>)
   Details { name, position: typed.position }
 }
 
-export mutation set_retired(_: Staff, edit db: State, id: Int, is_retired: Bool) {
+export mutation set_retired(
+  _: Staff,
+  edit db: State,
+  id: Int,
+  is_retired: Bool,
+  _press: Text = "",
+) {
   db.stops.put(id, records.Stop { ..access.stop(db, id), is_retired })
 }
 

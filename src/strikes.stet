@@ -11,7 +11,14 @@ pub type Reason = records.Reason
 // A link as the coordinator saw it. If a rival has ridden it since, they should think again.
 pub data Doubt { key id: Text, status: records.Status }
 
-export mutation strike(staff: Staff, now: Now, edit db: State, seen: Seen<Doubt>, reason: Reason) {
+export mutation strike(
+  staff: Staff,
+  now: Now,
+  edit db: State,
+  seen: Seen<Doubt>,
+  reason: Reason,
+  _press: Text = "",
+) {
   claim if succeeds { db.links.row(seen.value.id)?.struck?.reason == reason }
   claim db.links.differs_only_at((old db).links, seen.value.id)
 
@@ -23,7 +30,7 @@ export mutation strike(staff: Staff, now: Now, edit db: State, seen: Seen<Doubt>
   tips.remove_those_about(edit db, id)
 }
 
-export mutation restore(_: Staff, edit db: State, id: Text) {
+export mutation restore(_: Staff, edit db: State, id: Text, _press: Text = "") {
   claim if succeeds {
     db.links.row(id) is some(restored) and restored.struck is none
   }

@@ -54,7 +54,7 @@ export query membership(user: User, db: State, id: Text) -> Membership? {
 }
 
 // Returns the new team's id. A transaction can't draw a random code, so that's done first.
-export mutation start(_user: User, name: TeamName) -> After<NewTeam, Text> {
+export mutation start(_user: User, name: TeamName, _press: Text = "") -> After<NewTeam, Text> {
   After(NewTeam { name: names.tidy(name), code: join_codes.random_code() })
 }
 
@@ -74,7 +74,7 @@ NewTeam is backend.Change {
 }
 
 // For a code that has got out. The old one stops working.
-export mutation change_code(_user: User, id: Text) -> After<NewCode, ()> {
+export mutation change_code(_user: User, id: Text, _press: Text = "") -> After<NewCode, ()> {
   After(NewCode { team_id: id, code: join_codes.random_code() })
 }
 
@@ -89,7 +89,7 @@ NewCode is backend.Change {
 }
 
 // Returns the team's id.
-export mutation join(user: User, edit db: State, code: Text) -> Text {
+export mutation join(user: User, edit db: State, code: Text, _press: Text = "") -> Text {
   claim if succeeds { (old db).has_code(result, join_codes.respelled(code)) }
   claim if succeeds { db.team_of(user.id) == result }
 
@@ -103,7 +103,7 @@ export mutation join(user: User, edit db: State, code: Text) -> Text {
 }
 
 // The team is named, so that an old screen can't take someone off one that they've joined since.
-export mutation leave(user: User, edit db: State, id: Text) {
+export mutation leave(user: User, edit db: State, id: Text, _press: Text = "") {
   if access.leave_refusal(db, user, id) is some(reason) { fail calls.forbidden(reason) }
   db.remove_rider(user.id)
   db.leavers.put((id, user.id), Leaver {})
@@ -114,7 +114,13 @@ export mutation leave(user: User, edit db: State, id: Text) {
   }
 }
 
-export mutation rename(user: User, edit db: State, id: Text, change: Edit<TeamName>) -> TeamName {
+export mutation rename(
+  user: User,
+  edit db: State,
+  id: Text,
+  change: Edit<TeamName>,
+  _press: Text = "",
+) -> TeamName {
   saved = access.team_to_rename(db, user, id)
   name = names.tidy(change.over(saved.name))
   check_name_is_free(db, name, own_id: Text(id))

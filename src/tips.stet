@@ -13,7 +13,7 @@ pub type TipText = records.TipText
 // This keeps one rider from burying the coordinators.
 const most_waiting = 10
 
-// With no link, the tip asks for a stop.
+// With no link, the tip asks for a stop. `is_retry` says that an earlier try may have been saved.
 export mutation send(
   user: User,
   now: Now,
@@ -21,11 +21,14 @@ export mutation send(
   edit tx: Tx,
   link_id: Text?,
   text: TipText,
+  is_retry: Bool = false,
+  _press: Text = "",
 ) {
   if link_id is some(id) and access.link(db, id).status() is :struck {
     fail calls.invalid("That link has already been struck.")
   }
 
+  if is_retry and is_waiting(db, user, link_id, text) { return }
   if db.tips.count_by(it => it.sender, user.id) >= most_waiting {
     fail calls.invalid(
       "You have {most_waiting} tips waiting. Give the coordinators time to read them."
@@ -33,6 +36,11 @@ export mutation send(
   }
 
   db.tips.insert(tx.new_id(), Private(user.id, records.Tip { link_id, text, at: now }))
+}
+
+fn is_waiting(db: State, user: User, link_id: Text?, text: Str) -> Bool {
+  sent = db.tips.all_with_key(it => it.sender, user.id).values()
+  sent.any(stored => access.is_own_tip(user, stored, link_id, text))
 }
 
 // A reported link that has been taken back. `from`, `to`, `team` and `rider` are names.

@@ -63,6 +63,21 @@ test "a rider can have ten tips waiting, and can't read or dismiss any" {
   })
 }
 
+test "a retry is only left out if its sender has that very tip waiting, even as their tenth" {
+  play(() => {
+    ((ama, kofi), admin) = (two_rivals(), signed_in("admin"))
+    id = log_ride(ama, "Circle", "Osu")
+    ama.send(Server.tips.send(id, "Far"))
+    for _ in 0..7 { kofi.send(Server.tips.send(none, "Kasoa")) }
+    for _ in 0..2 {
+      kofi.send(Server.tips.send(id, "Far", is_retry: true))
+      kofi.send(Server.tips.send(id, "Near", is_retry: true))
+      kofi.send(Server.tips.send(none, "Far", is_retry: true))
+      expect admin.send(Server.tips.list()).size == 11
+    }
+  })
+}
+
 test "Take back, Strike and Dismiss look like buttons, and not like plain text" with test_tabs {
   play(() => {
     ((ama, kofi), filled) = (two_rivals(), css("li button:not(.ghost, .link, .plain)"))

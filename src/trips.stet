@@ -196,6 +196,7 @@ export mutation save(
   stops: List<Int>,
   plan: Plan,
   note: rides.Note,
+  _press: Text = "",
 ) {
   claim succeeds == may_save(old db, user, now, stops, plan)
 

@@ -10,6 +10,7 @@ import ../../src/tips { TakenBack, Tip }
 import ./emails { Email, Emails, emails_of }
 import ./layout { Field, Shell }
 import ./link_parts { StatusBadge, link_name }
+import ./presses { new_press }
 import ./strike_button { StrikeButton }
 import ./team_link { TeamLink }
 
@@ -109,7 +110,7 @@ view LastDayForm(dates: Dates) {
     edits={edit @draft}
     key={1}
     on.submit={
-      await Server.contest.set_dates(form)
+      await Server.contest.set_dates(form, _press: new_press())
       toasts.show("Saved.", kind: :success)
     }
   >

@@ -2,6 +2,7 @@
 import router
 import ../../src/teams
 import ./layout { Field, Shell }
+import ./presses { new_press }
 import ./welcome { HowItWorks }
 
 view JoinScreen() at "/join" in Shell {
@@ -16,7 +17,7 @@ view JoinScreen() at "/join" in Shell {
     <form
       class="card"
       on.submit={
-        id = await Server.teams.join(form)
+        id = await Server.teams.join(form, _press: new_press())
         router.push("/teams/{id}")
       }
     >
@@ -28,7 +29,7 @@ view JoinScreen() at "/join" in Shell {
     <form
       class="card"
       on.submit={
-        id = await Server.teams.start(form)
+        id = await Server.teams.start(form, _press: new_press())
         router.push("/teams/{id}")
       }
     >

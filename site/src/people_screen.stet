@@ -1,14 +1,28 @@
 // The coordinators' list of accounts. For anyone else the query is refused, and they get the error
 // page.
+import text_search
 import ../../src/account
 import ../../src/people { Person }
 import ../../src/roles { Role }
 import ./layout { Field, Shell }
+import ./presses { new_press }
 import ./team_link { TeamLink }
+
+var invitation_press = new_press()
 
 view PeopleScreen() at "/people" in Shell {
   live everyone = await Server.people.list()
   live is_admin = await Server.account.is_admin()
+
+  // Each invitation sends a mail, so a press only counts as new if there's none for it to repeat.
+  fn invite(name: account.UserName, email: Text, role: Role) {
+    is_listed = @everyone.any(person => {
+      text_search.equals_no_case(person.email, email.trim()) and person.role == role
+    })
+
+    if not is_listed { @invitation_press = new_press() }
+    await Server.people.invite(name, email, role, _press: @invitation_press)
+  }
 
   <title>"People"</title>
   <h1>"People"</h1>
@@ -19,7 +33,7 @@ view PeopleScreen() at "/people" in Shell {
     <form
       class="card"
       on.submit={
-        await Server.people.invite(form)
+        await invite(form)
         form.reset()
       }
     >
@@ -56,7 +70,7 @@ view PersonRow(person: Person, is_admin: Bool) {
       for role in Role.all.filter(it => is_admin and it != person.role) key role {
         <button
           aria-label="Make {person.email} {role.name}"
-          on.click={await Server.people.set_role(person.id, role)}
+          on.click={await Server.people.set_role(person.id, role, _press: new_press())}
         >
           "Make {role.name}"
         </button>
@@ -64,7 +78,9 @@ view PersonRow(person: Person, is_admin: Bool) {
       verb = if person.is_disabled { "Enable" } else { "Disable" }
       <button
         aria-label="{verb} {person.email}"
-        on.click={await Server.people.set_disabled(person.id, not person.is_disabled)}
+        on.click={
+          await Server.people.set_disabled(person.id, not person.is_disabled, _press: new_press())
+        }
       >
         {verb}
       </button>

@@ -8,6 +8,7 @@ import ../../src/rides { Gain }
 import ../../src/stops { Stop }
 import ./layout { Field }
 import ./link_parts { StrikeWarning }
+import ./presses { new_press }
 
 pub view RideForm(all_stops: List<Stop>, first_from: Int?, first_to: Int?) {
   var from_name = name_of(all_stops, first_from)
@@ -21,7 +22,7 @@ pub view RideForm(all_stops: List<Stop>, first_from: Int?, first_to: Int?) {
       (copy @from, copy @to) else fail calls.invalid("Choose both stops from the list.")
     checked_note =
       rides.Note.of(copy @note) else fail calls.invalid("Keep the note to 200 characters.")
-    _ = await Server.rides.log(start.id, end.id, checked_note)
+    _ = await Server.rides.log(start.id, end.id, checked_note, _press: new_press())
     toasts.show(
       "Logged {start.name} – {end.name}. It counts once another team confirms it.",
       kind: :success,

@@ -5,6 +5,7 @@ import ../../src/stops { Details, Stop }
 import ./city_map { CityMap, Dot }
 import ./layout { Field }
 import ./map_layout
+import ./presses { new_press }
 
 pub view NewStopDialog(others: List<Stop>, on.close) {
   var draft = Draft<Details>.blank()
@@ -15,7 +16,7 @@ pub view NewStopDialog(others: List<Stop>, on.close) {
       edits={edit @draft}
       key={1}
       on.submit={
-        await Server.stops.add(form)
+        await Server.stops.add(form, _press: new_press())
         on.close()
       }
     >
@@ -33,7 +34,7 @@ pub view StopEditor(stop: Stop, others: List<Stop>, on.close) {
       edits={edit @draft}
       key={stop.id}
       on.submit={
-        await Server.stops.update(stop.id, form)
+        await Server.stops.update(stop.id, form, _press: new_press())
         on.close()
       }
     >

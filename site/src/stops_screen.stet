@@ -7,6 +7,7 @@ import ../../src/account
 import ../../src/stops { Stop }
 import ./city_map { CityMap, dot_for }
 import ./layout { Shell }
+import ./presses { new_press }
 import ./stop_forms { NewStopDialog, StopEditor }
 import ./tip_button { MissingStopButton }
 
@@ -60,7 +61,9 @@ view NoStops(is_coordinator: Bool) {
     <Icon name={icons.map_pin}/>
     <p>"There are no stops yet."</p>
     if is_coordinator {
-      <button on.click={await Server.stops.add_well_known()}>"Load Accra's main stops"</button>
+      <button on.click={await Server.stops.add_well_known(_press: new_press())}>
+        "Load Accra's main stops"
+      </button>
     } else {
       <p>"A coordinator will add them soon."</p>
     }
@@ -106,7 +109,7 @@ view StopButtons(stop: Stop, on.edit) {
     <button
       class="ghost small"
       aria-label="{@verb} {stop.name}"
-      on.click={await Server.stops.set_retired(stop.id, not stop.is_retired)}
+      on.click={await Server.stops.set_retired(stop.id, not stop.is_retired, _press: new_press())}
     >
       {@verb}
     </button>

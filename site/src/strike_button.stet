@@ -5,6 +5,7 @@ import ../../src/links { Link }
 import ../../src/strikes { Doubt }
 import ./layout { Field }
 import ./link_parts { link_name }
+import ./presses { new_press }
 
 pub view StrikeButton(link: Link) {
   var is_asking = false
@@ -13,7 +14,7 @@ pub view StrikeButton(link: Link) {
     <button
       class="small"
       aria-label="Restore {link_name(link)}"
-      on.click={await Server.strikes.restore(link.id)}
+      on.click={await Server.strikes.restore(link.id, _press: new_press())}
     >
       "Restore"
     </button>
@@ -28,14 +29,18 @@ pub view StrikeButton(link: Link) {
 }
 
 view StrikeDialog(link: Link, on.close) {
-  live decision = calls.deciding_on(Doubt { id: link.id, status: link.status })
+  // A strike that's since been restored may be this dialog's own, and is no reason to stop a press.
+  live decision = calls.deciding_on(Doubt {
+    id: link.id,
+    status: if link.confirmed is none { :waiting } else { :confirmed },
+  })
 
   <dialog.Dialog aria-label="Strike a link" on.close={on.close()}>
     <h2>"Strike {link_name(link)}?"</h2>
     <form
       key={link.id}
       on.submit={
-        await Server.strikes.strike(@decision.seen, form)
+        await Server.strikes.strike(@decision.seen, form, _press: new_press())
         on.close()
       }
     >

@@ -8,6 +8,7 @@ import widgets/dialog
 import widgets/toasts
 import ../../src/teams { Membership, TeamTag, Teammate }
 import ./layout { Field }
+import ./presses { new_press }
 
 pub view Riders(riders: List<Teammate>) {
   <section>
@@ -35,7 +36,8 @@ pub view MembershipCard(team: TeamTag, membership: Membership) {
   fn change_code() {
     detail = "The old one will stop working. Everyone who has joined stays on the team."
     if await dialog.confirm("Change the join code?", detail: detail, accept: "Change it") {
-      await Server.teams.change_code(team.id)
+      // Presses on one code are tries at one change, and a code never comes back.
+      await Server.teams.change_code(team.id, _press: membership.join_code)
     }
   }
 
@@ -43,7 +45,7 @@ pub view MembershipCard(team: TeamTag, membership: Membership) {
     question: Text = "Leave {team.name}?"
     detail = "You'll never be able to confirm this team's links, even those that it logs later."
     if await dialog.confirm(question, detail: detail, accept: "Leave", is_destructive: true) {
-      await Server.teams.leave(team.id)
+      await Server.teams.leave(team.id, _press: new_press())
       router.push("/join")
     }
   }
@@ -78,7 +80,7 @@ view RenameDialog(team: TeamTag, on.close) {
       edits={edit @draft}
       key={team.id}
       on.submit={
-        await Server.teams.rename(team.id, form)
+        await Server.teams.rename(team.id, form, _press: new_press())
         on.close()
       }
     >

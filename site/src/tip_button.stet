@@ -6,6 +6,7 @@ import ../../src/links { Link }
 import ../../src/tips
 import ./layout { Field }
 import ./link_parts { link_name }
+import ./presses { new_press }
 
 pub view ReportButton(link: Link) {
   var is_open = false
@@ -40,12 +41,21 @@ pub view MissingStopButton() {
 }
 
 view TipDialog(title: Str, question: Str, link_id: Text? = none, on.close) {
+  // A rider can't see their tips, so if a try got no answer, the server has to look for it.
+  fn send(text: tips.TipText) {
+    unanswered: Text = "unanswered tip {link_id else ""} {text}"
+    is_retry = Storage.get(:session, unanswered) is not none
+    _ = Storage.set(:session, unanswered, "yes")
+    await Server.tips.send(link_id, text, is_retry, _press: new_press())
+    _ = Storage.set(:session, unanswered, none)
+  }
+
   <dialog.Dialog aria-label={title} on.close={on.close()}>
     <h2>{title}</h2>
     <form
       key={link_id else ""}
       on.submit={
-        await Server.tips.send(link_id, form)
+        await send(form)
         toasts.show("Thank you. The coordinators have your tip.", kind: :success)
         on.close()
       }

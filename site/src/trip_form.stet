@@ -8,6 +8,7 @@ import ../../src/stops { Stop }
 import ../../src/trips { Choice, Line, Preview }
 import ./layout { Field }
 import ./link_parts { StrikeWarning }
+import ./presses { new_press }
 import ./trip_stops { TripStops, stop_name }
 
 // `trip` has the ids of its stops.
@@ -25,7 +26,7 @@ pub view TripForm(all_stops: List<Stop>, edit trip: List<Int>, edit note: Text) 
       rides.Note.of(copy @note) else fail calls.invalid("Keep the note to 200 characters.")
     stop_ids = copy @trip
     if not await has_ridden(all_stops, shown.lines) { return }
-    await Server.trips.save(stop_ids, shown.plan, checked_note)
+    await Server.trips.save(stop_ids, shown.plan, checked_note, _press: new_press())
     toasts.show(
       "Logged {shown.plan.logs.size}, confirmed {shown.plan.confirms.size}.",
       kind: :success,

@@ -18,7 +18,7 @@ with scenarios
 
 pub const note_field = "Note for each new link (optional)"
 
-fn add_stop(tab: BrowserTab, name: Str) {
+pub fn add_stop(tab: BrowserTab, name: Str) {
   tab.type(css("#next-stop"), name)
   tab.press("enter")
 }

@@ -1,10 +1,11 @@
 // What a rider unticks in a trip stays unticked, until the trip is saved or the form starts over.
 import test_tabs { BrowserTab, css }
-import server/scenarios
+import server/scenarios { wait }
 import ./main { play }
 import ./rides { log_ride, two_stars_and_a_lion }
-import ./trip_form { add_stop, entering, ticked, toggle }
-import ./trips { waiting_names }
+import ./trip_form { add_stop, entering, listed, ticked, toggle }
+import ./trips { saving, waiting_names }
+import ./undo_button { undo_on }
 import ./undoing { to_la }
 
 with scenarios, test_tabs
@@ -37,5 +38,93 @@ test "unticked lines stay so through a doubled stop, a stop that's put back, Bac
     expect waiting_names(ama) == ["Osu – La", "Nima – Osu"]
     for name in ["Circle", "Nima"] { add_stop(tab, name) }
     expect ticked(tab) == ["Log Circle – Nima"]
+  })
+}
+
+// ## Drawn sessions
+
+type Place = Int where 0 <= it < 4
+
+type Step =
+  | toggle(line: Place)
+  | add(stop: Place)
+  | insert(stop: Place, before: Place)
+  | remove(at: Place)
+  | put_back(at: Place)
+  | reverse
+  | look_away
+  | reload
+  | start_over(StartOver)
+
+type StartOver = save | follow | undo
+
+// The two stops of "Log Osu – La" or "Confirm La – Osu", in either direction.
+fn stops_of(line: Str) -> List<Text> {
+  words = line.split(' ').list()
+  [Text(words[words.size - 3]), Text(words[words.size - 1])].sorted()
+}
+
+fn offered(tab: BrowserTab) -> List<Text> { tab.texts(css(".trip-lines label")) }
+
+// Returns whether the form has started over.
+fn start_over(tab: BrowserTab, how: StartOver) -> Bool {
+  match how {
+    :save if not ticked(tab).is_empty() => {
+      is_asked = ticked(tab).any(line => line.starts_with("Confirm"))
+      tab.click("Save the trip")
+      if is_asked { tab.click(css("dialog button.primary")) }
+      for name in to_la { add_stop(tab, name) }
+    }
+    :follow if tab.is_visible("Ride this trip: Osu – La") => tab.click("Ride this trip: Osu – La")
+    :undo if tab.is_visible("Undo this trip: Circle – La") => undo_on(tab, "Circle – La")
+    else => return false
+  }
+
+  true
+}
+
+test "whatever else a rider does, the unticked lines are just those that they left unticked" (
+  steps: [Step; 10],
+) {
+  set_time_limit(2m)
+  play(() => {
+    (ama, _, esi) = two_stars_and_a_lion()
+    esi.send(saving(esi, ["Osu", "La", "Nima"]))
+    ama.send(saving(ama, ["Circle", "La"]))
+    tab = entering(ama, to_la)
+    toggle(tab, "Log Circle – Nima")
+    var unticked: List<List<Text>> = [["Circle", "Nima"]]
+
+    for step in steps {
+      (names, lines) = (listed(tab), offered(tab))
+      match step {
+        :toggle(at) if at < lines.size => {
+          toggle(tab, lines[at])
+          pair = stops_of(lines[at])
+          if unticked.has(pair) { unticked.retain(it => it != pair) } else { unticked.push(pair) }
+        }
+        :add(stop) => add_stop(tab, to_la[stop])
+        :insert(stop, at) if at < names.size => {
+          tab.click(css(".trip-stops li:nth-child({at + 1}) [aria-label^='Insert']"))
+          add_stop(tab, to_la[stop])
+        }
+        :remove(at) if at < names.size => remove_stop(tab, at)
+        :put_back(at) if at < names.size => {
+          remove_stop(tab, at)
+          add_stop(tab, names[at])
+        }
+        :reverse if names.size > 1 => tab.click("Reverse")
+        :look_away => {
+          tab.click("Standings")
+          tab.back()
+        }
+        :reload => tab.reload()
+        :start_over(how) => if start_over(tab, how) { unticked.clear() }
+        else => {}
+      }
+
+      wait(1s)
+      expect ticked(tab) == offered(tab).filter(line => not unticked.has(stops_of(line)))
+    }
   })
 }

@@ -32,6 +32,7 @@ Links:
 
 Trips:
 - A trip saves exactly the ticked lines that its rider was shown, once, or else nothing, even in a race or after a lost reply. A Log never turns into a confirmation, and a Confirm never passes to a link that was logged in its place.
+- A line that a rider unticked is never saved unless they tick it again, or start another trip.
 - A trip does nothing that its rider couldn't do one link at a time. It logs only its legs, and confirms only links between two of its stops.
 - The score that a preview promises is the team's score once those links are confirmed, if nothing else changes.
 - A trip never keeps a stop from being deleted.
@@ -73,10 +74,10 @@ Stops:
 - A trip's preview has a line for each leg: Confirm if the rider may confirm the link there, Log if they may log it, and otherwise Skip, with the reason that one link's preview gives. Earlier Log lines that are ticked count toward their 30. Then come Confirm lines, oldest first, for the other links that they may confirm between two of its stops.
 - It gives a bonus point for each ticked Confirm, the score now, and the score if just the ticked Log lines were confirmed.
 - Log and Confirm lines start ticked, except for a Log whose two stops have a struck link. That says "Struck before: " and the reason of the strike that was made last. So do one link's preview and a merge hint, when they offer those stops to log.
-- What a rider unticks stays unticked for those two stops, even if the trip is reversed, or the line changes between Log and Confirm.
+- What a rider unticks stays unticked for those two stops, even if the trip is reversed, a stop is removed and added again, or the line changes between Log and Confirm. So does a tick on a line that was struck before. That ends when the trip is saved, or the form starts over by "Ride this trip", an undo or a link to an empty Ride screen.
 - Saving a trip asks once about all its ticked Confirm lines, by name. It's refused if nothing is ticked, or if a ticked line can no longer be done, and the form then stays as it was. No other change stops it, not even a new strike between a Log line's stops.
 - The preview follows other riders' changes, but a save is of the lines that showed when it was pressed. Nothing is saved while a new preview is loading, or while a stop's name is typed and not chosen.
-- If a stop is deleted while it's in the form, it stays there, and its legs are skipped. A reload keeps the form's stops, but not its ticks, or a note that an undo filled in.
+- If a stop is deleted while it's in the form, it stays there, and its legs are skipped. Back and a reload keep the form's stops and ticks, but not a note that an undo filled in.
 - In "For you to confirm", a link that a trip logged offers "Ride this trip". That starts the form over with all of the trip's stops, apart from those that have been deleted. Links that were logged singly, or before there were trips, have none.
 - In "Your team is waiting on", a rider's own link that a trip logged offers "Undo this trip". That takes back the trip's waiting links. Its question names them in riding order, and then any that stay because they're confirmed or struck. What the trip confirmed stays confirmed.
 - If a named link has been taken back, confirmed or struck since the question was asked, the undo is refused with "This trip has changed. Check it again." A link that's restored meanwhile wasn't named, so it stays.

@@ -17,7 +17,7 @@ Admins give out roles on People, and can demote or disable each other. Coordinat
 `stet prove --thorough` checks the proofs, and `stet test --thorough --scripts` runs the tests. REVIEWS.md lists the bugs that a review found.
 
 The proofs are about what the server does with a request once it has one. They take the store's own code on trust, and don't rule out running out of time or memory. These parts of every rule below are only tested:
-- **The page:** what it shows, and that it sends just the lines or links that it showed.
+- **The page:** what it shows, that it sends just the lines or links that it showed, and that an unticked line stays unticked (src/unticking.tests).
 - **Who is asking:** accounts, signing in, and who has which role.
 - **Bad timing:** races (src/races.tests), lost replies, requests that are sent again, later presses (src/every_press.tests), and crashes.
 - **The words:** the proofs go by ids, so they don't cover the names that are shown on a link, or how a refusal is worded.

@@ -3,7 +3,7 @@ import test_tabs { BrowserTab, css }
 import server/scenarios { wait }
 import ./main { play }
 import ./rides { log_ride, two_stars_and_a_lion }
-import ./trip_form { add_stop, entering, listed, ticked, toggle }
+import ./trip_form { add_stop, entering, listed, note_field, ticked, toggle }
 import ./trips { saving, waiting_names }
 import ./undo_button { undo_on }
 import ./undoing { to_la }
@@ -12,6 +12,11 @@ with scenarios, test_tabs
 
 fn remove_stop(tab: BrowserTab, at: Int) {
   tab.click(css(".trip-stops li:nth-child({at + 1}) [aria-label^='Remove']"))
+}
+
+fn look_away(tab: BrowserTab) {
+  tab.click("Links")
+  tab.back()
 }
 
 test "unticked lines stay so through a doubled stop, a stop that's put back, Back and a reload" {
@@ -27,8 +32,7 @@ test "unticked lines stay so through a doubled stop, a stop that's put back, Bac
     tab.click("Remove La")
     add_stop(tab, "La")
     expect ticked(tab) == ["Log Nima – Osu"]
-    tab.click("Links")
-    tab.back()
+    look_away(tab)
     expect ticked(tab) == ["Log Nima – Osu"]
     tab.reload()
     expect ticked(tab) == ["Log Nima – Osu"]
@@ -38,6 +42,34 @@ test "unticked lines stay so through a doubled stop, a stop that's put back, Bac
     expect waiting_names(ama) == ["Osu – La", "Nima – Osu"]
     for name in ["Circle", "Nima"] { add_stop(tab, name) }
     expect ticked(tab) == ["Log Circle – Nima"]
+  })
+}
+
+// The page puts back what was entered in its fields, which mustn't bring back an older tick.
+test "a line that was ticked one way round, and then unticked the other, stays unticked" {
+  play(() => {
+    tab = entering(two_stars_and_a_lion().0, to_la[..3])
+    tab.type(note_field, "5 cedis")
+    for _ in 0..2 { toggle(tab, "Log Circle – Nima") }
+    tab.click("Reverse")
+    toggle(tab, "Log Nima – Circle")
+    tab.click("Reverse")
+    if each(false, true) { tab.reload() } else { look_away(tab) }
+    wait(5s)
+    expect ticked(tab) == ["Log Nima – Osu"]
+  })
+}
+
+test "an undo starts the form over, with every line ticked" {
+  play(() => {
+    (ama, _, _) = two_stars_and_a_lion()
+    ama.send(saving(ama, to_la[..2]))
+    tab = entering(ama, to_la[..3])
+    toggle(tab, "Log Nima – Osu")
+    undo_on(tab, "Circle – Nima")
+    add_stop(tab, "Osu")
+    tab.reload()
+    expect ticked(tab) == ["Log Circle – Nima", "Log Nima – Osu"]
   })
 }
 
@@ -114,10 +146,7 @@ test "whatever else a rider does, the unticked lines are just those that they le
           add_stop(tab, names[at])
         }
         :reverse if names.size > 1 => tab.click("Reverse")
-        :look_away => {
-          tab.click("Standings")
-          tab.back()
-        }
+        :look_away => look_away(tab)
         :reload => tab.reload()
         :start_over(how) => if start_over(tab, how) { unticked.clear() }
         else => {}

@@ -11,12 +11,18 @@ import ../../src/undoing { Question }
 import ./layout { Shell }
 import ./link_parts { LinkRow, link_name }
 import ./ride_form { RideForm }
+import ./ticks { Tick }
 import ./trip_form { TripForm }
 import ./undo_dialog { UndoDialog }
 
-// A hint on the team's screen passes the ids of two stops to fill in. A trip's stops are in the
-// address too, so that they're still there if a phone reloads the page on the way.
-view RideScreen(from: Int? = none, to: Int? = none, edit trip: List<Int> = []) at "/ride" in Shell {
+// A hint on the team's screen passes the ids of two stops to fill in. A trip's stops and ticks are
+// in the address too, so that neither comes back without the other after Back or a reload.
+view RideScreen(
+  from: Int? = none,
+  to: Int? = none,
+  edit trip: List<Int> = [],
+  edit ticks: List<Tick> = [],
+) at "/ride" in Shell {
   live refusal = await Server.rides.refusal()
   live team = await Server.teams.mine()
   live all_stops = await Server.stops.list()
@@ -26,7 +32,7 @@ view RideScreen(from: Int? = none, to: Int? = none, edit trip: List<Int> = []) a
   var undo_question: Question? = none
 
   fn load_trip(stop_ids: [Int], note: Str) {
-    (@trip, @trip_note) = (stop_ids, note)
+    (@trip, @ticks, @trip_note) = (stop_ids, [], note)
     @trips_loaded += 1
     Window.scroll_to("trip")
     Window.focus("trip")
@@ -68,6 +74,7 @@ view RideScreen(from: Int? = none, to: Int? = none, edit trip: List<Int> = []) a
           key={@trips_loaded}
           all_stops={@all_stops}
           trip={edit @trip}
+          ticks={edit @ticks}
           note={edit @trip_note}
         />
       </div>

@@ -5,15 +5,20 @@ import widgets/toasts
 import ../../src/clusters { Edge }
 import ../../src/rides
 import ../../src/stops { Stop }
-import ../../src/trips { Choice, Line, Preview }
+import ../../src/trips { Line, Preview }
 import ./layout { Field }
 import ./link_parts { StrikeWarning }
 import ./presses { new_press }
+import ./ticks { Tick, choices_along }
 import ./trip_stops { TripStops, stop_name }
 
 // `trip` has the ids of its stops.
-pub view TripForm(all_stops: List<Stop>, edit trip: List<Int>, edit note: Text) {
-  var choices = List<Choice>()
+pub view TripForm(
+  all_stops: List<Stop>,
+  edit trip: List<Int>,
+  edit ticks: List<Tick>,
+  edit note: Text,
+) {
   var typed = ""
 
   // `shown` is the preview at the press. The screen may follow a change while the question is open.
@@ -31,7 +36,7 @@ pub view TripForm(all_stops: List<Stop>, edit trip: List<Int>, edit note: Text) 
       "Logged {shown.plan.logs.size}, confirmed {shown.plan.confirms.size}.",
       kind: :success,
     )
-    if @trip == stop_ids { (@trip, @choices, @note) = ([], [], "") }
+    if @trip == stop_ids { (@trip, @ticks, @note) = ([], [], "") }
   }
 
   <div id="trip" class="card stack" tabindex="-1">
@@ -41,17 +46,12 @@ pub view TripForm(all_stops: List<Stop>, edit trip: List<Int>, edit note: Text) 
     }
 
     // This is outside the form, so that Enter adds a stop, and never saves the trip.
-    <TripStops
-      all_stops={all_stops}
-      trip={edit @trip}
-      typed={edit @typed}
-      on.add={@choices.retain(choice => choice.edge.from != value and choice.edge.to != value)}
-    />
+    <TripStops all_stops={all_stops} trip={edit @trip} typed={edit @typed}/>
     if not @trip.is_empty() {
       <TripPreview
         all_stops={all_stops}
         trip={@trip}
-        choices={edit @choices}
+        ticks={edit @ticks}
         note={edit @note}
         on.save={await save(value)}
       />
@@ -79,18 +79,18 @@ fn edge_name(all_stops: [Stop], edge: Edge) -> Text {
 view TripPreview(
   all_stops: List<Stop>,
   trip: List<Int>,
-  edit choices: List<Choice>,
+  edit ticks: List<Tick>,
   edit note: Text,
   on.save: Preview,
 ) {
-  live preview = Server.trips.preview(trip, @choices)
+  live preview = Server.trips.preview(trip, choices_along(trip, @ticks))
   live latest = calls.keep_previous(@preview)
 
   // A plain tick isn't kept, so that a leg which is struck later still starts unticked.
   fn choose(line: Line, is_ticked: Bool) {
-    @choices.retain(choice => not is_about(choice, line))
+    @ticks.retain(tick => not is_about(tick, line))
     if not is_ticked or line.offer is :log(some(_)) {
-      @choices.push(Choice { edge: line.edge, is_ticked })
+      @ticks.push(Tick { edge: line.edge, is_on: is_ticked })
     }
   }
 
@@ -105,9 +105,7 @@ view TripPreview(
           <TripLine
             line={line}
             name={edge_name(all_stops, line.edge)}
-            is_ticked={
-              if @latest.is_stale { will_be_ticked(line, @choices) } else { line.is_ticked }
-            }
+            is_ticked={if @latest.is_stale { will_be_ticked(line, @ticks) } else { line.is_ticked }}
             on.choose={choose(line, value)}
           />
         }
@@ -126,14 +124,13 @@ view TripPreview(
   </form>
 }
 
-fn is_about(choice: Choice, line: Line) -> Bool {
-  choice.edge == line.edge or (choice.edge.to, choice.edge.from) == (line.edge.from, line.edge.to)
+fn is_about(tick: Tick, line: Line) -> Bool {
+  tick.edge == line.edge or (tick.edge.to, tick.edge.from) == (line.edge.from, line.edge.to)
 }
 
 // A tick has to show at once, before the new preview has come.
-fn will_be_ticked(line: Line, choices: [Choice]) -> Bool {
-  choices.first_where(choice => is_about(choice, line))?.is_ticked
-    else (line.offer is not :log(some(_)))
+fn will_be_ticked(line: Line, ticks: [Tick]) -> Bool {
+  ticks.first_where(tick => is_about(tick, line))?.is_on else (line.offer is not :log(some(_)))
 }
 
 view TripLine(line: Line, name: Str, is_ticked: Bool, on.choose: Bool) {

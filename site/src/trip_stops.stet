@@ -10,7 +10,7 @@ pub fn stop_name(all_stops: [Stop], id: Int) -> Text {
 }
 
 // `typed` is what's in the field that adds a stop. That's at the end, unless one is being inserted.
-pub view TripStops(all_stops: List<Stop>, edit trip: List<Int>, edit typed: Text, on.add: Int) {
+pub view TripStops(all_stops: List<Stop>, edit trip: List<Int>, edit typed: Text) {
   var gap: Int? = none
   live position = min(@gap else @trip.size, @trip.size)
 
@@ -24,7 +24,6 @@ pub view TripStops(all_stops: List<Stop>, edit trip: List<Int>, edit typed: Text
     @trip.insert(at, stop.id)
     @typed = ""
     move_field(none)
-    on.add(stop.id)
   }
 
   fn remove(at: Int) {

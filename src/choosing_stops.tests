@@ -1,0 +1,54 @@
+// Choosing a stop by typing, in the form for a link and in the form for a trip.
+import test_tabs { BrowserTab, css }
+import server/scenarios
+import ./account { signed_in }
+import ./main { play }
+import ./rides { log_ride, two_stars_and_a_lion }
+import ./stops { details, stop_named }
+import ./trip_form { listed }
+import ./trips { waiting_names }
+
+with scenarios, test_tabs
+
+// Types in each form and presses the keys, and returns the stop that each form then has.
+fn chosen(tab: BrowserTab, typed: Str, keys: [Str] = ["enter"]) -> List<Text> {
+  for field in ["Got on at", "First stop"] {
+    tab.type(field, typed)
+    for key in keys { tab.press(key) }
+  }
+
+  found = [tab.value("Got on at")] + listed(tab)
+  if found.size > 1 { tab.click(css(".trip-stops [aria-label^='Remove']")) }
+  found
+}
+
+test "a retired stop's whole name is kept by Enter, so that its link can be confirmed" {
+  play(() => {
+    (ama, _, esi) = two_stars_and_a_lion()
+    _ = log_ride(esi, "Osu", "La")
+    signed_in("admin").send(Server.stops.set_retired(stop_named(ama, "La").id, true))
+    tab = ama.open_tab("/ride")
+    tab.type("Got on at", "Osu")
+    tab.type("Got off at", "La")
+    for _ in 0..2 { tab.press("enter") }
+    expect tab.value("Got off at") == "La" and tab.is_visible("Confirm their link")
+    expect waiting_names(ama) == ["Osu – La"]
+
+    tab.type("Got off at", "Lap")
+    tab.press("enter")
+    expect tab.value("Got off at") == "Lapaz"
+  })
+}
+
+test "Enter tells apart names that differ by a letter or an accent, unless the rider has moved on" {
+  play(() => {
+    (ama, _, _) = two_stars_and_a_lion()
+    for stop in [details("Ɔsu"), details("Lá")] { signed_in("admin").send(Server.stops.add(stop)) }
+    tab = ama.open_tab("/ride")
+    for (typed, name) in [("Ɔsu", "Ɔsu"), ("osu", "Osu"), ("Lá", "Lá"), ("la", "La")] {
+      expect chosen(tab, typed) == [name, name]
+    }
+
+    expect chosen(tab, "la", ["down", "down", "enter"]) == ["Lapaz", "Lapaz"]
+  })
+}

@@ -1,12 +1,15 @@
 // Choosing a stop by typing, in the form for a link and in the form for a trip.
 import test_tabs { BrowserTab, css }
+import unicode
 import server/scenarios
 import ./account { signed_in }
 import ./main { play }
 import ./rides { log_ride, two_stars_and_a_lion }
 import ./stops { details, stop_named }
+import ./teams { founder }
 import ./trip_form { listed }
 import ./trips { waiting_names }
+import ./records
 
 with scenarios, test_tabs
 
@@ -50,5 +53,56 @@ test "Enter tells apart names that differ by a letter or an accent, unless the r
     }
 
     expect chosen(tab, "la", ["down", "down", "enter"]) == ["Lapaz", "Lapaz"]
+  })
+}
+
+// ## Drawn lists of stops
+
+// Names that are made of these are easily taken for each other.
+const syllables: List<Str> = [
+  "La",
+  "Lá",
+  "La\u{301}",
+  "Là",
+  "Ɔ",
+  "O",
+  "Ɔ\u{303}",
+  "su",
+  "ß",
+  "ss",
+  " la",
+  "-La",
+  ".",
+  "Ɫa",
+]
+
+type Syllable = Int where 0 <= it < 14
+data DrawnStop { first: Syllable, second: Syllable?, is_retired: Bool }
+
+test "on any list of stops, each one's whole name reaches it, in any case" (drawn: [DrawnStop; 6]) {
+  set_time_limit(2m)
+  play(() => {
+    (admin, ama) = (signed_in("admin"), founder("ama", "Stars"))
+    for stop in drawn {
+      name = records.Name.of("{syllables[stop.first]}{stop.second.map(i => syllables[i]) else ""}")
+        else panic("two syllables are a name")
+      admin.send(Server.stops.add(details(name))) catch _ { continue }  // It's listed already.
+      newest = admin.send(Server.stops.list()).map(it => it.id).max() else panic("it was added")
+      admin.send(Server.stops.set_retired(newest, stop.is_retired))
+    }
+
+    tab = ama.open_tab("/ride")
+    for stop in ama.send(Server.stops.list()) {
+      name = Text(stop.name)
+      for typed in [unicode.nfc(unicode.lower(name)), "{unicode.nfd(unicode.upper(name))} "] {
+        expect chosen(tab, typed) == [name, name]
+      }
+
+      // Escape closes the list of suggestions.
+      tab.type("First stop", name)
+      for key in ["escape", "enter"] { tab.press(key) }
+      expect listed(tab) == [name]
+      tab.click("Remove {name}")
+    }
   })
 }

@@ -46,6 +46,7 @@ Scores:
 
 Stops:
 - No two stops have the same name, and nor do two teams. Case, spacing and invisible characters don't make a name different.
+- Typing a stop's whole name always reaches that stop.
 - A stop that any link uses, even a struck one, is never deleted.
 
 ## Other rules
@@ -64,6 +65,7 @@ Stops:
 - A restored link, or a contest that was saved before the limit, can leave a rider with more than 30. They then log nothing until they're below 30.
 - A retired stop takes no new links. The links that it has still count, and can still be confirmed.
 - A stop has to be in or near Greater Accra: latitude 5.2 to 6.3, and longitude -0.8 to 0.8.
+- In both forms, the stop whose whole name is typed is offered first, whatever the case and spacing, and Enter chooses it unless the rider has moved to another suggestion. "Log a link" offers a retired stop only then, marked "Retired".
 - There are eight colors, given out in turn, so two teams can have the same one on the map.
 - Teams can still be started, joined and renamed after the end.
 - A team is removed when its last rider leaves. Its riders, or a coordinator, can rename it.

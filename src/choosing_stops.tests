@@ -56,39 +56,30 @@ test "Enter tells apart names that differ by a letter or an accent, unless the r
   })
 }
 
-// ## Drawn lists of stops
-
-// Names that are made of these are easily taken for each other.
-const syllables: List<Str> = [
+// These are easily taken for each other. site/src/ride_form.tests draws more such lists.
+const look_alikes: List<records.Name> = [
   "La",
-  "Lá",
   "La\u{301}",
   "Là",
-  "Ɔ",
-  "O",
-  "Ɔ\u{303}",
-  "su",
-  "ß",
-  "ss",
-  " la",
-  "-La",
-  ".",
+  "La.",
+  "La la",
+  "La-La",
   "Ɫa",
+  "Osu",
+  "Ɔsu",
+  "Ɔ\u{303}su",
+  "Oßu",
+  "Ossu.",
+  ".",
 ]
 
-type Syllable = Int where 0 <= it < 14
-data DrawnStop { first: Syllable, second: Syllable?, is_retired: Bool }
-
-test "on any list of stops, each one's whole name reaches it, in any case" (drawn: [DrawnStop; 6]) {
+test "each stop's whole name reaches it, in any case, whichever stops are retired" {
   set_time_limit(2m)
   play(() => {
-    (admin, ama) = (signed_in("admin"), founder("ama", "Stars"))
-    for stop in drawn {
-      name = records.Name.of("{syllables[stop.first]}{stop.second.map(i => syllables[i]) else ""}")
-        else panic("two syllables are a name")
-      admin.send(Server.stops.add(details(name))) catch _ { continue }  // It's listed already.
-      newest = admin.send(Server.stops.list()).map(it => it.id).max() else panic("it was added")
-      admin.send(Server.stops.set_retired(newest, stop.is_retired))
+    (admin, ama, retired) = (signed_in("admin"), founder("ama", "Stars"), each(0, 1))
+    for i, name in look_alikes {
+      admin.send(Server.stops.add(details(name)))
+      admin.send(Server.stops.set_retired(i + 1, i % 2 == retired))
     }
 
     tab = ama.open_tab("/ride")

@@ -1,43 +1,14 @@
 // The rows that the server saves. A form shows the message that follows each `where`.
-import unicode
 import server/private_rows { Private }
 import server/store
 import ../share/position { Position }
+import ../share/spelling { name_key }
 
 pub type UserName = Text
   where not it.is_blank() and it.char_count() <= 100, "Enter a name of up to 100 characters."
 
 pub type Name = Text
   where not it.is_blank() and it.char_count() <= 40, "Enter a name of up to 40 characters."
-
-// Names that differ only in case or spacing, as "Korle Bu" and "korlebu" do, have the same key.
-// Spacing includes a no-break space, and characters that can't be seen.
-pub fn name_key(name: Str) -> Text {
-  var bare = ""
-  for c in name.chars {
-    if not c.is_space() and not unicode.is_default_ignorable(c) { bare.push_char(c) }
-  }
-
-  unicode.name_key(bare)
-}
-
-test "case and spacing don't make a name different" {
-  gap = each(
-    "",
-    " ",
-    "  ",
-    "\t",
-    "\u{a0}",
-    "\u{2003}",
-    "\u{202f}",
-    "\u{3000}",
-    "\u{200b}",
-    "\u{ad}",
-  )
-  expect name_key("{gap}KORLE{gap}bu{gap}") == name_key("Korle Bu")
-}
-
-expect name_key("ƆSU") == name_key("ɔsu") and name_key("Ɔsu") != name_key("Osu")
 
 // ## Stops
 

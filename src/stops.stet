@@ -4,6 +4,7 @@ import fields
 import extra/text_order
 import server/backend { Staff, User }
 import ../share/position { Position }
+import ../share/spelling { name_key }
 import ./access
 import ./names
 import ./records { Name }
@@ -85,7 +86,7 @@ fn insert(edit db: State, take stop: records.Stop) {
 }
 
 fn id_named(db: State, name: Str) -> Int? {
-  db.stops.find(it => it.name, records.name_key(name)).map(found => found.0)
+  db.stops.find(it => it.name, name_key(name)).map(found => found.0)
 }
 
 fn check_name_is_free(db: State, name: Str, own_id: Int? = none) {

@@ -2,6 +2,7 @@
 import calls { Edit }
 import server/backend { After, Tx, User }
 import server/private_rows { Private }
+import ../share/spelling { name_key }
 import ./access
 import ./account
 import ./join_codes
@@ -129,7 +130,7 @@ export mutation rename(
 }
 
 fn check_name_is_free(db: State, name: Str, own_id: Text? = none) {
-  if db.teams.find(it => it.name, records.name_key(name)) is some((id, _)) and own_id != id {
+  if db.teams.find(it => it.name, name_key(name)) is some((id, _)) and own_id != id {
     fail calls.invalid("Another team has that name.", field: "name")
   }
 }

@@ -3,6 +3,7 @@ import calls
 import text_search
 import widgets/combobox { Combobox }
 import widgets/toasts
+import ../../share/spelling { name_key }
 import ../../src/links { Link }
 import ../../src/rides { Gain }
 import ../../src/stops { Stop }
@@ -96,35 +97,46 @@ fn name_of(all_stops: [Stop], id: Int?) -> Text {
   all_stops.first_where(stop => id == stop.id)?.name else ""
 }
 
-fn stop_named(all_stops: [Stop], typed: Str) -> Stop? {
-  copy try all_stops.first_where(stop => text_search.equals_no_case(stop.name, typed.trim()))
+// No two stops have the same key, so this is the only one that has this name.
+pub fn stop_named(all_stops: [Stop], typed: Str) -> Stop? {
+  key = name_key(typed)
+  copy try all_stops.first_where(stop => name_key(stop.name) == key)
 }
 
+// A retired stop takes no new links, so it's only offered for its whole name.
 view StopPicker(label: Str, all_stops: List<Stop>, edit typed: Text) {
-  live names =
-    suggestions(all_stops.filter(stop => not stop.is_retired), @typed).map(stop => Text(stop.name))
+  live named = stop_named(all_stops, @typed)
+  live options = suggestions(all_stops.filter(stop => not stop.is_retired), @typed, @named)
 
   <label>
     {label}
     <Combobox
       text={@typed}
-      options={@names}
+      options={@options}
       mode={:auto_highlight}
       placeholder="Type a stop's name"
       required
       on.input={@typed = value}
-      on.pick={@typed = value}
+      on.pick={@typed = value.name}
     >
-      view row(name) { {name} }
+      view row(stop) { <Suggestion stop={stop}/> }
     </Combobox>
   </label>
 }
 
-// Names that begin with what's typed come first, so that "La" offers La before Ashaley Botwe.
-pub fn suggestions(offered: [Stop], typed: Str) -> List<Stop> {
+pub view Suggestion(stop: Stop) {
+  {stop.name}
+  if stop.is_retired { " " <span class="badge">"Retired"</span> }
+}
+
+// Enter takes the first, so that's any stop whose whole name was typed. Names that begin with
+// what's typed come next, so that "La" offers Lapaz before Ashaley Botwe.
+pub fn suggestions(offered: [Stop], typed: Str, named: Stop?) -> List<Stop> {
   words = text_search.fold(typed.trim())
-  var found = offered.filter(stop => text_search.contains(stop.name, words))
+  var found =
+    offered.filter(stop => named?.id != stop.id and text_search.contains(stop.name, words))
   found.sort_by(stop => not text_search.fold(stop.name).starts_with(words))
+  if named is some(stop) { found.insert(0, stop) }
   found.truncate(50)
   found
 }

@@ -2,7 +2,7 @@
 import icons { Icon }
 import widgets/combobox { Combobox }
 import ../../src/stops { Stop }
-import ./ride_form { suggestions }
+import ./ride_form { Suggestion, stop_named, suggestions }
 
 // A stop can be deleted while it's in the form.
 pub fn stop_name(all_stops: [Stop], id: Int) -> Text {
@@ -80,9 +80,11 @@ pub view TripStops(all_stops: List<Stop>, edit trip: List<Int>, edit typed: Text
 }
 
 view NextStop(label: Str, all_stops: List<Stop>, edit typed: Text, on.pick: Stop) {
-  live options = suggestions(all_stops, @typed)
+  live named = stop_named(all_stops, @typed)
+  live options = suggestions(all_stops, @typed, @named)
 
-  <label>
+  // Enter only gets past the field if its list is closed.
+  <label on.keydown.enter={if @named is some(stop) { on.pick(stop) }}>
     {label}
     <Combobox
       id="next-stop"
@@ -94,10 +96,7 @@ view NextStop(label: Str, all_stops: List<Stop>, edit typed: Text, on.pick: Stop
       on.input={@typed = value}
       on.pick={on.pick(value)}
     >
-      view row(stop) {
-        {stop.name}
-        if stop.is_retired { " " <span class="badge">"Retired"</span> }
-      }
+      view row(stop) { <Suggestion stop={stop}/> }
     </Combobox>
   </label>
 }

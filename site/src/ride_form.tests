@@ -1,5 +1,6 @@
 import unicode
 import ../../share/position { Position }
+import ../../share/searching
 import ../../src/records
 
 // Names that are made of these are easily taken for each other.
@@ -50,6 +51,52 @@ test "on any list, a stop is offered first, and once, for its whole name in any 
     ] {
       offered = offered_for(all_stops, typed)
       expect offered[0] == stop and offered.count(it => it == stop) == 1
+    }
+  }
+}
+
+// ## Punctuation
+
+const marks: List<Str> = [
+  "", ".", "'", "’", "´", "&", "-", "–", "/", "(", ",", "…", "·", "«", "¿", "、", "،",
+]
+
+type Mark = Int where 0 <= it < 17
+type PieceCount = Int where 1 <= it <= 4
+
+// A syllable, with the punctuation that follows it in the name and in what's typed.
+data Piece { syllable: Syllable, in_name: Mark, in_typed: Mark, ends_word: Bool }
+
+fn spelled(pieces: [Piece], mark_of: fn(Piece) -> Mark) -> Text {
+  pieces
+    .map(it => "{syllables[it.syllable]}{marks[mark_of(it)]}{if it.ends_word { " " } else { "" }}")
+    .join("")
+}
+
+// Whether the forms offer a stop of this name, and whether the searches find it.
+fn finds(name: Text, typed: Str) -> (Bool, Bool) {
+  (
+    not offered_for(listing([name]), typed).is_empty(),
+    searching.has_all([name], searching.words_in(typed)),
+  )
+}
+
+test "a stop is found by its letters, whatever punctuation either side has" (
+  pieces: [Piece; 4],
+  count: PieceCount,
+) {
+  name: Text = "Ka{spelled(pieces, it => it.in_name)}"
+  typed: Text = "ka{spelled(pieces[..count], it => it.in_typed)}"
+  expect finds(name, typed) == (true, true)
+  expect finds(name, "{typed}z") == (false, false)
+}
+
+test "any stretch of a name finds it, even one that's all punctuation" (pieces: [Piece; 3]) {
+  name = Text("Ka{spelled(pieces, it => it.in_name)}".trim())
+  chars = name.chars.map(c => "{c}")
+  for start in 0..chars.size {
+    for end in start..=chars.size {
+      expect finds(name, chars[start..end].join("")) == (true, true)
     }
   }
 }

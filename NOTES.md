@@ -87,7 +87,7 @@ Stops:
 - After an undo, the form starts over with all of the trip's stops, apart from those that have been deleted, and with its note.
 - While the form has just one stop, it says "Add the next stop.", with no warning, and can't be saved.
 - A team's map draws every cluster, but only the first six have cards and dotted lines until "Show all" is pressed. No map opens with its zoom buttons over a stop.
-- A search for a link takes its words in any order, and ignores punctuation.
+- A search for a link takes its words in any order, and ignores punctuation, both in the names and in what's typed. So do the fields that offer stops, but there the words have to follow each other in the name.
 - On Links and on the Desk, a coordinator sees the email address of whoever logged or confirmed each link. A link that was taken back is only shown on the Desk, with its reports. People shows each person's team. Searches and the spreadsheet leave addresses out.
 - A tip reports a link or asks for a missing stop. A rider can have ten waiting. Striking a link clears the reports that were sent about that link.
 - When a link is taken back, its reports stay on the Desk, marked "Taken back", with its stops, team and rider as they were named at that moment. Each goes only when it's dismissed, and counts toward its sender's ten until then. It never keeps a stop from being deleted, a rider from leaving or a team from being removed.

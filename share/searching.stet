@@ -1,23 +1,35 @@
-// How a search for a link works, both on the server and in the page's queue.
+// How what's typed is matched with names, both on the server and in the page.
 import text_search
+import unicode
 
 // Punctuation only parts the words, so "Osu – La" and "la-osu" are the same search.
 pub fn words_in(typed: Str) -> List<Text> {
-  var words = Set<Text>(), word = ""
-  for c in "{text_search.fold(typed)} ".chars {
-    if c > '\u{7f}' or c is 'a'..='z' | '0'..='9' {
-      word.push_char(c)
-    } else if not word.is_empty() {
-      _ = words.add(replace(edit word, ""))
-    }
-  }
-
-  words.keys()
+  folded = text_search.fold(typed)
+  words = unicode.split_where(folded, c => c == ' ' or is_punctuation(c))
+  Set.of(words.filter(word => not word.is_empty()).map(word => Text(word))).keys()
 }
 
-// Whether each word is somewhere in one of the names, whatever their case and accents.
+// Whether each word is somewhere in one of the names, whatever their case, accents and punctuation.
 pub fn has_all(names: [Str], words: [Text]) -> Bool {
   if words.is_empty() { return true }
-  folded = text_search.fold(names.join(" "))
-  words.all(word => folded.contains(word))
+  searched = simplified(names.join(" "))
+  words.all(word => searched.contains(word))
+}
+
+// "St. John's" gives "stjohns".
+pub fn run_together(text: Str) -> Text { simplified(text).replace(" ", "") }
+
+fn simplified(text: Str) -> Text {
+  var kept = ""
+  for c in text_search.fold(text).chars {
+    if not is_punctuation(c) { kept.push_char(c) }
+  }
+
+  kept
+}
+
+// Some keyboards give an acute accent for an apostrophe.
+fn is_punctuation(c: Char) -> Bool {
+  if c <= '\u{7f}' { return c is not ('a'..='z' | '0'..='9' | ' ') }
+  c == '´' or unicode.category(c).label.starts_with("P")
 }

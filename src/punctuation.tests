@@ -57,10 +57,13 @@ test "both forms offer a stop with or without its punctuation" {
       ("St John", "St. John's"),
       ("St Johns", "St. John's"),
       ("AC Mall", "A&C Mall"),
-      ("A&C", "A&C Mall"),
       ("Osu…", "Osu"),
     ] {
       expect suggested(ride, typed) == [[name], [name]]
     }
+
+    // The "&" may stand for nothing or for a space, but the name that has it comes first.
+    offers: List<Text> = ["A&C Mall", "Accra Mall", "Achimota", "Tema Community 1"]
+    expect suggested(ride, "A&C") == [offers, offers]
   })
 }

@@ -3,6 +3,7 @@ import calls
 import text_search
 import widgets/combobox { Combobox }
 import widgets/toasts
+import ../../share/searching { run_together }
 import ../../share/spelling { name_key }
 import ../../src/links { Link }
 import ../../src/rides { Gain }
@@ -129,14 +130,31 @@ pub view Suggestion(stop: Stop) {
   if stop.is_retired { " " <span class="badge">"Retired"</span> }
 }
 
-// Enter takes the first, so that's any stop whose whole name was typed. Names that begin with
-// what's typed come next, so that "La" offers Lapaz before Ashaley Botwe.
+// Enter takes the first, so that's any stop whose whole name was typed.
 pub fn suggestions(offered: [Stop], typed: Str, named: Stop?) -> List<Stop> {
-  words = text_search.fold(typed.trim())
-  var found =
-    offered.filter(stop => named?.id != stop.id and text_search.contains(stop.name, words))
-  found.sort_by(stop => not text_search.fold(stop.name).starts_with(words))
+  var found = offered.filter(stop => named?.id != stop.id and is_match(stop.name, typed))
+  found.sort_by(stop => rank(stop.name, typed))
   if named is some(stop) { found.insert(0, stop) }
   found.truncate(50)
   found
+}
+
+// Unlike in a search, the words have to follow each other in the name.
+fn is_match(name: Str, typed: Str) -> Bool {
+  if text_search.contains(name, typed.trim()) { return true }
+  letters = run_together(typed)
+  not letters.is_empty()
+    and run_together(name).contains(letters)
+    and searching.has_all([name], searching.words_in(typed))
+}
+
+// First come names that have just the letters that were typed, and then those that have the
+// punctuation too. Within each, "La" offers Lapaz before Ashaley Botwe, since it begins that way.
+fn rank(name: Str, typed: Str) -> (Bool, Bool, Bool) {
+  (letters, typed_letters) = (run_together(name), run_together(typed))
+  (
+    letters != typed_letters,
+    not text_search.contains(name, typed.trim()),
+    not letters.starts_with(typed_letters),
+  )
 }

@@ -100,3 +100,11 @@ test "any stretch of a name finds it, even one that's all punctuation" (pieces: 
     }
   }
 }
+
+test "a name that's typed in full comes first, then exact matches, and then looser ones" {
+  names: List<Text> = ["Old St. John", "St. John's", "St Johns Annex", "West Johnson", "John St"]
+  offered = offered_for(listing(names), "St Johns").map(stop => Text(stop.name))
+  expect offered == ["St. John's", "St Johns Annex", "West Johnson"]
+  expect offered_for(listing(["Accra Mall", "A&C Mall"]), each("&", "A&")).first()?.name
+    == "A&C Mall"
+}

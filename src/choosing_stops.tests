@@ -14,7 +14,7 @@ import ./records
 with scenarios, test_tabs
 
 // Types in each form and presses the keys, and returns the stop that each form then has.
-fn chosen(tab: BrowserTab, typed: Str, keys: [Str] = ["enter"]) -> List<Text> {
+pub fn chosen(tab: BrowserTab, typed: Str, keys: [Str] = ["enter"]) -> List<Text> {
   for field in ["Got on at", "First stop"] {
     tab.type(field, typed)
     for key in keys { tab.press(key) }

@@ -48,6 +48,19 @@ test "wherever a name is entered, what's saved is just what could be seen of it"
   })
 }
 
+test "a hidden character after a letter is dropped, and an emoji's own are kept" with scenarios {
+  play(() => {
+    (admin, yaw) = (signed_in("admin"), founder("yaw", "Eag\u{200d}les"))
+    admin.send(Server.stops.add(details("Ka\u{200c}soa")))
+    expect admin.send(Server.stops.list())[0].name == "Kasoa"
+    expect yaw.send(Server.teams.mine())?.name == "Eagles"
+
+    decorated: Name = "Eagles \u{2764}\u{fe0f} \u{1f468}\u{200d}\u{1f469}\u{200d}\u{1f467}"
+    _ = yaw.send(Server.teams.rename(team_id(yaw), Edit.of("Eagles", decorated)))
+    expect yaw.send(Server.teams.mine())?.name == decorated
+  })
+}
+
 test "a name that's all there to be seen is kept as it is" {
   name: Name = each(
     "37 Station",

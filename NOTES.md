@@ -50,7 +50,8 @@ Stops:
 - A stop that any link uses, even a struck one, is never deleted.
 
 ## Other rules
-- The name of a person, a team or a stop is saved with single spaces, and without the characters that can't be seen. It's refused if that leaves nothing.
+- The name of a person, a team or a stop is saved with single spaces, and with no hidden character, in any script, unless that's part of an emoji. It's refused if that leaves nothing.
+- A name that was saved with a hidden character keeps it until it's edited. The forms and the searches find it by its plain name.
 - After "This may or may not have been saved", a later press is carried out as a new one. Or else it's stopped, with "this one wasn't sent" and the form as it was, and the next press is carried out.
 - Three such presses count as the earlier try, and do nothing more: "New code" while the same code is showing, inviting someone who is listed in that role, and a tip that's word for word the one that's waiting. Otherwise, inviting someone again sends a new link, and the same tip can be sent twice.
 - Riders may share a name. Letters that only look alike, such as a Cyrillic "а" in "Stars", make a different name.

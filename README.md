@@ -13,6 +13,11 @@ It needs Node 22.15 or later.
 
 Admins give out roles on People, and can demote or disable each other. Coordinators can invite riders and disable them. Links and the Desk show a coordinator the email address behind each ride, so they can tell whose account that is.
 
+## A limit on names
+The name of a stop, a team or a person is saved without its hidden characters, by one rule for every script. So a name loses any that its script uses for spelling, and may then be drawn differently. Persian's half-space (U+200C) goes, as do the joiners of Hindi or Sinhala, and the marks that choose a form of a Chinese, Japanese or Mongolian character.
+
+An emoji keeps its own: a joiner between two pictures, the mark after a picture or in a keycap that asks for color or for none, and the hidden letters in the flags of England, Scotland and Wales.
+
 ## What's proved, and what's tested
 `stet prove --thorough` checks the proofs, and `stet test --thorough --scripts` runs the tests. REVIEWS.md lists the bugs that a review found.
 
@@ -65,13 +70,14 @@ Proved of who sees what:
 
 Checked on every save, and not proved:
 - No two stops or teams share a name. That case and spacing make no difference to a name is only tested.
-- A new name has no hidden character standing by itself. One that's attached to a letter or an emoji, such as a joiner, is kept. Which characters count as hidden is only tested.
+- A new name has no hidden character, unless that's part of an emoji. Which characters count as hidden, or as part of an emoji, is only tested.
 
 Also only tested:
 - That any other fair request is accepted, such as a strike, a tip or a new stop.
 - The sums that the page does itself: a hint's two sizes, and a trip's bonus points.
 - The counts of waiting links that are shown, the Desk's list, the city map's lines, the top confirmers, the rosters, the search and the spreadsheet's cells. src/drawn_contest.tests plays drawn contests against a plain model, and compares the standings, the map, the confirmers, the hints, the previews and the Desk after every step. Those contests have trips and undos too, with other riders' steps between a preview and its save, or a question and its undo.
 - That no change's reply gives away a join code, a tip or that a link was reported, and that no route gives away an email address (src/access.tests). The compiler checks that only three functions in src/access.stet can read a saved code or a tip's text. Other code can still test a guess at a code or at the caller's own tip, find who sent a tip and about which link, and read the record of a link that was taken back.
+- Which stop is chosen or offered for what's typed, and that names which were saved with a hidden character still open and are found (src/old_names.tests).
 - That a refusal for too many waiting links comes after any other reason.
 - That a contest of 600 stops and 4,000 links is scored correctly by the built server, which then takes a trip that logs 19 links, its undo, and a trip that confirms 190 (test/large_contest.mjs).
 

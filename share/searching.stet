@@ -1,11 +1,12 @@
 // How what's typed is matched with names, both on the server and in the page.
 import text_search
 import unicode
+import ./spelling
 
 // Punctuation only parts the words, so "Osu – La" and "la-osu" are the same search.
 pub fn words_in(typed: Str) -> List<Text> {
   folded = text_search.fold(typed)
-  words = unicode.split_where(folded, c => c == ' ' or is_punctuation(c))
+  words = unicode.split_where(folded, c => c == ' ' or is_ignored(c))
   Set.of(words.filter(word => not word.is_empty()).map(word => Text(word))).keys()
 }
 
@@ -22,14 +23,14 @@ pub fn run_together(text: Str) -> Text { simplified(text).replace(" ", "") }
 fn simplified(text: Str) -> Text {
   var kept = ""
   for c in text_search.fold(text).chars {
-    if not is_punctuation(c) { kept.push_char(c) }
+    if not is_ignored(c) { kept.push_char(c) }
   }
 
   kept
 }
 
-// Some keyboards give an acute accent for an apostrophe.
-fn is_punctuation(c: Char) -> Bool {
+// That's punctuation and hidden characters. Some keyboards give an acute accent for an apostrophe.
+fn is_ignored(c: Char) -> Bool {
   if c <= '\u{7f}' { return c is not ('a'..='z' | '0'..='9' | ' ') }
-  c == '´' or unicode.category(c).label.starts_with("P")
+  c == '´' or unicode.category(c).label.starts_with("P") or spelling.is_hidden(c)
 }

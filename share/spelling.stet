@@ -29,3 +29,11 @@ test "case and spacing don't make a name different" {
 }
 
 expect name_key("ƆSU") == name_key("ɔsu") and name_key("Ɔsu") != name_key("Osu")
+
+// U+FFFC is what's left of a picture in pasted text.
+pub fn is_hidden(c: Char) -> Bool {
+  unicode.is_default_ignorable(c) or unicode.category(c) is :control | :format or c == '\u{fffc}'
+}
+
+// For matching what's typed with a name, which may have been saved before these were left out.
+pub fn without_hidden(text: Str) -> Text { unicode.split_where(text, is_hidden).join("") }

@@ -4,7 +4,7 @@ import text_search
 import widgets/combobox { Combobox }
 import widgets/toasts
 import ../../share/searching { run_together }
-import ../../share/spelling { name_key }
+import ../../share/spelling { name_key, without_hidden }
 import ../../src/links { Link }
 import ../../src/rides { Gain }
 import ../../src/stops { Stop }
@@ -98,10 +98,12 @@ fn name_of(all_stops: [Stop], id: Int?) -> Text {
   all_stops.first_where(stop => id == stop.id)?.name else ""
 }
 
-// No two stops have the same key, so this is the only one that has this name.
+// No two stops have the same key, though an old name may share its visible part with another.
 pub fn stop_named(all_stops: [Stop], typed: Str) -> Stop? {
-  key = name_key(typed)
-  copy try all_stops.first_where(stop => name_key(stop.name) == key)
+  key = name_key(without_hidden(typed))
+  if key.is_empty() { return none }
+  named = all_stops.filter(stop => name_key(without_hidden(stop.name)) == key)
+  copy try named.min_by(stop => name_key(stop.name) != name_key(typed))
 }
 
 // A retired stop takes no new links, so it's only offered for its whole name.

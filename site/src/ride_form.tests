@@ -108,3 +108,8 @@ test "a name that's typed in full comes first, then exact matches, and then loos
   expect offered_for(listing(["Accra Mall", "A&C Mall"]), each("&", "A&")).first()?.name
     == "A&C Mall"
 }
+
+test "an old name and a new one that look the same are each reached by their own spelling" {
+  all_stops = listing(["Tu\u{600}du", "Tudu"])
+  for stop in all_stops { expect stop_named(all_stops, stop.name) == stop }
+}

@@ -1,8 +1,10 @@
 // The stop list. Coordinators also get the buttons that change it.
 import calls
+import fields
 import icons { Icon }
 import extra/data_table
 import widgets/dialog
+import ../../share/spelling { without_hidden }
 import ../../src/account
 import ../../src/stops { Stop }
 import ./city_map { CityMap, dot_for }
@@ -41,7 +43,11 @@ view StopsScreen() at "/stops" in Shell {
         dots={@all_stops.map(stop => dot_for(stop, if stop.is_retired { none } else { 0 }))}
         focus={@all_stops.map(stop => stop.position)}
       />
-      <StopTable rows={@all_stops} is_coordinator={@is_coordinator} on.edit={@editing_id = value}/>
+      <StopTable
+        all_stops={@all_stops}
+        is_coordinator={@is_coordinator}
+        on.edit={@editing_id = value}
+      />
     </div>
   }
   if @is_adding {
@@ -70,21 +76,27 @@ view NoStops(is_coordinator: Bool) {
   </div>
 }
 
-view StopTable(rows: List<Stop>, is_coordinator: Bool, on.edit: Int) {
+// The table's search reads these fields, and an old stop's own name may have a hidden character.
+data Row { plain_name: Text, stop: Stop }
+Row is fields.Fields
+
+view StopTable(all_stops: List<Stop>, is_coordinator: Bool, on.edit: Int) {
+  live rows = all_stops.map(stop => Row { plain_name: without_hidden(stop.name), stop })
   live columns = stop_columns(is_coordinator)
-  live table = data_table.table(rows, stop => "{stop.id}", @columns, is_paged: false)
+  live table = data_table.table(@rows, row => "{row.stop.id}", @columns, is_paged: false)
 
   <div class="stack">
     <data_table.Search table={@table}/>
     <data_table.Table table={@table} label="Stops" cards={false} class="stop-table">
-      view cell(stop, field) {
+      view cell(row, field) {
+        stop = row.stop
         match field {
-          "name" => {
+          "plain_name" => {
             <strong>{stop.name}</strong>
             if stop.is_retired { " " <span class="badge">"Retired"</span> }
           }
           "actions" => <StopButtons stop={stop} on.edit={on.edit(stop.id)}/>
-          else => "{@table.cell_text(stop, field)}"
+          else => "{@table.cell_text(row, field)}"
         }
       }
     </data_table.Table>
@@ -92,7 +104,9 @@ view StopTable(rows: List<Stop>, is_coordinator: Bool, on.edit: Int) {
 }
 
 fn stop_columns(is_coordinator: Bool) -> List<data_table.Column> {
-  var columns: List<data_table.Column> = [data_table.column("name", "Stop", cell_class: "wrap")]
+  var columns: List<data_table.Column> = [
+    data_table.column("plain_name", "Stop", cell_class: "wrap", also_shows: ["stop.name"]),
+  ]
   if is_coordinator {
     columns.push(data_table.actions_column("Changes", width: 200))
   }

@@ -53,7 +53,7 @@ Stops:
 - The name of a person, a team or a stop is saved with single spaces, and with no hidden character, in any script, unless that's part of an emoji. It's refused if that leaves nothing.
 - A name that was saved with a hidden character keeps it until it's edited. The forms and the searches find it by its plain name.
 - After "This may or may not have been saved", a later press is carried out as a new one. Or else it's stopped, with "this one wasn't sent" and the form as it was, and the next press is carried out.
-- Three such presses count as the earlier try, and do nothing more: "New code" while the same code is showing, inviting someone who is listed in that role, and a tip that's word for word the one that's waiting. Otherwise, inviting someone again sends a new link, and the same tip can be sent twice.
+- Three such presses count as the earlier try, and do nothing more: "New code" while the same code is showing, a tip that's word for word the one that's waiting, and the same invitation while its person is listed in that role and hasn't been seen disabled. Otherwise, the same tip can be sent twice, and inviting someone again sends a new link, as it does after a reload.
 - Riders may share a name. Letters that only look alike, such as a Cyrillic "а" in "Stars", make a different name.
 - A rider who is made a coordinator stays on their team's list, and their earlier rides still count.
 - Teams that are level on stops and on bonus share a place, and can share the win. Nobody wins with no stops.

@@ -1,6 +1,6 @@
 // Pressing again, after the page couldn't tell whether the first press was saved.
 import test_tabs { BrowserTab, css }
-import server/scenarios { wait }
+import server/scenarios { checkpoint, wait }
 import ./account { joined, signed_in }
 import ./main { play }
 import ./rides { fill_in, log_ride, two_stars_and_a_lion }
@@ -143,5 +143,37 @@ test "a tip that's tried again after a reload is saved once, and one that's mean
       wait(1s)
       expect admin.send(Server.tips.list()).size == count
     }
+  })
+}
+
+test "an invitation whose link has ended since, as disabling does, can be sent again" {
+  play(() => {
+    (tab, since) = (signed_in("admin").open_tab("/people"), checkpoint())
+    tab.type("Their name", "Bo")
+    tab.type("Their email", "bo@example.com")
+    press_unanswered(tab, ["Invite"], "people/invite")
+    for verb in ["Disable", "Enable"] {
+      tab.click("{verb} bo@example.com")
+      wait(1s)
+    }
+
+    press_later(tab, ["Invite"], () => {
+      wait(5s)
+      since.outgoing_calls("MAIL bo@example.com").size == 2
+    })
+  })
+}
+
+test "a strike's dialog still stops a press if the link is confirmed while it's open" {
+  play(() => {
+    (ama, _, esi) = two_stars_and_a_lion()
+    id = log_ride(esi, "Osu", "La")
+    tab = signed_in("admin").open_tab("/links")
+    tab.click("Strike Osu – La")
+    tab.type("Reason, which everyone can read", "No trotro runs there")
+    ama.send(Server.rides.confirm(id))
+    wait(5s)
+    tab.click("Strike the link")
+    expect tab.screen().contains("That wasn't saved, because this has changed")
   })
 }

@@ -8,20 +8,27 @@ import ./layout { Field, Shell }
 import ./presses { new_press }
 import ./team_link { TeamLink }
 
+// This tab's latest invitation, which may be tried again after a look at another screen.
+var invited_email = ""
 var invitation_press = new_press()
 
 view PeopleScreen() at "/people" in Shell {
   live everyone = await Server.people.list()
   live is_admin = await Server.account.is_admin()
+  live invitee = @everyone.first_where(it => text_search.equals_no_case(it.email, @invited_email))
 
   // Each invitation sends a mail, so a press only counts as new if there's none for it to repeat.
   fn invite(name: account.UserName, email: Text, role: Role) {
-    is_listed = @everyone.any(person => {
-      text_search.equals_no_case(person.email, email.trim()) and person.role == role
-    })
-
-    if not is_listed { @invitation_press = new_press() }
+    @invited_email = email.trim()
+    if @invitee?.role != role { @invitation_press = new_press() }
     await Server.people.invite(name, email, role, _press: @invitation_press)
+  }
+
+  // Disabling someone ends their link, even if they're enabled again.
+  task forget_ended_invitation {
+    run while @invitee?.is_disabled == true
+
+    @invitation_press = new_press()
   }
 
   <title>"People"</title>

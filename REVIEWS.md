@@ -1,4 +1,5 @@
 # Reviews
+The first review's bugs 1, 2, 4 and 5, and the second's 1 and 2, have since been fixed. A reload now keeps a trip's ticks too. The other findings are still open.
 
 ## 2027-01-08, of commit 1319b55
 I read the server and the page, and tried these:
